@@ -1,0 +1,3 @@
+# shadow
+
+Fits an asteroid's outline to the light records of an occultation.

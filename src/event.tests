@@ -1,0 +1,49 @@
+const valid = """
+  \{
+    "velocity_km_s": \{ "east": 3, "north": 4 },
+    "prediction": \{ "time": "100", "uncertainty_s": 3, "duration_s": 4, "magnitude_drop": 2.5 },
+    "observers": [
+      \{ "name": "Ash", "east_km": 30, "north_km": 40, "record": "ash.csv" },
+      \{ "name": "Birch", "east_km": -8, "north_km": 6, "record": "birch.csv" }
+    ]
+  }
+  """
+
+test "an observer farther along the path expects the shadow later" {
+  event = parse(valid)
+  forecast = event.forecast(event.observers[0])
+  expect forecast.start == 5s and forecast.end == 15s and forecast.duration == 4s
+  expect forecast.depth.is_near(0.9, 1e-12)
+  expect event.track(event.observers[0]) == 0.0
+}
+
+test "a track to the left of the shadow's motion is positive" {
+  event = parse(valid)
+  expect event.track(event.observers[1]) == 10.0
+  expect event.forecast(event.observers[1]).start == -5s
+}
+
+test "a mistake in the event is named" {
+  (right, wrong, expected) = each(
+    (`"east": 3, "north": 4`, `"east": 0, "north": 0`, "the shadow has to move"),
+    (`"duration_s": 4`, `"duration_s": 0`, "duration_s must be above 0"),
+    (`"uncertainty_s": 3`, `"uncertainty_s": -3`, "uncertainty_s"),
+    (`2.5`, `0`, "magnitude_drop"),
+    (`"100"`, `"noon"`, "the prediction's time"),
+    (`"east_km": 30`, `"east_km": 1e99`, "east_km"),
+    (`"east_km": 30`, `"east_km": "NaN"`, "east_km"),
+    (`"east_km": 30`, `"east_km": 30, "height": 1`, "isn't allowed here"),
+    (`"Birch"`, `"Ash"`, "two observers are named Ash"),
+    (`"Birch"`, `" "`, "can't be blank"),
+  )
+  var message = ""
+  _ = parse(valid.replace(right, wrong)) catch e { message = e.message }
+  expect message.contains(expected)
+}
+
+test "the slowest shadow and the farthest observer still have a forecast" {
+  slow = valid.replace(`"east": 3, "north": 4`, `"east": 1e-5, "north": 1e-7`)
+  event = parse(slow.replace(`30`, `1e6`).replace(`40`, `1e6`))
+  forecast = event.forecast(event.observers[0])
+  expect forecast.start < forecast.end
+}
