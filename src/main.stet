@@ -6,6 +6,7 @@ import io
 import system
 import ./event { Event, Observer }
 import ./record { Record }
+import ./sighting
 
 // Fits an asteroid's outline to the light records in FOLDER, which FOLDER/event.json lists.
 data Options { folder: cli.File }
@@ -43,7 +44,7 @@ fn main() -> u8 {
       return report_error(2, e.message)
     }
 
-    Console.print("{observer.name} {given.track(observer).to_fixed(1)} {light.frames.size}")
+    Console.print("{observer.name} {sighting.judge(light, given.forecast(observer))}")
   }
 
   0

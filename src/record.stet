@@ -11,6 +11,8 @@ pub data Frame { time: Duration, brightness: F64 }
 // Both lists are in order of time. A dropped frame is a row that has no brightness.
 pub data Record { frames: List<Frame>, dropped: List<Duration> = [] }
 
+pub type FrameTime = Duration where it > 0s
+
 pub data Gap { start: Duration, end: Duration }
 
 pub data BadRecord { message: Text }
@@ -65,7 +67,7 @@ fn median_interval(times: [Duration]) -> Duration? {
 
 // Returns the usual time from one frame to the next. If the camera ran faster during the predicted
 // event, that pace counts, so that slower frames elsewhere can't hide a gap.
-pub fn Record.frame_time(self, forecast: Forecast) -> Duration? {
+pub fn Record.frame_time(self, forecast: Forecast) -> FrameTime? {
   times = (@frames.map(frame => frame.time) + @dropped).sorted()
   overall = try median_interval(times)
   during = times.filter(time => forecast.start <= time <= forecast.end)
@@ -74,7 +76,7 @@ pub fn Record.frame_time(self, forecast: Forecast) -> Duration? {
 
 // Says that the record spans the predicted event, and lost no frame in it. Clocks jitter, so a
 // frame only counts as lost where two others are more than one and a half frame times apart.
-pub spec fn Record.is_unbroken(self, forecast: Forecast, frame_time: Duration) -> Bool {
+pub spec fn Record.is_unbroken(self, forecast: Forecast, frame_time: FrameTime) -> Bool {
   @frames.size > 0
     and @frames[0].time <= forecast.start
     and @frames[@frames.size - 1].time >= forecast.end
@@ -86,8 +88,31 @@ pub spec fn Record.is_unbroken(self, forecast: Forecast, frame_time: Duration) -
     }
 }
 
+// In an unbroken record, each moment of the event is within three quarters of a frame time of a
+// frame. The proof walks on from a frame that's no later than the moment.
+pub proof fn frame_is_near(
+  record: Record,
+  forecast: Forecast,
+  frame_time: FrameTime,
+  moment: Duration,
+  from: Int,
+) {
+  require record.is_unbroken(forecast, frame_time)
+  require forecast.start <= moment <= forecast.end
+  require 0 <= from < record.frames.size and record.frames[from].time <= moment
+  claim any frame in record.frames {
+    4 * (frame.time.micros() - moment.micros()).abs() <= 3 * frame_time.micros()
+  }
+
+  decreases record.frames.size - from
+
+  if from + 1 < record.frames.size and record.frames[from + 1].time <= moment {
+    frame_is_near(record, forecast, frame_time, moment, from + 1)
+  }
+}
+
 // Returns a stretch of the predicted event that the record doesn't cover, if there is one.
-pub fn Record.find_gap(self, forecast: Forecast, frame_time: Duration) -> Gap? {
+pub fn Record.find_gap(self, forecast: Forecast, frame_time: FrameTime) -> Gap? {
   claim (result is none) == @is_unbroken(forecast, frame_time)
 
   Forecast { start, end, .. } = forecast

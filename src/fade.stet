@@ -1,0 +1,77 @@
+// Finds the stretch of a record in which the star was faintest, and weighs it against the noise.
+import math
+import sorted
+import ./record { Frame }
+
+// With fewer frames than this, the noise is measured too poorly to tell a blink from chance.
+pub const min_steady_frames = 20
+
+// No photometry is steadier than this share of the light. It gives a made-up record some noise.
+const min_noise = 0.001
+
+// The star's usual brightness, and the standard deviation of one frame.
+pub data Light { level: F64, noise: F64, frame_count: Int }
+
+// The frames from `start` up to `end`, which may be none, and the light in all the others.
+pub data Fade { start: Int, end: Int, light: Light }
+
+pub fn quantile(values: [F64], fraction: F64) -> F64 {
+  (sorted.quantiles(values, [fraction]) else panic("there are values, and none is NaN"))[0]
+}
+
+pub fn median_brightness(frames: [Frame]) -> F64 {
+  quantile(frames.map(frame => frame.brightness), 0.5)
+}
+
+// Only dips can pass for a blink, so the noise is measured below the level. That also leaves out
+// the flashes of cosmic rays.
+fn measure(frames: [Frame]) -> Light? {
+  if frames.size < min_steady_frames { return none }
+  level = median_brightness(frames)
+  if level <= 0.0 { return none }
+  squares = math.sum_of(frames, frame => min(frame.brightness - level, 0.0).powi(2))
+  noise = max((2.0 * squares / F64(frames.size)).sqrt(), min_noise * level)
+  Light { level, noise, frame_count: frames.size }
+}
+
+// Returns the run of frames that falls farthest below the threshold in total (Kadane's algorithm).
+// That's the likeliest place for a step whose halfway level is the threshold.
+pub fn darkest_run(frames: [Frame], threshold: F64) -> (Int, Int) {
+  var best = (0, 0), best_total = 0.0
+  var start = 0, total = 0.0
+  for i, frame in frames {
+    total += threshold - frame.brightness
+    if total <= 0.0 {
+      start = i + 1
+      total = 0.0
+    } else if total > best_total {
+      best = (start, i + 1)
+      best_total = total
+    }
+  }
+
+  best
+}
+
+fn fade_below(frames: [Frame], threshold: F64) -> Fade? {
+  (start, end) = darkest_run(frames, threshold)
+  Fade { start, end, light: try measure(frames[..start] + frames[end..]) }
+}
+
+// Looks for a loss of more than `share` of the light, from a first guess at its usual level.
+// Returns none if the star isn't seen steadily for long enough to measure it.
+pub fn find(frames: [Frame], level: F64, share: F64) -> Fade? {
+  rough = try fade_below(frames, level * (1.0 - share))
+  fade_below(frames, rough.light.level * (1.0 - share))
+}
+
+// Returns how many standard errors a loss of brightness is, if it lasts for `frame_count` frames.
+pub fn Light.significance(self, loss: F64, frame_count: Int) -> F64 {
+  loss / (@noise * (1.0 / F64(frame_count) + 1.0 / F64(@frame_count)).sqrt())
+}
+
+pub fn Light.significance_of(self, run: [Frame]) -> F64 {
+  if run.is_empty() { return 0.0 }
+  mean = math.sum_of(run, frame => frame.brightness) / F64(run.size)
+  @significance(@level - mean, run.size)
+}

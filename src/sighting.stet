@@ -1,0 +1,137 @@
+// Decides what one observer saw: a blink, a confirmed miss, or nothing that can be relied on.
+import ./event { Forecast }
+import ./fade { Fade, Light, min_steady_frames }
+import ./record { Frame, FrameTime, Gap, Record, frame_is_near }
+
+// These count standard errors. Noise almost never reaches a dip's, even in a long record, and a
+// blink that should reach a miss's will almost surely reach a dip's.
+const dip_significance = 5.0
+const blink_significance = 6.0
+const miss_significance = 8.0
+
+// A miss has to rule out a blink of this part of the predicted duration, or of the predicted depth.
+const brief_divisor = 5
+const shallow_divisor = 5.0
+
+pub data Blink { disappearance: Duration, reappearance: Duration }
+
+// Why a record is neither a chord nor a miss.
+pub type Doubt =
+  | gap(Gap)
+  | unmeasured  // the star isn't seen steadily for long enough
+  | too_slow
+  | too_noisy
+  | dip(Duration)          // too shallow or too brief to be timed
+  | unpredicted(Duration)  // a blink that's wholly outside the predicted event
+  | twice
+  | cut_short  // the star is hidden at one end of the record
+
+pub type Sighting = blink(Blink) | miss | doubt(Doubt)
+
+// The frames near the predicted event. Farther off, the sky or the camera may have been different.
+type Search { frames: List<Frame>, forecast: Forecast, frame_time: FrameTime }
+
+fn Search.new(record: Record, forecast: Forecast, frame_time: FrameTime) -> Search {
+  margin = max(forecast.end - forecast.start, frame_time * 50)
+  frames =
+    record.frames.filter(frame => forecast.start - margin <= frame.time <= forecast.end + margin)
+  Search { frames, forecast, frame_time }
+}
+
+fn Search.is_outside_event(self, frame: Frame) -> Bool {
+  frame.time < @forecast.start or frame.time > @forecast.end
+}
+
+// The first guess at the star's brightness comes from the frames outside the predicted event, or
+// from both ends of a record that's been trimmed too closely for that.
+fn Search.find_fade(self, share: F64) -> Fade? {
+  if @frames.size < min_steady_frames { return none }
+  var steady = @frames.filter(frame => @is_outside_event(frame))
+  if steady.size < min_steady_frames {
+    steady = @frames.first_items(min_steady_frames / 2) + @frames.last_items(min_steady_frames / 2)
+  }
+
+  fade.find(@frames, fade.median_brightness(steady), share)
+}
+
+fn has_fade(frames: [Frame], light: Light, threshold: F64) -> Bool {
+  (start, end) = fade.darkest_run(frames, threshold)
+  end - start >= 2 and light.significance_of(frames[start..end]) >= dip_significance
+}
+
+// Returns none if the star didn't clearly vanish. One dark frame could be a fault of the camera.
+fn Search.judge_blink(self) -> Sighting? {
+  claim result is not some(:miss)
+
+  Fade { start, end, light } = try @find_fade(@forecast.depth / 2.0)
+  dark = @frames[start..end]
+  if dark.size < 2 or light.significance_of(dark) < blink_significance { return none }
+
+  first = dark[0].time
+  last = dark[dark.size - 1].time
+  threshold = light.level * (1.0 - @forecast.depth / 2.0)
+  if last < @forecast.start or first > @forecast.end { return :doubt(:unpredicted(first)) }
+  if start == 0 or end == @frames.size { return :doubt(:cut_short) }
+  if has_fade(@frames[..start], light, threshold) or has_fade(@frames[end..], light, threshold) {
+    return :doubt(:twice)
+  }
+
+  :blink(Blink { disappearance: first - @frame_time / 2, reappearance: last + @frame_time / 2 })
+}
+
+// Returns a reason why the star might have been hidden, though no blink was found.
+fn Search.doubt_miss(self) -> Doubt? {
+  claim if result is none { 10 * @frame_time.micros() <= @forecast.duration.micros() }
+
+  Fade { start, end, light } = @find_fade(@forecast.depth / shallow_divisor) else return :unmeasured
+  if light.significance_of(@frames[start..end]) >= dip_significance {
+    return :dip(@frames[start].time)
+  }
+
+  if @frames.count(frame => @is_outside_event(frame)) < min_steady_frames { return :unmeasured }
+
+  // A blink needn't begin when a frame does, so it's only sure to hide one frame fewer than it
+  // spans.
+  hidden_frames = @forecast.duration / brief_divisor / @frame_time - 1
+  if hidden_frames < 1 { return :too_slow }
+  if light.significance(light.level * @forecast.depth, hidden_frames) >= miss_significance {
+    none
+  } else {
+    :too_noisy
+  }
+}
+
+pub fn judge(record: Record, forecast: Forecast) -> Sighting {
+  // A record with a gap during the predicted event is never a miss.
+  claim if result is :miss {
+    record.frame_time(forecast) is some(pace) and record.is_unbroken(forecast, pace)
+  }
+
+  // The camera was looking: no blink of a fifth of the predicted duration fits between its frames.
+  claim every moment: Duration {
+    if result is :miss and forecast.start <= moment <= forecast.end {
+      any frame in record.frames {
+        10 * (frame.time.micros() - moment.micros()).abs() < forecast.duration.micros()
+      }
+    }
+  }
+
+  frame_time = record.frame_time(forecast)
+    else return :doubt(:gap(Gap { start: forecast.start, end: forecast.end }))
+  search = Search(record, forecast, frame_time)
+  if search.judge_blink() is some(sighting) { return sighting }
+  if record.find_gap(forecast, frame_time) is some(gap) { return :doubt(:gap(gap)) }
+  if search.doubt_miss() is some(doubt) { return :doubt(doubt) }
+
+  prove every moment: Duration {
+    if forecast.start <= moment <= forecast.end {
+      any frame in record.frames {
+        4 * (frame.time.micros() - moment.micros()).abs() <= 3 * frame_time.micros()
+      }
+    }
+  } by {
+    frame_is_near(record, forecast, frame_time, moment, 0)
+  }
+
+  :miss
+}
