@@ -9,10 +9,13 @@ pub const min_steady_frames = 20
 // No photometry is steadier than this share of the light. It gives a made-up record some noise.
 const min_noise = 0.001
 
+// A star that's fainter than this wasn't seen at all. It keeps ratios of brightness finite.
+const min_level = 1e-30
+
 // The star's usual brightness, and the standard deviation of one frame.
 pub data Light { level: F64, noise: F64, frame_count: Int }
 
-// The frames from `start` up to `end`, which may be none, and the light in all the others.
+// The frames from `start` up to `end`, which may be none, and the light in the others.
 pub data Fade { start: Int, end: Int, light: Light }
 
 pub fn quantile(values: [F64], fraction: F64) -> F64 {
@@ -28,7 +31,7 @@ pub fn median_brightness(frames: [Frame]) -> F64 {
 fn measure(frames: [Frame]) -> Light? {
   if frames.size < min_steady_frames { return none }
   level = median_brightness(frames)
-  if level <= 0.0 { return none }
+  if level < min_level { return none }
   squares = math.sum_of(frames, frame => min(frame.brightness - level, 0.0).powi(2))
   noise = max((2.0 * squares / F64(frames.size)).sqrt(), min_noise * level)
   Light { level, noise, frame_count: frames.size }
@@ -55,7 +58,10 @@ pub fn darkest_run(frames: [Frame], threshold: F64) -> (Int, Int) {
 
 fn fade_below(frames: [Frame], threshold: F64) -> Fade? {
   (start, end) = darkest_run(frames, threshold)
-  Fade { start, end, light: try measure(frames[..start] + frames[end..]) }
+
+  // The frames on either side may be partly dark, and that isn't noise.
+  steady = frames[..max(start - 1, 0)] + frames[min(end + 1, frames.size)..]
+  Fade { start, end, light: try measure(steady) }
 }
 
 // Looks for a loss of more than `share` of the light, from a first guess at its usual level.

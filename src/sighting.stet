@@ -1,4 +1,5 @@
 // Decides what one observer saw: a blink, a confirmed miss, or nothing that can be relied on.
+import ./edge { Edge, Step }
 import ./event { Forecast }
 import ./fade { Fade, Light, min_steady_frames }
 import ./record { Frame, FrameTime, Gap, Record, frame_is_near }
@@ -13,7 +14,7 @@ const miss_significance = 8.0
 const brief_divisor = 5
 const shallow_divisor = 5.0
 
-pub data Blink { disappearance: Duration, reappearance: Duration }
+pub data Blink { disappearance: Edge, reappearance: Edge }
 
 // Why a record is neither a chord nor a miss.
 pub type Doubt =
@@ -76,7 +77,21 @@ fn Search.judge_blink(self) -> Sighting? {
     return :doubt(:twice)
   }
 
-  :blink(Blink { disappearance: first - @frame_time / 2, reappearance: last + @frame_time / 2 })
+  // The star may be only partly hidden in the first and last frames, so they can't show the depth.
+  dark_level = if dark.size > 2 {
+    fade.median_brightness(dark[1..dark.size - 1])
+  } else {
+    light.level * (1.0 - @forecast.depth)
+  }
+
+  if dark_level > threshold { return none }
+
+  step = Step { light, dark_level, frame_time: @frame_time }
+  middle = (start + end) / 2
+  :blink(Blink {
+    disappearance: step.time_disappearance(@frames[..middle]),
+    reappearance: step.time_reappearance(@frames[middle..]),
+  })
 }
 
 // Returns a reason why the star might have been hidden, though no blink was found.

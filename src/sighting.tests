@@ -6,10 +6,62 @@ fn sight(camera: Camera, blinks: [(F64, F64)], seed: Int = 1) -> Sighting {
   judge(camera.film(blinks, seed), forecast)
 }
 
+fn blink_in(record: Record) -> Blink {
+  :blink(blink) = judge(record, forecast) else panic("no blink was found")
+  blink
+}
+
+// Returns the error in units of the edge's own uncertainty.
+fn Edge.sigmas_from(self, truth: F64) -> F64 { (@time.float_seconds() - truth).abs() / @sigma }
+
 test "a blink is found, even with no noise or in a closely trimmed record" {
   camera = each(Camera {}, Camera { noise: 0.0 }, Camera { start: -2.5, end: 2.5 })
-  :blink(blink) = sight(camera, [(-1.25, 1.55)]) else panic("no blink was found")
-  expect blink == Blink { disappearance: -1.25s, reappearance: 1.55s }
+  blink = blink_in(camera.film([(-1.25, 1.55)]))
+  expect (blink.disappearance.time + 1.25s).abs() < 10ms
+  expect (blink.reappearance.time - 1.55s).abs() < 10ms
+}
+
+test "a clean blink is timed to a hundredth of a frame, whatever its true depth" {
+  start = -1.0 + F64(each(0..10)) * 0.0113
+  camera = Camera { noise: 0.0, depth: each(0.7, 1.0) }
+  blink = blink_in(camera.film([(start, start + 1.234)]))
+  expect blink.disappearance.time.float_seconds().is_near(start, 0.001)
+  expect blink.reappearance.time.float_seconds().is_near(start + 1.234, 0.001)
+}
+
+test "a blink of two frames is timed by the predicted depth" {
+  blink = blink_in(Camera { noise: 0.0 }.film([(-0.03, 0.14)]))
+  expect (blink.disappearance.time + 30ms).abs() <= 1ms
+  expect (blink.reappearance.time - 140ms).abs() <= 1ms
+}
+
+test "an edge in a gap could be anywhere in it" {
+  blink = blink_in(without(Camera {}.film([(-1.0, 1.0)]), -1.55, -0.35))
+  expect (blink.disappearance.time + 0.95s).abs() < 10ms
+  expect blink.disappearance.sigma.is_near(1.2 / F64.sqrt(12.0), 0.01)
+  expect blink.reappearance.sigma < 0.01
+}
+
+test "a cosmic ray before the blink doesn't disturb its timing" {
+  var record = Camera {}.film([(-1.0, 1.0)])
+  record.frames[50].brightness = 1e30
+  expect blink_in(record).disappearance.sigmas_from(-1.0) < 3.0
+}
+
+test "the true times are within one uncertainty about two times in three" {
+  camera = Camera { noise: each(3.0, 15.0, 40.0) }
+  var errors = List<F64>()
+  for seed in 0..200 {
+    start = -1.5 + F64(seed) * 0.0037
+    blink = blink_in(camera.film([(start, start + 2.345)], seed))
+    errors.push(blink.disappearance.sigmas_from(start))
+    errors.push(blink.reappearance.sigmas_from(start + 2.345))
+  }
+
+  expect 240 <= errors.count(error => error < 1.0) <= 320
+
+  // Noise can mislead by whole frames, which gives the errors longer tails than a normal curve's.
+  expect errors.count(error => error > 3.0) <= 12
 }
 
 expect sight(Camera {}, []) is :miss
