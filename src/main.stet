@@ -4,9 +4,10 @@
 import cli
 import io
 import system
+import ./chord { Observation }
 import ./event { Event, Observer }
 import ./record { Record }
-import ./sighting
+import ./report
 
 // Fits an asteroid's outline to the light records in FOLDER, which FOLDER/event.json lists.
 data Options { folder: cli.File }
@@ -32,19 +33,23 @@ fn read_record(folder: Path, given: Event, observer: Observer) -> Record {
   }
 }
 
+fn observe_all(folder: Path, given: Event) -> List<Observation> {
+  given.observers.map(
+    observer => chord.observe(given, observer, read_record(folder, given, observer))
+  )
+}
+
 fn report_error(exit_code: u8, message: Str) -> u8 {
   io.report(exit_code, "shadow: {system.unquoted_line(message)}")
 }
 
 fn main() -> u8 {
   options = cli.read<Options>("shadow") catch e { return cli.report(e) }
-  given = read_event(options.folder.path()) catch e { return report_error(2, e.message) }
-  for observer in given.observers {
-    light = read_record(options.folder.path(), given, observer) catch e {
-      return report_error(2, e.message)
-    }
-
-    Console.print("{observer.name} {sighting.judge(light, given.forecast(observer))}")
+  folder = options.folder.path()
+  given = read_event(folder) catch e { return report_error(2, e.message) }
+  observations = observe_all(folder, given) catch e { return report_error(2, e.message) }
+  io.write_stdout(report.observer_table(given, observations)) catch e {
+    return report_error(3, "output was lost: {e.unquoted()}")
   }
 
   0
