@@ -1,5 +1,6 @@
 // Made-up observations, whose truth the tests know.
 import random
+import ./chord { Chord, End }
 import ./record { Frame, Record }
 
 pub fn seconds(value: F64) -> Duration {
@@ -36,4 +37,57 @@ pub fn Camera.film(self, blinks: [(F64, F64)], seed: Int = 1) -> Record {
 
 pub fn without(record: Record, from: F64, to: F64) -> Record {
   Record { frames: record.frames.filter(frame => not (from < frame.time.float_seconds() < to)) }
+}
+
+// An ellipse as a textbook gives it: by its center, its whole axes and the long one's angle from x.
+pub data Asteroid {
+  x: F64 = 3.0,
+  y: F64 = -2.0,
+  long: F64 = 50.0,
+  short: F64 = 30.0,
+  angle: F64 = 0.5,
+}
+
+// Solves the ellipse's quadratic equation along a track. Returns none for a miss.
+pub fn Asteroid.chord(self, track: F64, sigma: F64 = 0.1) -> Chord? {
+  (cosine, sine) = (@angle.cos(), @angle.sin())
+  (p, q) = (4.0 / @long.powi(2), 4.0 / @short.powi(2))
+  height = track - @y
+  a = p * cosine * cosine + q * sine * sine
+  b = (p - q) * cosine * sine * height
+  c = (p * sine * sine + q * cosine * cosine) * height * height - 1.0
+  if b * b <= a * c { return none }
+  root = (b * b - a * c).sqrt()
+  Chord {
+    track,
+    front: End { x: @x + (root - b) / a, sigma },
+    back: End { x: @x - (root + b) / a, sigma },
+  }
+}
+
+pub fn Asteroid.chords(self, tracks: [F64], sigma: F64 = 0.1) -> List<Chord> {
+  tracks.map(track => @chord(track, sigma) else panic("the test's tracks cross the asteroid"))
+}
+
+// Each end is mistimed by `sigma`, and is on a bump whose height has the deviation `roughness`.
+pub fn Asteroid.rough_chords(
+  self,
+  tracks: [F64],
+  sigma: F64,
+  roughness: F64,
+  seed: Int,
+) -> List<Chord> {
+  var rng = random.new(seed)
+  var chords = @chords(tracks, sigma)
+  for edit line in chords {
+    line.front.x = @swollen(roughness * rng.normal(), line).front.x + sigma * rng.normal()
+    line.back.x = @swollen(roughness * rng.normal(), line).back.x + sigma * rng.normal()
+  }
+
+  chords
+}
+
+fn Asteroid.swollen(self, height: F64, line: Chord) -> Chord {
+  larger = Asteroid { ..self, long: @long + 2.0 * height, short: @short + 2.0 * height }
+  larger.chord(line.track) else line
 }

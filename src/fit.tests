@@ -1,0 +1,61 @@
+import ./helpers { Asteroid }
+
+test "exact chords give back the ellipse, at any angle and any scale" {
+  scale = each(0.002, 1.0, 40.0)
+  angle = each(-1.2, -0.4, 0.0, 0.7, 1.5)
+  truth = Asteroid { x: 9e5, y: -9e5, long: 50.0 * scale, short: 30.0 * scale, angle }
+  tracks = [-11.0, 2.0, 9.0].map(offset => truth.y + offset * scale)
+  fitted = best(:ellipse, truth.chords(tracks, 0.1 * scale), Room {})
+  axes = fitted.outline.axes()
+  expect (axes.long - truth.long).abs() < 0.01 * scale
+  expect (axes.short - truth.short).abs() < 0.01 * scale
+  expect (axes.angle - angle).abs() < 0.001
+  expect (fitted.outline.center_x - truth.x).abs() < 0.01 * scale
+  expect (fitted.outline.center_y() - truth.y).abs() < 0.01 * scale
+  expect fitted.roughness == 0.0 and fitted.is_bounded
+}
+
+test "two chords give back a circle, even from one side of it" {
+  truth = Asteroid { long: 40.0, short: 40.0 }
+  fitted = best(:circle, truth.chords([each(-15.0, 8.0), 17.9]), Room {})
+  expect fitted.outline.mean_radius().is_near(20.0, 0.01)
+  expect fitted.outline.center_y().is_near(-2.0, 0.01)
+}
+
+test "a miss holds the outline back, and one that's clear of it changes nothing" {
+  chords = Asteroid { long: 40.0, short: 40.0 }.chords([-10.0, 0.0, 10.0])
+  shape = each(Shape.all)
+  expect best(shape, chords, Room { ceiling: 16.0 }).outline.top == 16.0
+  expect best(shape, chords, Room { floor: -19.0 }).outline.bottom == -19.0
+  expect best(shape, chords, Room { floor: -23.0, ceiling: 19.0 }).outline.top.is_near(18.0, 0.01)
+}
+
+test "a badly timed end counts for less" {
+  var chords = Asteroid {}.chords([-14.0, -5.0, 3.0, 11.0])
+  chords[1].front.x += 8.0
+  chords[1].front.sigma = 10.0
+  expect best(:ellipse, chords, Room {}).outline.axes().long.is_near(50.0, 0.02)
+}
+
+test "the roughness is the height of the bumps" {
+  tracks = List.filled_by(60, i => F64(i) * 0.5 - 17.0)
+  fitted = best(:ellipse, Asteroid {}.rough_chords(tracks, 0.3, 0.8, each(0..3)), Room {})
+  expect 0.65 < fitted.roughness < 0.95
+}
+
+test "chords that don't shorten toward either side have no bound" {
+  line = Asteroid {}.chords([0.0])[0]
+  chords = [-5.0, 0.0, 5.0].map(track => Chord { ..line, track })
+  expect not best(:ellipse, chords, Room {}).is_bounded
+}
+
+test "no top and bottom on a grid fit better than the search's" (seed: u32) {
+  chords = Asteroid {}.rough_chords([-15.0, -6.0, 1.0, 9.0], 0.3, 1.5, seed)
+  Fit { problem, outline, .. } = best(each(Shape.all), chords, Room { floor: -24.0 })
+  least = problem.misfit(outline.top, outline.bottom)
+  for up in 1..=15 {
+    for down in 1..=9 {
+      expect problem.misfit(9.0 + F64(up), -15.0 - F64(down)) > least - 0.001
+    }
+  }
+}
