@@ -14,4 +14,4 @@
 3. An outline that crosses a confirmed miss is never presented as an acceptable fit.
 4. Fewer than three chords never give an ellipse: only a circle or a minimum size.
 5. Noise is never reported as a chord, and a clear blink is never reported as a miss.
-6. The uncertainties are honest: the truth is within one of them about two times in three.
+6. The uncertainties are honest: the truth is within one of them two times in three, or more.

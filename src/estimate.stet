@@ -1,0 +1,58 @@
+// The uncertainty of a fit, which is found by fitting made-up repeats of the observations.
+//
+// A formula would assume that the errors are small and the fit is free. With three chords, or a
+// miss against the outline, neither is so.
+import math { pi }
+import random
+import ./fade { quantile }
+import ./fit { Fit }
+import ./outline { Outline }
+
+const repeat_count = 200
+
+// The truth is within `sigma` of `value` two times in three, or a little more often.
+pub data Measure { value: F64, sigma: F64 }
+
+pub data Estimate { fit: Fit, repeats: List<Outline> }
+
+// A few chords say little about the roughness, so each repeat draws one that the residuals allow.
+fn repeat(fitted: Fit, edit rng: random.Rng) -> Outline {
+  var chi_square = 0.0
+  for _ in 0..fitted.problem.degrees_of_freedom() { chi_square += rng.normal().powi(2) }
+  roughness = fitted.problem.roughness_for(fitted.outline, chi_square)
+
+  var problem = copy fitted.problem
+  for edit point in problem.points {
+    error = point.variance(fitted.outline, roughness).sqrt() * rng.normal()
+    point.x = fitted.outline.x_at(point.track, point.side) + error
+  }
+
+  problem.solve()
+}
+
+// The seed is fixed, so the same records always give the same report.
+pub fn Estimate.new(take fitted: Fit) -> Estimate {
+  var rng = random.new(1)
+  var repeats = List<Outline>()
+  for _ in 0..repeat_count { repeats.push(repeat(fitted, edit rng)) }
+  Estimate { fit: fitted, repeats }
+}
+
+// Returns the wider side of the middle 68% of the errors, since a miss can cut the other one short.
+fn spread(errors: [F64]) -> F64 { max(quantile(errors, 0.84), -quantile(errors, 0.16)) }
+
+pub fn Estimate.measure(self, quantity: fn(Outline) -> F64) -> Measure {
+  value = quantity(@fit.outline)
+  Measure { value, sigma: spread(@repeats.map(outline => quantity(outline) - value)) }
+}
+
+// Returns the long axis's angle from x, in radians. Half a turn brings an axis back to itself.
+pub fn Estimate.angle(self) -> Measure {
+  value = @fit.outline.axes().angle
+  errors = @repeats.map(outline => {
+    turn = outline.axes().angle - value
+    turn - pi * (turn / pi).round()
+  })
+
+  Measure { value, sigma: spread(errors) }
+}

@@ -1,0 +1,44 @@
+import ./fit { Room }
+import ./helpers { Asteroid }
+
+fn Measure.covers(self, truth: F64) -> Bool { (@value - truth).abs() <= @sigma }
+
+test "an axis that lies across the path has a small uncertainty, though its angle wraps" {
+  chords = Asteroid { angle: pi / 2.0 }.chords([-20.0, -5.0, 4.0, 15.0])
+  expect Estimate(fit.best(:ellipse, chords, Room {})).angle().sigma < 0.02
+}
+
+test "a miss that holds the outline doesn't make its size look certain" {
+  chords = Asteroid { long: 40.0, short: 40.0 }.chords([-8.0, 4.0], 1.0)
+  held = Estimate(fit.best(:circle, chords, Room { floor: -21.9, ceiling: 17.9 }))
+  expect held.fit.outline.top == 17.9
+  expect held.measure(outline => 2.0 * outline.mean_radius()).sigma > 0.5
+}
+
+// Returns how often, out of 100 nights, each of the two axes and the angle is within its
+// uncertainty.
+fn coverage(tracks: [F64], roughness: F64, room: Room) -> List<Int> {
+  truth = Asteroid {}
+  var counts: List<Int> = [0, 0, 0]
+  for seed in 100..200 {
+    estimate = Estimate(fit.best(:ellipse, truth.rough_chords(tracks, 0.3, roughness, seed), room))
+    if estimate.measure(outline => outline.axes().long).covers(truth.long) { counts[0] += 1 }
+    if estimate.measure(outline => outline.axes().short).covers(truth.short) { counts[1] += 1 }
+    if estimate.angle().covers(truth.angle) { counts[2] += 1 }
+  }
+
+  counts
+}
+
+test "the uncertainties of three chords are neither too small nor too large" {
+  set_time_limit(120s)
+  for count in coverage([-14.0, 0.0, 10.0], 1.0, Room {}) { expect 60 <= count <= 85 }
+}
+
+test "the uncertainties of six chords between close misses are neither too small nor too large" {
+  set_time_limit(120s)
+  tracks = [-16.0, -10.0, -4.0, 2.0, 8.0, 12.0]
+  for count in coverage(tracks, each(0.0, 1.0), Room { floor: -20.5, ceiling: 16.5 }) {
+    expect 60 <= count <= 85
+  }
+}
