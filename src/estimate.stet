@@ -32,6 +32,8 @@ fn repeat(fitted: Fit, edit rng: random.Rng) -> Outline {
 
 // The seed is fixed, so the same records always give the same report.
 pub fn Estimate.new(take fitted: Fit) -> Estimate {
+  claim identical(result.fit, fitted)
+
   var rng = random.new(1)
   var repeats = List<Outline>()
   for _ in 0..repeat_count { repeats.push(repeat(fitted, edit rng)) }

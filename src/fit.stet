@@ -23,6 +23,10 @@ pub table Shape | parameter_count: Int {
 // The tracks of the nearest misses on either side of the chords, or infinity where there's none.
 pub data Room { floor: F64 = -F64.infinity(), ceiling: F64 = F64.infinity() }
 
+pub spec fn Room.holds(self, outline: Outline) -> Bool {
+  not (outline.bottom < @floor or outline.top > @ceiling)
+}
+
 // One end of a chord. `weight` allows for its timing, and for the bumps on a real asteroid.
 pub data Point { track: F64, side: Side, x: F64, timing_sigma: F64, weight: F64 }
 
@@ -62,6 +66,8 @@ fn place_at(near: F64, far: F64, step: F64) -> F64 { near + (far - near) * step 
 
 // Returns the best outline that has this top and bottom.
 fn Problem.outline_between(self, top: F64, bottom: F64) -> Outline {
+  claim identical(result.top, top) and identical(result.bottom, bottom)
+
   circle = Outline { top, bottom, center_x: 0.0, half_width: (top - bottom) / 2.0, lean: 0.0 }
 
   // These are weighted sums for x = center_x + half_width c + lean s. Measuring x from one of the
@@ -113,8 +119,12 @@ fn Problem.best_bottom(self, top: F64) -> F64 {
 
 // Returns the best outline for the points' present weights.
 pub fn Problem.solve(self) -> Outline {
+  claim @limits.holds(result)
+
   top = minimize(@highest, @limits.ceiling, tried => @misfit(tried, @best_bottom(tried)))
-  @outline_between(top, @best_bottom(top))
+
+  // Not even rounding may take the outline past a miss.
+  @outline_between(min(top, @limits.ceiling), max(@best_bottom(top), @limits.floor))
 }
 
 // Returns the variance of the point's x, on an outline whose bumps have this standard deviation.
@@ -144,6 +154,7 @@ pub fn Problem.roughness_for(self, outline: Outline, chi_square: F64) -> F64 {
 // The chords have to lie inside the room, on two tracks for a circle and three for an ellipse.
 pub fn best(shape: Shape, chords: [Chord], room: Room) -> Fit {
   require 2 * chords.size > shape.parameter_count
+  claim room.holds(result.outline)
 
   var lowest = F64.infinity(), highest = -F64.infinity(), longest = 0.0
   var points = List<Point>()

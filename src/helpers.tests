@@ -1,7 +1,9 @@
 // Made-up observations, whose truth the tests know.
 import random
-import ./chord { Chord, End }
+import ./chord { Chord, End, Observation }
+import ./edge { Edge }
 import ./record { Frame, Record }
+import ./sighting { Blink }
 
 pub fn seconds(value: F64) -> Duration {
   Duration.from_float_seconds(value) else panic("the test's times are small")
@@ -90,4 +92,15 @@ pub fn Asteroid.rough_chords(
 fn Asteroid.swollen(self, height: F64, line: Chord) -> Chord {
   larger = Asteroid { ..self, long: @long + 2.0 * height, short: @short + 2.0 * height }
   larger.chord(line.track) else line
+}
+
+// Only the report's table reads a blink's times, so these are placeholders.
+pub fn saw_chord(line: Chord, name: Str = "Ash") -> Observation {
+  edge = Edge { time: 0s, sigma: 0.01 }
+  blink = Blink { disappearance: edge, reappearance: edge }
+  Observation { name, track: line.track, finding: :chord(line, blink) }
+}
+
+pub fn saw_miss(track: F64, name: Str = "Birch") -> Observation {
+  Observation { name, track, finding: :miss }
 }

@@ -1,0 +1,133 @@
+// Decides what the observations justify: an ellipse, a circle, a minimum size or nothing.
+import ./chord { Chord, Observation }
+import ./estimate { Estimate }
+import ./fit { Room, Shape }
+import ./outline { Outline }
+
+// Tracks that are closer than this share of the longest chord say no more about shape than one
+// does.
+const min_spacing = 0.02
+
+// An outline is refused if the chords' ends scatter about it by more than this share of its radius.
+pub const max_roughness = 0.15
+
+// An outline is refused if its long axis is uncertain by more than this share of its length.
+const max_uncertainty = 0.5
+
+// Why there's no ellipse, or no outline at all.
+pub type Obstacle = too_few_tracks | miss_among_chords(Text) | too_rough | undetermined
+
+pub type Conclusion =
+  | no_chord
+  | minimum(Chord, Obstacle)
+  | circle(Estimate, Obstacle)
+  | ellipse(Estimate)
+
+pub fn Conclusion.outline(self) -> Outline? {
+  match self {
+    :no_chord | :minimum(_, _) => none
+    :circle(estimate, _) | :ellipse(estimate) => estimate.fit.outline
+  }
+}
+
+fn chords_in(observations: [Observation]) -> List<Chord> {
+  claim result.size == observations.count(seen => seen.finding is :chord(_, _))
+
+  var chords = List<Chord>()
+  for seen in observations {
+    if seen.finding is :chord(line, _) { chords.push(line) }
+  }
+
+  chords
+}
+
+fn count_distinct(tracks: [F64], spacing: F64) -> Int {
+  claim result <= tracks.size
+
+  var count = 0, last = -F64.infinity()
+  for track in tracks.sorted_by(each_one => each_one) {
+    if track - last >= spacing {
+      count += 1
+      last = track
+    }
+  }
+
+  count
+}
+
+spec fn has_no_miss(room: Room, observations: [Observation]) -> Bool {
+  every seen in observations {
+    if seen.finding is :miss { seen.track <= room.floor or seen.track >= room.ceiling }
+  }
+}
+
+// Finds the nearest miss on each side. An ellipse can't reach past a miss that's among the chords.
+fn room_around(lowest: F64, highest: F64, observations: [Observation]) -> Room {
+  claim if succeeds { has_no_miss(result, observations) }
+
+  var room = Room {}
+  for at, seen in observations {
+    invariant has_no_miss(room, observations[..at])
+    invariant not room.floor.is_nan() and not room.ceiling.is_nan()
+
+    if seen.finding is not :miss { continue }
+    if seen.track > highest {
+      room.ceiling = min(room.ceiling, seen.track)
+    } else if seen.track < lowest {
+      room.floor = max(room.floor, seen.track)
+    } else {
+      fail Obstacle.miss_among_chords(seen.name)
+    }
+  }
+
+  room
+}
+
+fn acceptable_fit(shape: Shape, chords: [Chord], room: Room) -> Estimate {
+  claim if succeeds { room.holds(result.fit.outline) }
+
+  fitted = fit.best(shape, chords, room)
+  if not (fitted.is_bounded and fitted.outline.half_width > 0.0) { fail Obstacle.undetermined }
+  if fitted.roughness > max_roughness * fitted.outline.mean_radius() { fail Obstacle.too_rough }
+
+  estimate = Estimate(fitted)
+  long = estimate.measure(outline => outline.axes().long)
+  if long.sigma > max_uncertainty * long.value { fail Obstacle.undetermined }
+  estimate
+}
+
+fn fit_outline(chords: [Chord], longest: Chord, observations: [Observation]) -> Conclusion {
+  tracks = chords.map(line => line.track)
+  (some(lowest), some(highest)) = (tracks.min(), tracks.max()) else panic("there's a chord")
+  room = room_around(lowest, highest, observations)
+
+  track_count = count_distinct(tracks, min_spacing * longest.length())
+  if track_count < 2 { fail Obstacle.too_few_tracks }
+  if track_count < 3 {
+    return :circle(acceptable_fit(:circle, chords, room), :too_few_tracks)
+  }
+
+  Conclusion.ellipse(acceptable_fit(:ellipse, chords, room)) catch :undetermined {
+    Conclusion.circle(acceptable_fit(:circle, chords, room), :undetermined)
+  }
+}
+
+pub fn conclude(observations: [Observation]) -> Conclusion {
+  // An outline that crosses a confirmed miss is never presented.
+  claim if result.outline() is some(outline) {
+    every seen in observations {
+      if seen.finding is :miss { not (outline.bottom < seen.track < outline.top) }
+    }
+  }
+
+  // Fewer than three chords give only a circle or a minimum size, and one gives no outline.
+  spec chord_count = observations.count(seen => seen.finding is :chord(_, _))
+  claim if result is :ellipse(_) { chord_count >= 3 }
+  claim if result is :circle(_, _) { chord_count >= 2 }
+  claim (result is :no_chord) == (chord_count == 0)
+
+  // A chord that's long only by a doubtful timing isn't the best evidence of size.
+  chords = chords_in(observations)
+  longest = chords.max_by(line => line.length() - 2.0 * line.length_sigma()) else return :no_chord
+  fit_outline(chords, longest, observations) catch obstacle { :minimum(longest, obstacle) }
+}

@@ -1,0 +1,82 @@
+import math { tau }
+import random
+import ./chord { End }
+import ./helpers { Asteroid, saw_chord, saw_miss }
+
+const round = Asteroid { long: 40.0, short: 40.0 }
+
+fn night(chords: [Chord], misses: [F64] = []) -> Conclusion {
+  conclude(chords.map(line => saw_chord(line)) + misses.map(track => saw_miss(track)))
+}
+
+fn level_chord(track: F64, back: F64, front: F64) -> Chord {
+  Chord { track, front: End { x: front, sigma: 0.1 }, back: End { x: back, sigma: 0.1 } }
+}
+
+expect night([], [1.0, 2.0]) is :no_chord
+expect night(round.chords([0.0]), [-30.0, 30.0]) is :minimum(_, :too_few_tracks)
+expect night(round.chords([0.0, 0.0, 0.5])) is :minimum(_, :too_few_tracks)
+expect night(round.chords([-10.0, 10.0])) is :circle(_, :too_few_tracks)
+expect night(round.chords([-10.0, 10.0, 10.1])) is :circle(_, :too_few_tracks)
+expect night(round.chords([-10.0, 0.0, 10.0]), [-30.0, 30.0]) is :ellipse(_)
+
+test "a miss between two chords, or on one, rules out every outline" {
+  chords = round.chords([-10.0, 0.0, 10.0])
+  expect night(chords, [each(-10.0, 0.0, 5.0, 10.0)])
+    == :minimum(chords[1], :miss_among_chords("Birch"))
+}
+
+test "an observer who can't confirm a miss doesn't limit the outline" {
+  unsure = Observation { name: "Cedar", track: each(5.0, 12.0), finding: :doubt(:too_noisy) }
+  observations = round.chords([-10.0, 0.0, 10.0]).map(line => saw_chord(line)) + [unsure]
+  outline = conclude(observations).outline() else panic("no outline")
+  expect outline.top.is_near(18.0, 0.01)
+}
+
+test "a miss that the chords can't be squeezed inside gives no outline" {
+  expect night(round.chords([-6.0, 2.0]), [-6.5, 2.5]) is :minimum(_, :too_rough)
+}
+
+test "chords that no ellipse comes near give no outline" {
+  chords = [
+    level_chord(-10.0, -15.0, 15.0),
+    level_chord(0.0, 5.0, 45.0),
+    level_chord(10.0, -15.0, 15.0),
+  ]
+  expect night(chords) == :minimum(chords[1], :too_rough)
+}
+
+test "chords that are too close together to fix an ellipse give a circle" {
+  chords = [
+    level_chord(-2.0, -20.0, 20.0),
+    level_chord(0.0, -19.9, 19.9),
+    level_chord(2.0, -20.0, 20.0),
+  ]
+  expect night(chords) is :circle(_, :undetermined)
+}
+
+test "the minimum size isn't taken from a doubtful chord" {
+  doubtful = Chord { ..level_chord(0.0, -20.0, 20.0), front: End { x: 25.0, sigma: 6.0 } }
+  sure = level_chord(0.1, -20.0, 20.0)
+  expect night([doubtful, sure]) == :minimum(sure, :too_few_tracks)
+}
+
+// This walks around the ellipse that the report describes, by its center, its axes and its angle.
+test "the outline stays on the chords' side of every miss, however wild they are" (seed: u32) {
+  set_time_limit(120s)
+  var rng = random.new(seed)
+  tracks = List.filled_by(2 + rng.below(3), _ => 26.0 * rng.float() - 15.0)
+  truth = Asteroid { angle: tau * rng.float() }
+  chords = truth.rough_chords(tracks, 0.01 + rng.float(), 3.0 * rng.float(), seed)
+  misses = List.filled_by(3, _ => 60.0 * rng.float() - 30.0)
+  outline = night(chords, misses).outline() else return
+
+  axes = outline.axes()
+  for step in 0..360 {
+    turn = tau * F64(step) / 360.0
+    y = outline.center_y()
+      + axes.long / 2.0 * turn.cos() * axes.angle.sin()
+      + axes.short / 2.0 * turn.sin() * axes.angle.cos()
+    for miss in misses { expect (y - miss) * (tracks[0] - miss) > -1e-6 }
+  }
+}
