@@ -80,6 +80,14 @@ pub fn Velocity.across(self, east: F64, north: F64) -> F64 {
   (north * @east - east * @north) / @speed()
 }
 
+// Turns a place in the shadow's axes back into (east, north).
+pub fn Velocity.to_plane(self, along: F64, across: F64) -> (F64, F64) {
+  ((along * @east - across * @north) / @speed(), (along * @north + across * @east) / @speed())
+}
+
+// Returns the direction of motion, in degrees east of north.
+pub fn Velocity.heading(self) -> F64 { F64.atan2(@east, @north).to_degrees() }
+
 // Returns how far to the left of the origin an observer's line through the shadow runs, in km.
 pub fn Event.track(self, observer: Observer) -> F64 {
   @velocity.across(observer.east_km, observer.north_km)

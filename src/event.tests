@@ -47,3 +47,9 @@ test "the slowest shadow and the farthest observer still have a forecast" {
   forecast = event.forecast(event.observers[0])
   expect forecast.start < forecast.end
 }
+
+test "the shadow's axes turn back into east and north" {
+  velocity = Velocity { east: each(3.0, -3.0), north: each(4.0, -4.0) }
+  (east, north) = velocity.to_plane(velocity.along(7.0, -2.0), velocity.across(7.0, -2.0))
+  expect east.is_near(7.0, 1e-9) and north.is_near(-2.0, 1e-9)
+}

@@ -5,6 +5,7 @@ import cli
 import io
 import system
 import ./chord { Observation }
+import ./conclusion
 import ./event { Event, Observer }
 import ./record { Record }
 import ./report
@@ -48,9 +49,10 @@ fn main() -> u8 {
   folder = options.folder.path()
   given = read_event(folder) catch e { return report_error(2, e.message) }
   observations = observe_all(folder, given) catch e { return report_error(2, e.message) }
-  io.write_stdout(report.observer_table(given, observations)) catch e {
+  result = conclusion.conclude(observations)
+  io.write_stdout(report.write(given, observations, result)) catch e {
     return report_error(3, "output was lost: {e.unquoted()}")
   }
 
-  0
+  if result.outline() is none { 1 } else { 0 }
 }

@@ -1,6 +1,6 @@
 // These tests run the real main on a simulated machine.
 import server/scenarios { CommandResult, run_command, write_file }
-import ./helpers { Camera, without }
+import ./helpers { Asteroid, Camera, without }
 
 test "an event that can't be read exits with 2" with scenarios {
   scenarios.run(main, autostart: false, files: [("bad/event.json", "[]")], () => {
@@ -87,5 +87,85 @@ test "each observer's result is listed, from the left of the path to its right" 
       Dogwood        -2.00  not used: a dip at 1.000, too brief or shallow to time
       Ash           -12.50  miss
       """)
+  })
+}
+
+// The asteroid is 50 by 30 km. At time 0 it's 3 km east and 2 km south of the origin, and its long
+// axis is 61.4 degrees east of north.
+fn watched(name: Str, north_km: F64) -> Station {
+  line = Asteroid {}.chord(north_km) else return saw(name, north_km, [])
+  saw(name, north_km, [(-line.front.x / 10.0, -line.back.x / 10.0)])
+}
+
+// Returns the exit code, and the paragraph that follows the table of observers.
+fn summary_of(stations: [Station]) -> (Int, Text) {
+  ran = run_night(stations)
+  summary = ran.stdout.split_text("\n\n").get(1) else panic("there's no summary")
+  (ran.exit_code, summary.trim_end())
+}
+
+test "three chords give an ellipse" with scenarios {
+  scenarios.run(main, autostart: false, () => {
+    stations = [watched("Ash", -14.0), watched("Birch", 0.0), watched("Dogwood", 11.0)]
+    expected = """
+      From 3 chords and 1 miss: an ellipse.
+      Long axis       50.104 ± 0.090 km
+      Short axis      29.965 ± 0.077 km
+      Mean diameter   38.748 ± 0.056 km
+      Position angle  61.38 ± 0.34 degrees east of north
+      Center          2.978 ± 0.045 km east and -1.988 ± 0.047 km north, at 0.000
+      Roughness       none beyond the timing's uncertainty
+      """
+    expect summary_of(stations + [watched("Fir", 25.0)]) == (0, expected)
+  })
+}
+
+test "two chords give a circle, which a miss can hold back" with scenarios {
+  scenarios.run(main, autostart: false, () => {
+    stations = [saw("Ash", -8.0, [(-1.8, 1.8)]), saw("Birch", 8.0, [(-1.8, 1.8)])]
+    expected = """
+      From 2 chords and 1 miss: a circle.
+      There's no ellipse, because too few chords lie on separate tracks.
+      Diameter   39.3 ± 1.2 km, if the asteroid is round
+      Center     -0.08 ± 0.69 km east and -0.6 ± 1.4 km north, at 0.000
+      Roughness  0.61 km
+      The outline rests against Cedar's miss, which the chords alone would cross.
+      """
+    expect summary_of(stations + [saw("Cedar", 19.0, [])]) == (0, expected)
+  })
+}
+
+test "one chord gives a minimum size, and exits with 1" with scenarios {
+  scenarios.run(main, autostart: false, () => {
+    expected = """
+      From 1 chord and 0 misses: only a minimum size.
+      There's no acceptable outline, because too few chords lie on separate tracks.
+      Minimum size  41.868 ± 0.073 km
+      """
+    expect summary_of([watched("Ash", 0.0)]) == (1, expected)
+  })
+}
+
+test "a miss between the chords refuses the outline, unless its record has a gap" with scenarios {
+  scenarios.run(main, autostart: false, () => {
+    stations = [watched("Ash", -14.0), watched("Birch", 0.0), watched("Dogwood", 11.0)]
+    miss = saw("Cedar", 5.0, [])
+    expected = """
+      From 3 chords and 1 miss: only a minimum size.
+      There's no acceptable outline, because Cedar's miss lies among the chords.
+      Minimum size  41.902 ± 0.071 km
+      """
+    expect summary_of(stations + [miss]) == (1, expected)
+
+    broken = Station { ..miss, record: without(miss.record, 2.85, 2.95) }
+    (exit_code, summary) = summary_of(stations + [broken])
+    expect exit_code == 0 and summary.starts_with("From 3 chords and 0 misses: an ellipse.")
+  })
+}
+
+test "a night of misses gives no size" with scenarios {
+  scenarios.run(main, autostart: false, () => {
+    stations = [watched("Ash", 30.0), watched("Birch", -30.0)]
+    expect summary_of(stations) == (1, "From 0 chords and 2 misses: no size.")
   })
 }

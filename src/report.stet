@@ -1,9 +1,13 @@
 // The words and numbers that the command prints.
+import printf
 import unicode
 import ./chord { Finding, Observation }
+import ./conclusion { Conclusion, Obstacle }
 import ./edge { Edge }
 import ./epoch { Epoch }
+import ./estimate { Estimate, Measure }
 import ./event { Event }
+import ./outline { Outline }
 import ./sighting { Doubt }
 
 // Returns the number of decimal places that shows `scale` to this many digits.
@@ -48,7 +52,7 @@ fn describe_finding(finding: Finding, epoch: Epoch) -> Text {
 }
 
 // Lists the observers from the left of the shadow's path to its right.
-pub fn observer_table(given: Event, observations: [Observation]) -> Text {
+fn observer_table(given: Event, observations: [Observation]) -> Text {
   places = places_for(given.velocity.speed() * given.prediction.duration_s, 4)
   var rows: List<List<Text>> = [["Observer", "Track (km)", "Saw"]]
   for seen in observations.sorted_by(each_one => -each_one.track) {
@@ -56,4 +60,94 @@ pub fn observer_table(given: Event, observations: [Observation]) -> Text {
   }
 
   unicode.format_table(rows, [:left, :right])
+}
+
+fn kilometers(measure: Measure) -> Text { "{plus_or_minus(measure.value, measure.sigma)} km" }
+
+// Returns `degrees` less a whole number of turns, so that it's from 0 to `turn`.
+fn within_turn(degrees: F64, turn: F64) -> F64 { degrees - turn * (degrees / turn).floor() }
+
+fn center_of(outline: Outline, given: Event) -> (F64, F64) {
+  given.velocity.to_plane(outline.center_x, outline.center_y())
+}
+
+fn size_table(given: Event, estimate: Estimate) -> Text {
+  diameter = kilometers(estimate.measure(outline => 2.0 * outline.mean_radius()))
+  var rows = List<List<Text>>()
+  match estimate.fit.problem.shape {
+    :circle => rows.push(["Diameter", "{diameter}, if the asteroid is round"])
+    :ellipse => {
+      angle = estimate.angle()
+      bearing = within_turn(given.velocity.heading() - angle.value.to_degrees(), 180.0)
+      rows.push(["Long axis", kilometers(estimate.measure(outline => outline.axes().long))])
+      rows.push(["Short axis", kilometers(estimate.measure(outline => outline.axes().short))])
+      rows.push(["Mean diameter", diameter])
+      rows.push([
+        "Position angle",
+        "{plus_or_minus(bearing, angle.sigma.to_degrees())} degrees east of north",
+      ])
+    }
+  }
+
+  east = kilometers(estimate.measure(outline => center_of(outline, given).0))
+  north = kilometers(estimate.measure(outline => center_of(outline, given).1))
+  rows.push(["Center", "{east} east and {north} north, at {given.epoch.write(0s)}"])
+
+  roughness = estimate.fit.roughness
+  rows.push([
+    "Roughness",
+    if roughness > 0.0 {
+      "{roughness.to_fixed(places_for(roughness, 2))} km"
+    } else {
+      "none beyond the timing's uncertainty"
+    },
+  ])
+  unicode.format_table(rows, [])
+}
+
+fn limiting_misses(outline: Outline, observations: [Observation]) -> Text {
+  var text = ""
+  for seen in observations {
+    if seen.finding is :miss and (seen.track == outline.top or seen.track == outline.bottom) {
+      name = printf.replace_control_chars(seen.name)
+      text.add("The outline rests against {name}'s miss, which the chords alone would cross.\n")
+    }
+  }
+
+  text
+}
+
+fn explain(obstacle: Obstacle) -> Text {
+  match obstacle {
+    :too_few_tracks => "too few chords lie on separate tracks"
+    :miss_among_chords(name) => "{printf.replace_control_chars(name)}'s miss lies among the chords"
+    :too_rough => "the chords' ends are too far from the best one that crosses no miss"
+    :undetermined => "the chords leave its size too uncertain"
+  }
+}
+
+fn describe_conclusion(given: Event, observations: [Observation], result: Conclusion) -> Text {
+  chords = observations.count(seen => seen.finding is :chord(_, _)).with_noun("chord", "chords")
+  misses = observations.count(seen => seen.finding is :miss).with_noun("miss", "misses")
+  evidence = "From {chords} and {misses}"
+  summary = match result {
+    :no_chord => "{evidence}: no size.\n"
+    :minimum(line, obstacle) => "{evidence}: only a minimum size.\n"
+      + "There's no acceptable outline, because {explain(obstacle)}.\n"
+      + "Minimum size  {plus_or_minus(line.length(), line.length_sigma())} km\n"
+    :circle(estimate, obstacle) => "{evidence}: a circle.\n"
+      + "There's no ellipse, because {explain(obstacle)}.\n"
+      + size_table(given, estimate)
+    :ellipse(estimate) => "{evidence}: an ellipse.\n" + size_table(given, estimate)
+  }
+
+  if result.outline() is some(outline) {
+    summary + limiting_misses(outline, observations)
+  } else {
+    summary
+  }
+}
+
+pub fn write(given: Event, observations: [Observation], result: Conclusion) -> Text {
+  "{observer_table(given, observations)}\n{describe_conclusion(given, observations, result)}"
 }
