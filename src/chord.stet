@@ -43,3 +43,14 @@ pub fn observe(given: Event, observer: Observer, record: Record) -> Observation 
 
   Observation { name: observer.name, track, finding }
 }
+
+pub fn chords_in(observations: [Observation]) -> List<Chord> {
+  claim result.size == observations.count(seen => seen.finding is :chord(_, _))
+
+  var chords = List<Chord>()
+  for seen in observations {
+    if seen.finding is :chord(line, _) { chords.push(line) }
+  }
+
+  chords
+}

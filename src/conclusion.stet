@@ -1,5 +1,5 @@
 // Decides what the observations justify: an ellipse, a circle, a minimum size or nothing.
-import ./chord { Chord, Observation }
+import ./chord { Chord, Observation, chords_in }
 import ./estimate { Estimate }
 import ./fit { Room, Shape }
 import ./outline { Outline }
@@ -28,17 +28,6 @@ pub fn Conclusion.outline(self) -> Outline? {
     :no_chord | :minimum(_, _) => none
     :circle(estimate, _) | :ellipse(estimate) => estimate.fit.outline
   }
-}
-
-fn chords_in(observations: [Observation]) -> List<Chord> {
-  claim result.size == observations.count(seen => seen.finding is :chord(_, _))
-
-  var chords = List<Chord>()
-  for seen in observations {
-    if seen.finding is :chord(line, _) { chords.push(line) }
-  }
-
-  chords
 }
 
 fn count_distinct(tracks: [F64], spacing: F64) -> Int {

@@ -60,3 +60,15 @@ pub fn Outline.axes(self) -> Axes {
     angle: F64.atan2(2.0 * xy, xx - yy) / 2.0,
   }
 }
+
+// Returns the same ellipse with x and y exchanged.
+pub fn Outline.transposed(self) -> Outline {
+  half_extent = @half_width.hypot(@lean)
+  Outline {
+    top: @center_x + half_extent,
+    bottom: @center_x - half_extent,
+    center_x: @center_y(),
+    half_width: @half_width * @half_height() / half_extent,
+    lean: @lean * @half_height() / half_extent,
+  }
+}

@@ -3,6 +3,7 @@ import printf
 import unicode
 import ./chord { Finding, Observation }
 import ./conclusion { Conclusion, Obstacle }
+import ./drawing { Drawing }
 import ./edge { Edge }
 import ./epoch { Epoch }
 import ./estimate { Estimate, Measure }
@@ -148,6 +149,26 @@ fn describe_conclusion(given: Event, observations: [Observation], result: Conclu
   }
 }
 
+fn caption(given: Event, picture: Drawing) -> Text {
+  north = within_turn((90.0 - given.velocity.heading()).round(), 360.0)
+  scale = picture.km_per_column.to_fixed(places_for(picture.km_per_column, 2))
+  var text = """
+    The shadow moves to the right. The star disappears at D, and returns at R.
+    North is {north.to_fixed(0)} degrees clockwise from up. A column is {scale} km, and a row twice that.
+    """
+  if picture.misses_left_out > 0 {
+    text.add("\nToo far off to draw: {picture.misses_left_out.with_noun("miss", "misses")}.")
+  }
+
+  text
+}
+
 pub fn write(given: Event, observations: [Observation], result: Conclusion) -> Text {
-  "{observer_table(given, observations)}\n{describe_conclusion(given, observations, result)}"
+  var text = observer_table(given, observations)
+  text.add("\n{describe_conclusion(given, observations, result)}")
+  if drawing.draw(observations, result.outline()) is some(picture) {
+    text.add("\n{picture.text}\n\n{caption(given, picture)}\n")
+  }
+
+  text
 }
