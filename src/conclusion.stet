@@ -81,7 +81,7 @@ fn acceptable_fit(shape: Shape, chords: [Chord], room: Room) -> Estimate {
 
   estimate = Estimate(fitted)
   long = estimate.measure(outline => outline.axes().long)
-  if long.sigma > max_uncertainty * long.value { fail Obstacle.undetermined }
+  if not (long.sigma <= max_uncertainty * long.value) { fail Obstacle.undetermined }
   estimate
 }
 
@@ -97,7 +97,9 @@ fn fit_outline(chords: [Chord], longest: Chord, observations: [Observation]) -> 
   }
 
   Conclusion.ellipse(acceptable_fit(:ellipse, chords, room)) catch :undetermined {
-    Conclusion.circle(acceptable_fit(:circle, chords, room), :undetermined)
+    // If a circle won't do either, it's the ellipse's obstacle that explains the result.
+    circle = acceptable_fit(:circle, chords, room) catch _ { fail Obstacle.undetermined }
+    Conclusion.circle(circle, :undetermined)
   }
 }
 

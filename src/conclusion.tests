@@ -55,6 +55,16 @@ test "chords that are too close together to fix an ellipse give a circle" {
   expect night(chords) is :circle(_, :undetermined)
 }
 
+test "chords that fix no ellipse and fit no circle give no outline" {
+  chords = [-20.0, 0.0, 20.0].map(track => level_chord(track, track - 5.0, track + 5.0))
+  expect night(chords) is :minimum(_, :undetermined)
+}
+
+test "timings of wildly different quality don't break the fit" {
+  chords = round.chords([-10.0], each(1e-12, 1e-9, 1e-7)) + round.chords([3.0, 12.0], 0.5)
+  if night(chords).outline() is some(outline) { expect outline.mean_radius().is_near(20.0, 0.1) }
+}
+
 test "the minimum size isn't taken from a doubtful chord" {
   doubtful = Chord { ..level_chord(0.0, -20.0, 20.0), front: End { x: 25.0, sigma: 6.0 } }
   sure = level_chord(0.1, -20.0, 20.0)

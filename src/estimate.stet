@@ -4,7 +4,7 @@
 // miss against the outline, neither is so.
 import math { pi }
 import random
-import ./fade { quantile }
+import sorted
 import ./fit { Fit }
 import ./outline { Outline }
 
@@ -41,7 +41,11 @@ pub fn Estimate.new(take fitted: Fit) -> Estimate {
 }
 
 // Returns the wider side of the middle 68% of the errors, since a miss can cut the other one short.
-fn spread(errors: [F64]) -> F64 { max(quantile(errors, 0.84), -quantile(errors, 0.16)) }
+// A repeat that couldn't be solved is NaN, and then nothing is known.
+fn spread(errors: [F64]) -> F64 {
+  ends = sorted.quantiles(errors, [0.16, 0.84]) else return F64.infinity()
+  max(-ends[0], ends[1])
+}
 
 pub fn Estimate.measure(self, quantity: fn(Outline) -> F64) -> Measure {
   value = quantity(@fit.outline)

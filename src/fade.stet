@@ -18,12 +18,9 @@ pub data Light { level: F64, noise: F64, frame_count: Int }
 // The frames from `start` up to `end`, which may be none, and the light in the others.
 pub data Fade { start: Int, end: Int, light: Light }
 
-pub fn quantile(values: [F64], fraction: F64) -> F64 {
-  (sorted.quantiles(values, [fraction]) else panic("there are values, and none is NaN"))[0]
-}
-
 pub fn median_brightness(frames: [Frame]) -> F64 {
-  quantile(frames.map(frame => frame.brightness), 0.5)
+  values = frames.map(frame => frame.brightness)
+  (sorted.quantiles(values, [0.5]) else panic("there are frames, and none is NaN"))[0]
 }
 
 // Only dips can pass for a blink, so the noise is measured below the level. That also leaves out
