@@ -1,6 +1,7 @@
 #!/bin/sh
 # Tests the output and exit codes of the built program, $PROGRAM. It runs in an empty folder.
 set -eu
+tests=$(dirname "$0")
 
 # Runs a command, saves what it prints in the files out and err, and checks its exit code.
 expect_exit() {
@@ -23,3 +24,34 @@ expect_text err 'no such file or folder'
 
 expect_exit 0 "$PROGRAM" --help
 expect_text out usage
+
+# Checks that the line of out that begins with a label has a value within three uncertainties of the
+# truth, and an uncertainty that's no more than the given one.
+expect_near() {
+  sed -n "s/^$1  *//p" out | awk -v truth="$2" -v most="$3" '
+    { ok = ($1 - truth) ^ 2 <= (3 * $3) ^ 2 && $3 <= most }
+    END { exit !ok }
+  ' || { echo "expected $1 near $2, but got: $(cat out)"; exit 1; }
+}
+
+# These are the true values in night.awk, where the shadow moves along neither axis of the plane.
+expect_truth() {
+  expect_near 'Long axis' 52 "$1"
+  expect_near 'Short axis' 34 "$1"
+  expect_near 'Position angle' 115 "$2"
+  expect_near 'Center' 4 "$1"
+}
+
+expect_exit 0 "$PROGRAM" "$tests/../example"
+expect_truth 2 4
+expect_text out 'not used: a gap'
+expect_text out 'From 5 chords and 2 misses: an ellipse.'
+
+# A large campaign: 200 observers, and one more with a million frames.
+mkdir large
+awk 'BEGIN {
+  for (i = 0; i < 200; i++) print "S" i, i % 7, 0.3 * i - 33, 30, 60, 0.1
+  print "Fast", 0, 0, 10000, 100, 0.2
+}' | awk -v folder=large -f "$tests/night.awk"
+expect_exit 0 "$PROGRAM" large
+expect_truth 0.5 1
