@@ -74,6 +74,7 @@ fn room_around(lowest: F64, highest: F64, observations: [Observation]) -> Room {
 
 fn acceptable_fit(shape: Shape, chords: [Chord], room: Room) -> Estimate {
   claim if succeeds { room.holds(result.fit.outline) }
+  claim if succeeds and shape is :circle { result.fit.is_circle() }
 
   fitted = fit.best(shape, chords, room)
   if not (fitted.is_bounded and fitted.outline.half_width > 0.0) { fail Obstacle.undetermined }
@@ -105,16 +106,18 @@ fn fit_outline(chords: [Chord], longest: Chord, observations: [Observation]) -> 
 
 pub fn conclude(observations: [Observation]) -> Conclusion {
   // An outline that crosses a confirmed miss is never presented.
-  claim if result.outline() is some(outline) {
+  claim if result is :circle(estimate, _) | :ellipse(estimate) {
     every seen in observations {
-      if seen.finding is :miss { not (outline.bottom < seen.track < outline.top) }
+      if seen.finding is :miss {
+        not (estimate.fit.outline.bottom < seen.track < estimate.fit.outline.top)
+      }
     }
   }
 
   // Fewer than three chords give only a circle or a minimum size, and one gives no outline.
   spec chord_count = observations.count(seen => seen.finding is :chord(_, _))
   claim if result is :ellipse(_) { chord_count >= 3 }
-  claim if result is :circle(_, _) { chord_count >= 2 }
+  claim if result is :circle(estimate, _) { chord_count >= 2 and estimate.fit.is_circle() }
   claim (result is :no_chord) == (chord_count == 0)
 
   // A chord that's long only by a doubtful timing isn't the best evidence of size.

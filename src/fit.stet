@@ -40,6 +40,8 @@ pub data Fit {
   is_bounded: Bool,
 }
 
+pub spec fn Fit.is_circle(self) -> Bool { @problem.shape is :circle and @outline.is_round() }
+
 // Returns the place from `near` to `far` where the cost is least, by golden-section search. The
 // cost changes fastest close to `near`, so the steps are finer there. If it falls all the way, the
 // answer is exactly `far`.
@@ -67,6 +69,7 @@ fn place_at(near: F64, far: F64, step: F64) -> F64 { near + (far - near) * step 
 // Returns the best outline that has this top and bottom.
 fn Problem.outline_between(self, top: F64, bottom: F64) -> Outline {
   claim identical(result.top, top) and identical(result.bottom, bottom)
+  claim if @shape is :circle { result.is_round() }
 
   circle = Outline { top, bottom, center_x: 0.0, half_width: (top - bottom) / 2.0, lean: 0.0 }
 
@@ -120,6 +123,7 @@ fn Problem.best_bottom(self, top: F64) -> F64 {
 // Returns the best outline for the points' present weights.
 pub fn Problem.solve(self) -> Outline {
   claim @limits.holds(result)
+  claim if @shape is :circle { result.is_round() }
 
   top = minimize(@highest, @limits.ceiling, tried => @misfit(tried, @best_bottom(tried)))
 
@@ -155,6 +159,7 @@ pub fn Problem.roughness_for(self, outline: Outline, chi_square: F64) -> F64 {
 pub fn best(shape: Shape, chords: [Chord], room: Room) -> Fit {
   require 2 * chords.size > shape.parameter_count
   claim room.holds(result.outline)
+  claim if shape is :circle { result.is_circle() }
 
   var lowest = F64.infinity(), highest = -F64.infinity(), longest = 0.0
   var points = List<Point>()

@@ -26,6 +26,10 @@ pub fn Outline.center_y(self) -> F64 { (@top + @bottom) / 2.0 }
 
 pub fn Outline.half_height(self) -> F64 { (@top - @bottom) / 2.0 }
 
+pub spec fn Outline.is_round(self) -> Bool {
+  @lean == 0.0 and identical(@half_width, (@top - @bottom) / 2.0)
+}
+
 // Returns the radius of a circle of the same area.
 pub fn Outline.mean_radius(self) -> F64 { (@half_width.abs() * @half_height()).sqrt() }
 
