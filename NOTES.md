@@ -15,3 +15,26 @@
 4. Fewer than three chords never give an ellipse: only a circle or a minimum size.
 5. Noise is never reported as a chord, and a clear blink is never reported as a miss.
 6. The uncertainties are honest: the truth is within one of them two times in three, or more.
+
+## Other rules that a user would notice
+- Only the frames near the predicted event are searched: as far on each side as the event is long, or
+  50 frames if that's more. A blink farther off is never seen.
+- A chord needs two or more frames that lose at least half of the predicted depth, at six standard
+  errors, with the star seen before and after. A slow fade that's as deep, such as a cloud's, counts too.
+- A record with a gap still gives a chord. An edge that falls in the gap is as uncertain as the gap is long.
+- A single dark frame, a shallower dip, a second blink, or a blink outside the predicted event makes
+  the record neither a chord nor a miss. Two blinks with only a short return between them count as one.
+- A miss needs 20 frames outside the predicted event, to measure the star's usual brightness, and ten
+  frames in the predicted duration.
+- A record with no frames counts as a gap. One that's malformed or out of order stops the whole run.
+- The camera is taken to expose for the whole of each frame, and the star to vanish at once.
+- A time of day is within 12 hours of the prediction, so a record may pass midnight.
+- Chords whose tracks are closer than a fiftieth of the longest chord count as one toward the three.
+- A miss between two chords' tracks, or on one, rules out every outline. A miss beside them holds the
+  outline back: it may touch that track, and the report then says so.
+- An outline is refused if its long axis is uncertain by more than half. A circle is then tried in
+  place of an ellipse.
+- The minimum size is the length of the chord that's longest after twice its uncertainty is taken off.
+- An observer's track is measured from the plane's origin, toward the left of the shadow's motion.
+  The roughness is the scatter of the chords' ends about the outline, beyond their timing.
+- The same input always gives the same report.

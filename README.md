@@ -1,3 +1,95 @@
 # shadow
 
-Fits an asteroid's outline to the light records of an occultation.
+When an asteroid passes in front of a star, each observer in its shadow sees the star blink. `shadow`
+times those blinks in the observers' light records, turns each into a chord across the asteroid, and
+fits an ellipse that crosses no confirmed miss. It prints the size, its uncertainty and a drawing.
+
+    stet build          # writes tmp/main
+    tmp/main example    # a made-up night, with an asteroid of 52 by 34 km
+
+After a table of what each observer saw, that prints:
+
+```
+From 5 chords and 2 misses: an ellipse.
+Long axis       51.7 ± 1.4 km
+Short axis      33.66 ± 0.65 km
+Mean diameter   41.70 ± 0.70 km
+Position angle  113.6 ± 3.0 degrees east of north
+Center          4.22 ± 0.37 km east and -3.66 ± 0.35 km north, at 03:14:20.000
+Roughness       0.56 km
+
+- - - - - - - - - - - - - - - - - - - - - - - - - - - -   Alder (miss)
+
+            ..'''''''''....
+         .''               ''..
+       .'                      ''..
+      :                            '.
+     R===============================D..                  Birch
+    .'                                  '.
+    :                                     :
+    :                                      '.
+    R==========================================D          Cedar
+    '.                                        '.
+     :                                         '.
+     '.                                         '.
+      :R==========================================D       Dogwood
+       :                                          :
+        '.                                         :
+         '.                                        :
+          '.                                       :
+            R======================================D      Elm
+              '.                                   :
+                '.                                .'
+                  '.                              :
+                    R============================D        Fir
+                       ''..                   ..'
+                           '''...         ...'
+                                 '''''''''
+
+- - - - - - - - - - - - - - - - - - - - - - - - - - - -   Hazel (miss)
+
+The shadow moves to the right. The star disappears at D, and returns at R.
+North is 23 degrees clockwise from up. A column is 0.92 km, and a row twice that.
+```
+
+Three chords can give an ellipse, two a circle, and one only a minimum size. The exit code is 0 for an
+acceptable outline, 1 for none, 2 for bad input and 3 if the output was lost.
+
+## Input
+The one argument is a folder that holds `event.json` and the records.
+
+```json
+{
+  "velocity_km_s": { "east": 12, "north": 5 },
+  "prediction": { "time": "03:14:20", "uncertainty_s": 1.5, "duration_s": 4, "magnitude_drop": 2.5 },
+  "observers": [
+    { "name": "Birch", "east_km": 10, "north_km": 14, "record": "birch.csv" }
+  ]
+}
+```
+
+- Positions are on the shadow plane, and the velocity is the shadow's, relative to the observers.
+- `time` is when the shadow's center should pass nearest to the plane's origin, give or take
+  `uncertainty_s`. `duration_s` is the longest blink that's expected. Together they set each
+  observer's *predicted event*: the time at that place, plus or minus half the duration and the
+  uncertainty.
+- A record is a CSV file whose first line names the columns `time` and `brightness`. The time is the
+  middle of the exposure, and is written as the prediction's is: `HH:MM:SS.sss`, or a number of
+  seconds. The brightness is linear, in any unit, with the sky taken off. It's blank for a dropped frame.
+
+## What's proved
+- A record is never a miss unless it spans the predicted event, with no blank frame in it and no two
+  frames more than one and a half of its usual intervals apart. In a miss, every moment of the event
+  is also within a tenth of the predicted duration of a frame.
+- No confirmed miss lies between the two edges of an outline that's accepted.
+- An ellipse has at least three chords. Two give no more than a true circle, and one no outline.
+
+## What's only tested
+- Reading the files, working out each observer's predicted event and track, and a record's usual
+  interval.
+- Telling a blink from noise, timing it, and deciding that a record is clean enough to be a miss.
+- That good chords do give an outline, that it's the best fit, and that the printed numbers and the
+  drawing describe it.
+- The uncertainties. In simulated nights the truth is within one of them about 70% of the time. With
+  only three or four chords, it's beyond three of them up to one time in ten. They take the bumps at
+  the chords' ends to be independent, and the clocks, positions and velocity to be exact.
