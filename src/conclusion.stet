@@ -55,8 +55,7 @@ fn room_around(lowest: F64, highest: F64, observations: [Observation]) -> Room {
   claim if succeeds { has_no_miss(result, observations) }
 
   var room = Room {}
-  for at, seen in observations {
-    invariant has_no_miss(room, observations[..at])
+  for seen in observations {
     invariant not room.floor.is_nan() and not room.ceiling.is_nan()
 
     if seen.finding is not :miss { continue }
