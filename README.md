@@ -91,5 +91,5 @@ The one argument is a folder that holds `event.json` and the records.
 - That good chords do give an outline, that it's the best fit, and that the printed numbers and the
   drawing describe it.
 - The uncertainties. In simulated nights the truth is within one of them about 70% of the time. With
-  only three or four chords, it's beyond three of them up to one time in ten. They take the bumps at
+  only three or four chords, it's beyond three of them about one time in ten. They take the bumps at
   the chords' ends to be independent, and the clocks, positions and velocity to be exact.

@@ -47,6 +47,11 @@ expect_truth 2 4
 expect_text out 'not used: a gap'
 expect_text out 'From 5 chords and 2 misses: an ellipse.'
 
+if [ -w /dev/full ]; then
+  expect_exit 3 sh -c '"$PROGRAM" "$1" > /dev/full' sh "$tests/../example"
+  expect_text err 'output was lost'
+fi
+
 # A large campaign: 200 observers, and one more with a million frames.
 mkdir large
 awk 'BEGIN {
