@@ -20,7 +20,8 @@
 - Only the frames near the predicted event are searched: as far on each side as the event is long, or
   50 frames if that's more. A blink farther off is never seen.
 - A chord needs two or more frames that lose at least half of the predicted depth, at six standard
-  errors, with the star seen before and after. A slow fade that's as deep, such as a cloud's, counts too.
+  errors or more if the record is short, with the star seen before and after.
+  A slow fade that's as deep, such as a cloud's, counts too.
 - A record with a gap still gives a chord. An edge that falls in the gap is as uncertain as the gap is long.
 - A single dark frame, a shallower dip, a second blink, or a blink outside the predicted event makes
   the record neither a chord nor a miss. Two blinks with only a short return between them count as one.

@@ -78,3 +78,11 @@ pub fn Light.significance_of(self, run: [Frame]) -> F64 {
   mean = math.sum_of(run, frame => frame.brightness) / F64(run.size)
   @significance(@level - mean, run.size)
 }
+
+// Returns the significance, less what an underestimate of the noise could have added to it. This is
+// close to the normal score that's as rare as Student's t. Half of the frames measure the noise.
+pub fn Light.sure_significance_of(self, run: [Frame]) -> F64 {
+  freedom = F64(@frame_count) / 2.0
+  t = max(@significance_of(run), 0.0)
+  (freedom * (1.0 + t * t / freedom).ln()).sqrt()
+}

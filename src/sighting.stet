@@ -66,7 +66,7 @@ fn Search.judge_blink(self) -> Sighting? {
 
   Fade { start, end, light } = try @find_fade(@forecast.depth / 2.0)
   dark = @frames[start..end]
-  if dark.size < 2 or light.significance_of(dark) < blink_significance { return none }
+  if dark.size < 2 or light.sure_significance_of(dark) < blink_significance { return none }
 
   first = dark[0].time
   last = dark[dark.size - 1].time

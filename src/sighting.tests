@@ -101,6 +101,12 @@ test "noise is never a chord" (seed: u32) {
   expect sight(Camera { noise }, [], seed) is not :blink(_)
 }
 
+test "noise that happens to look low isn't a chord" {
+  (end, noise, seed) =
+    each((8.0, 20.0, 44395), (8.0, 20.0, 63318), (1.5, 50.0, 120), (1.5, 200.0, 3321))
+  expect sight(Camera { start: -end, end, noise }, [], seed) is :doubt(_)
+}
+
 test "a blink of a fifth of the predicted duration is never a miss" (seed: u32, place: u8) {
   camera = Camera {
     start: -12.0,
