@@ -5,6 +5,9 @@
   file has to give one: its time, how far off that may be, its longest duration and its magnitude drop.
 - The spec doesn't say what confirms a miss. Here a record has to be free of gaps and of dips, and be
   quick and clean enough to have shown a blink that lasted a fifth of the predicted duration.
+- Far from the predicted event, a blink with a wrong clock looks like a sudden cloud or a capped lens.
+  Here each of them spoils a miss. The report gives its time, so an observer who knows better can trim
+  the record.
 - The spec doesn't say what makes a fit acceptable, beyond the misses. Here the chords' ends also have
   to lie near the outline: their scatter may be at most 15% of its mean radius.
 
@@ -17,8 +20,10 @@
 6. The uncertainties are honest: the truth is within one of them two times in three, or more.
 
 ## Other rules that a user would notice
-- Only the frames near the predicted event are searched: as far on each side as the event is long, or
-  50 frames if that's more. A blink farther off is never seen.
+- Chords and dips are sought near the predicted event: as far on each side as the event is long, or
+  50 frames if that's more.
+- Farther off, only a blink as clear as a chord's counts, against the light around it. It spoils a
+  miss, but not a chord. A single dark frame, a shallower dip or a slow change there is ignored.
 - A chord needs two or more frames that lose at least half of the predicted depth, at six standard
   errors or more if the record is short, with the star seen before and after.
   A slow fade that's as deep, such as a cloud's, counts too.

@@ -6,6 +6,9 @@ import ./record { Frame }
 // With fewer frames than this, the noise is measured too poorly to tell a blink from chance.
 pub const min_steady_frames = 20
 
+// A blink has to be this many standard errors deep.
+const blink_significance = 6.0
+
 // No photometry is steadier than this share of the light. It gives a made-up record some noise.
 const min_noise = 0.001
 
@@ -81,8 +84,13 @@ pub fn Light.significance_of(self, run: [Frame]) -> F64 {
 
 // Returns the significance, less what an underestimate of the noise could have added to it. This is
 // close to the normal score that's as rare as Student's t. Half of the frames measure the noise.
-pub fn Light.sure_significance_of(self, run: [Frame]) -> F64 {
+fn Light.sure_significance_of(self, run: [Frame]) -> F64 {
   freedom = F64(@frame_count) / 2.0
   t = max(@significance_of(run), 0.0)
   (freedom * (1.0 + t * t / freedom).ln()).sqrt()
+}
+
+// Says whether the star clearly vanished in a dark run. One frame could be a fault of the camera.
+pub fn Light.is_blink(self, dark: [Frame]) -> Bool {
+  dark.size >= 2 and @sure_significance_of(dark) >= blink_significance
 }

@@ -3,16 +3,19 @@ import ./edge { Edge, Step }
 import ./event { Forecast }
 import ./fade { Fade, Light, min_steady_frames }
 import ./record { Frame, FrameTime, Gap, Record, frame_is_near }
+import ./sweep { Sweep }
 
 // These count standard errors. Noise almost never reaches a dip's, even in a long record, and a
 // blink that should reach a miss's will almost surely reach a dip's.
 const dip_significance = 5.0
-const blink_significance = 6.0
 const miss_significance = 8.0
 
 // A miss has to rule out a blink of this part of the predicted duration, or of the predicted depth.
 const brief_divisor = 5
 const shallow_divisor = 5.0
+
+// The search goes at least this many frames past each end of the predicted event.
+const min_margin_frames = 50
 
 pub data Blink { disappearance: Edge, reappearance: Edge }
 
@@ -32,8 +35,12 @@ pub type Sighting = blink(Blink) | miss | doubt(Doubt)
 // The frames near the predicted event. Farther off, the sky or the camera may have been different.
 type Search { frames: List<Frame>, forecast: Forecast, frame_time: FrameTime }
 
+fn search_margin(forecast: Forecast, frame_time: FrameTime) -> Duration {
+  max(forecast.end - forecast.start, frame_time * min_margin_frames)
+}
+
 fn Search.new(record: Record, forecast: Forecast, frame_time: FrameTime) -> Search {
-  margin = max(forecast.end - forecast.start, frame_time * 50)
+  margin = search_margin(forecast, frame_time)
   frames =
     record.frames.filter(frame => forecast.start - margin <= frame.time <= forecast.end + margin)
   Search { frames, forecast, frame_time }
@@ -60,13 +67,13 @@ fn has_fade(frames: [Frame], light: Light, threshold: F64) -> Bool {
   end - start >= 2 and light.significance_of(frames[start..end]) >= dip_significance
 }
 
-// Returns none if the star didn't clearly vanish. One dark frame could be a fault of the camera.
+// Returns none if the star didn't clearly vanish.
 fn Search.judge_blink(self) -> Sighting? {
   claim result is not some(:miss)
 
   Fade { start, end, light } = try @find_fade(@forecast.depth / 2.0)
   dark = @frames[start..end]
-  if dark.size < 2 or light.sure_significance_of(dark) < blink_significance { return none }
+  if not light.is_blink(dark) { return none }
 
   first = dark[0].time
   last = dark[dark.size - 1].time
@@ -94,8 +101,17 @@ fn Search.judge_blink(self) -> Sighting? {
   })
 }
 
-// Returns a reason why the star might have been hidden, though no blink was found.
-fn Search.doubt_miss(self) -> Doubt? {
+// The sweep's stretches are about as long as the search, so that it's as quick to see a blink.
+fn Search.sweep(self, light: Light) -> Sweep {
+  Sweep {
+    stride: search_margin(@forecast, @frame_time) / @frame_time * 3 / 2,
+    depth: @forecast.depth,
+    fault_size: max(light.level * @forecast.depth / 2.0, dip_significance * light.noise),
+  }
+}
+
+// Returns a reason why the star might have been hidden, though the search found no blink.
+fn Search.doubt_miss(self, record: Record) -> Doubt? {
   claim if result is none { 10 * @frame_time.micros() <= @forecast.duration.micros() }
 
   Fade { start, end, light } = @find_fade(@forecast.depth / shallow_divisor) else return :unmeasured
@@ -109,11 +125,11 @@ fn Search.doubt_miss(self) -> Doubt? {
   // spans.
   hidden_frames = @forecast.duration / brief_divisor / @frame_time - 1
   if hidden_frames < 1 { return :too_slow }
-  if light.significance(light.level * @forecast.depth, hidden_frames) >= miss_significance {
-    none
-  } else {
-    :too_noisy
+  if not (light.significance(light.level * @forecast.depth, hidden_frames) >= miss_significance) {
+    return :too_noisy
   }
+
+  :unpredicted(try @sweep(light).find_blink(record.frames))
 }
 
 pub fn judge(record: Record, forecast: Forecast) -> Sighting {
@@ -136,7 +152,7 @@ pub fn judge(record: Record, forecast: Forecast) -> Sighting {
   search = Search(record, forecast, frame_time)
   if search.judge_blink() is some(sighting) { return sighting }
   if record.find_gap(forecast, frame_time) is some(gap) { return :doubt(:gap(gap)) }
-  if search.doubt_miss() is some(doubt) { return :doubt(doubt) }
+  if search.doubt_miss(record) is some(doubt) { return :doubt(doubt) }
 
   prove every moment: Duration {
     if forecast.start <= moment <= forecast.end {

@@ -1,4 +1,4 @@
-import ./helpers { Camera, without }
+import ./helpers { Camera, seconds, without }
 
 const forecast = Forecast { start: -3s, end: 3s, duration: 4s, depth: 0.9 }
 
@@ -122,4 +122,60 @@ test "a blink of a fifth of the predicted duration is never a miss" (seed: u32, 
 test "losing any one frame of the predicted event spoils a miss" {
   lost = F64(each(-30..=30)) / 10.0
   expect judge(without(Camera {}.film([]), lost - 0.05, lost + 0.05), forecast) is :doubt(:gap(_))
+}
+
+// A minute of video, around an event of 4 s that may be 1.5 s early or late.
+const video = Camera { start: -30.0, end: 30.0, frame_time: 0.04 }
+const video_forecast = Forecast { start: -3.5s, end: 3.5s, duration: 4s, depth: 0.9 }
+
+test "a blink that's stamped in GPS time, 18 s late, isn't a miss" {
+  (start, first_dark) = each((16.5, 16.52s), (6.5, 6.52s), (-19.5, -19.48s))
+  record = video.film([(start, start + 3.0)])
+  expect judge(record, video_forecast) == :doubt(:unpredicted(first_dark))
+}
+
+// `clarity` gives the share of the starlight that gets through, at a time in seconds.
+fn under_sky(take record: Record, clarity: fn(F64) -> F64) -> Record {
+  for edit frame in record.frames { frame.brightness *= clarity(frame.time.float_seconds()) }
+  record
+}
+
+test "two dark frames spoil a miss, wherever in the record they are" {
+  var record = Camera { start: -25.0, end: 21.0 }.film([])
+  at = each(1..record.frames.size)
+  record.frames[at - 1].brightness = 10.0
+  record.frames[at].brightness = 10.0
+  expect judge(record, forecast) is not :miss
+}
+
+test "a clear blink of any length is never a miss, whatever the clock's error" (
+  seed: u32,
+  place: u8,
+) {
+  camera = Camera { start: -40.0, end: 40.0, noise: each(0.0, 25.0) }
+  start = -40.0 + 78.0 * F64(place) / 255.0
+  expect sight(camera, [(start, start + each(2.0, 9.0, 30.0))], seed) is not :miss
+}
+
+test "a far blink is weighed against the light around it" {
+  shallow = Forecast { ..forecast, depth: 0.3 }
+  camera = Camera { end: 200.0, noise: 2.0, depth: 0.3 }
+  rate = each(-0.003, 0.003)
+  expect judge(under_sky(camera.film([]), time => (rate * time).exp()), shallow) is :miss
+
+  record = under_sky(camera.film([(179.95, 182.0)]), time => (rate * time).exp())
+  expect judge(record, shallow) == :doubt(:unpredicted(180s))
+}
+
+test "far from the event, a camera's faults neither spoil a miss nor hide a blink" {
+  has_blink = each(false, true)
+  var record = video.film(if has_blink { [(27.98, 28.18)] } else { [] })
+  for at in [1400, 1420, 1480, 1500] { record.frames[at].brightness = -9999.0 }
+  expected: Sighting = if has_blink { :doubt(:unpredicted(28s)) } else { :miss }
+  expect judge(record, video_forecast) == expected
+}
+
+test "noise far from the event doesn't spoil a miss" {
+  camera = Camera { ..video, end: 600.0, noise: each(5.0, 20.0, 35.0) }
+  expect judge(camera.film([], each(0..5)), video_forecast) is :miss
 }

@@ -1,0 +1,61 @@
+// Looks through a whole record for a clear blink, since a wrong clock can put one anywhere.
+//
+// The sky may change in a long record, so each stretch is weighed against its own light.
+import ./fade
+import ./record { Frame }
+
+// A stretch begins every `stride` frames, and is twice that long. `depth` is the share of the light
+// that a blink should take. A frame that's darker than both its neighbors by more than `fault_size`
+// is a fault of the camera.
+pub data Sweep { stride: Int, depth: F64, fault_size: F64 } where stride > 0
+
+// A fault would pass for noise, or for the darkest run, and either could hide a blink near it.
+fn Sweep.without_faults(self, frames: [Frame]) -> List<Frame> {
+  var sound = List<Frame>()
+  sound.reserve(frames.size)
+  for i, frame in frames {
+    before = frames.get(i - 1)?.brightness else F64.infinity()
+    after = frames.get(i + 1)?.brightness else F64.infinity()
+    if min(before, after) - frame.brightness <= @fault_size { sound.push(frame) }
+  }
+
+  sound
+}
+
+// Returns when the star clearly vanished, if it did. A blink may fill one half of the stretch, so
+// the first guess at the star's brightness comes from the brighter half.
+pub fn Sweep.blink_in(self, stretch: [Frame]) -> Duration? {
+  frames = @without_faults(stretch)
+  if frames.size < fade.min_steady_frames { return none }
+  middle = frames.size / 2
+  level = max(fade.median_brightness(frames[..middle]), fade.median_brightness(frames[middle..]))
+
+  // Most stretches have no two dark frames in a row, and then there's no need to measure the noise.
+  threshold = level * (1.0 - @depth / 2.0)
+  if not has_dark_pair(frames, threshold) { return none }
+
+  found = try fade.find(frames, level, @depth / 2.0)
+  dark = frames[found.start..found.end]
+  if found.light.is_blink(dark) { dark[0].time } else { none }
+}
+
+fn has_dark_pair(frames: [Frame], threshold: F64) -> Bool {
+  any i in 1..frames.size {
+    frames[i - 1].brightness < threshold and frames[i].brightness < threshold
+  }
+}
+
+// Returns where a stretch starts and ends. The last ones are moved back, to keep their length.
+fn Sweep.bounds(self, index: Int, frame_count: Size) -> (Int, Int) {
+  end = min((index + 2) * @stride, frame_count)
+  (max(end - 2 * @stride, 0), end)
+}
+
+pub fn Sweep.find_blink(self, frames: [Frame]) -> Duration? {
+  for index in 0..frames.size.ceil_div(@stride) {
+    (start, end) = @bounds(index, frames.size)
+    if @blink_in(frames[start..end]) is some(time) { return time }
+  }
+
+  none
+}
