@@ -30,6 +30,8 @@
 - A record with a gap still gives a chord. An edge that falls in the gap is as uncertain as the gap is long.
 - A single dark frame, a shallower dip, a second blink, or a blink outside the predicted event makes
   the record neither a chord nor a miss. Two blinks with only a short return between them count as one.
+- A record isn't a miss if the star clearly brightens during the event, by half of the predicted depth
+  or more, since that could hide a blink.
 - A miss needs 20 frames outside the predicted event, to measure the star's usual brightness, and ten
   frames in the predicted duration.
 - A record with no frames counts as a gap. One that's malformed or out of order stops the whole run.

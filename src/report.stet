@@ -34,6 +34,7 @@ fn describe_doubt(doubt: Doubt, epoch: Epoch) -> Text {
     :too_slow => "too slow to rule out a brief blink"
     :too_noisy => "too noisy to rule out a brief blink"
     :dip(time) => "a dip at {epoch.write(time)}, too brief or shallow to time"
+    :rise(time) => "the star brightens at {epoch.write(time)}, which could hide a blink"
     :unpredicted(time) => "a blink at {epoch.write(time)}, outside the predicted event"
     :twice => "the star vanishes more than once"
     :cut_short => "the star isn't seen both before and after the blink"

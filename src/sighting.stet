@@ -17,6 +17,9 @@ const shallow_divisor = 5.0
 // The search goes at least this many frames past each end of the predicted event.
 const min_margin_frames = 50
 
+// A rise of fewer frames than this may be a cosmic ray.
+const min_rise_frames = 5
+
 pub data Blink { disappearance: Edge, reappearance: Edge }
 
 // Why a record is neither a chord nor a miss.
@@ -26,6 +29,7 @@ pub type Doubt =
   | too_slow
   | too_noisy
   | dip(Duration)          // too shallow or too brief to be timed
+  | rise(Duration)         // the star brightens by enough to hide a blink
   | unpredicted(Duration)  // a blink that's wholly outside the predicted event
   | twice
   | cut_short  // the star is hidden at one end of the record
@@ -101,6 +105,18 @@ fn Search.judge_blink(self) -> Sighting? {
   })
 }
 
+// If the sky clears during the event, a blink may be no darker than the star's usual light.
+fn Search.find_rise(self, light: Light, frame_count: Int) -> Duration? {
+  during = @frames.filter(frame => not @is_outside_event(frame))
+  for run in during.chunks(max(frame_count, min_rise_frames)) {
+    gain = fade.median_brightness(run) - light.level
+    if run.size < min_rise_frames or gain < light.level * @forecast.depth / 2.0 { continue }
+    if light.significance(gain, run.size) >= miss_significance { return run[0].time }
+  }
+
+  none
+}
+
 // The sweep's stretches are about as long as the search, so that it's as quick to see a blink.
 fn Search.sweep(self, light: Light) -> Sweep {
   Sweep {
@@ -129,6 +145,7 @@ fn Search.doubt_miss(self, record: Record) -> Doubt? {
     return :too_noisy
   }
 
+  if @find_rise(light, hidden_frames) is some(time) { return :rise(time) }
   :unpredicted(try @sweep(light).find_blink(record.frames))
 }
 

@@ -87,7 +87,7 @@ test "a miss stands with a gap before the event, or with a cosmic ray" {
   expect judge(without(Camera {}.film([]), -6.0, -3.5), forecast) is :miss
 
   var record = Camera {}.film([])
-  record.frames[80].brightness = 1e5
+  record.frames[each(80, 110)].brightness = 1e5
   expect judge(record, forecast) is :miss
 }
 
@@ -178,4 +178,17 @@ test "far from the event, a camera's faults neither spoil a miss nor hide a blin
 test "noise far from the event doesn't spoil a miss" {
   camera = Camera { ..video, end: 600.0, noise: each(5.0, 20.0, 35.0) }
   expect judge(camera.film([], each(0..5)), video_forecast) is :miss
+}
+
+test "a blink isn't a miss if the sky cleared just for the event" {
+  camera = Camera { start: -10.0, end: 10.0, noise: 2.0, depth: 0.25 }
+  record = under_sky(camera.film([(-1.0, 1.0)]), time => 1.0 + 0.35 * (-(time / 3.0).powi(4)).exp())
+  expect judge(record, Forecast { ..forecast, depth: 0.25 }) is :doubt(:rise(_))
+}
+
+test "a rise of less than half of the predicted depth doesn't spoil a miss" {
+  (clarity, is_miss) = each((1.44, true), (1.46, false))
+  steady = Camera { noise: 0.0 }.film([])
+  record = under_sky(steady, time => if time.abs() < 1.0 { clarity } else { 1.0 })
+  expect (judge(record, forecast) is :miss) == is_miss
 }
