@@ -10,7 +10,7 @@ type Magnitudes = F64 where 0.0 < it <= 100.0, "must be above 0 and at most 100"
 type Name = Text where not it.is_blank(), "can't be blank"
 
 pub data Velocity is Json { east: KmPerSecond, north: KmPerSecond }
-  where east.hypot(north) >= 1e-5, "the shadow has to move"
+  where (east * east + north * north).sqrt() >= 1e-5, "the shadow has to move"
 
 pub data Prediction is Json {
   time: Text,              // when the shadow's center comes nearest to the plane's origin
@@ -69,15 +69,55 @@ pub fn parse(source: [u8]) -> Event {
   }
 }
 
-pub fn Velocity.speed(self) -> F64 { @east.hypot(@north) }
+pub fn Velocity.speed(self) -> F64 {
+  claim 1e-5 <= result <= 1.5e6
+
+  (@east * @east + @north * @north).sqrt()
+}
+
+// Returns a step of 1 km in the direction of motion, as (east, north).
+pub fn Velocity.direction(self) -> (F64, F64) {
+  claim (result.0 * @speed() - @east).abs() <= 1e-14 * @speed()
+  claim (result.1 * @speed() - @north).abs() <= 1e-14 * @speed()
+  claim result.0.abs() <= 1.001 and result.1.abs() <= 1.001
+  claim (result.0 * result.0 + result.1 * result.1 - 1.0).abs() <= 1e-14
+
+  (@east / @speed(), @north / @speed())
+}
+
+// Says that going `ahead` km from the origin in the direction of motion, and then `left` km to the
+// left of it, comes within a millimeter of the observer.
+pub spec fn Velocity.leads_to(self, observer: Observer, ahead: F64, left: F64) -> Bool {
+  (east, north) = @direction()
+  (ahead * east - left * north - observer.east_km).abs() <= 5e-7
+    and (ahead * north + left * east - observer.north_km).abs() <= 5e-7
+}
 
 // The program works in the shadow's own axes: along its motion, and across it, toward its left.
 pub fn Velocity.along(self, east: F64, north: F64) -> F64 {
-  (east * @east + north * @north) / @speed()
+  step = @direction()
+  east * step.0 + north * step.1
 }
 
 pub fn Velocity.across(self, east: F64, north: F64) -> F64 {
-  (north * @east - east * @north) / @speed()
+  step = @direction()
+  north * step.0 - east * step.1
+}
+
+// The shadow's axes lead back to the observer, even after a little more rounding along the path.
+pub proof fn axes_lead_back(velocity: Velocity, observer: Observer, ahead: F64) {
+  require (ahead - velocity.along(observer.east_km, observer.north_km)).abs() <= 1e-7
+  claim velocity.leads_to(observer, ahead, velocity.across(observer.east_km, observer.north_km))
+
+  step = velocity.direction()
+  rotation_is_undone(step.0, step.1, observer.east_km, observer.north_km, ahead)
+}
+
+proof fn rotation_is_undone(c: F64, s: F64, x: Kilometers, y: Kilometers, along: F64) {
+  require c.abs() <= 1.001, s.abs() <= 1.001, (c * c + s * s - 1.0).abs() <= 1e-14
+  require (along - (x * c + y * s)).abs() <= 1e-7
+  claim (along * c - (y * c - x * s) * s - x).abs() <= 5e-7
+  claim (along * s + (y * c - x * s) * c - y).abs() <= 5e-7
 }
 
 // Turns a place in the shadow's axes back into (east, north).
@@ -93,17 +133,54 @@ pub fn Event.track(self, observer: Observer) -> F64 {
   @velocity.across(observer.east_km, observer.north_km)
 }
 
+// Returns when the shadow's center should pass an observer, in seconds since the predicted time.
+// It reaches one who stands farther along its path later.
+pub fn Event.passing_time(self, observer: Observer) -> F64 {
+  // By then the shadow has moved to be abreast of the observer, who is their track to its left.
+  claim @velocity.leads_to(observer, @velocity.speed() * result, @track(observer))
+  claim result.abs() <= 3e11
+
+  along = @velocity.along(observer.east_km, observer.north_km)
+  prove along.abs() <= 2.1e6
+  seconds = along / @velocity.speed()
+  proof axes_lead_back(@velocity, observer, @velocity.speed() * seconds)
+  seconds
+}
+
 fn from_seconds(seconds: F64) -> Duration {
+  require seconds.abs() <= 4e11
+  claim (result.float_seconds() - seconds).abs() <= 6e-7 + 1e-15 * seconds.abs()
+
   Duration.from_float_seconds(seconds) else panic("the event's ranges keep every time in range")
 }
 
-// The shadow reaches an observer who stands farther along its path later.
+// Says that `start` is when the earliest blink that the prediction allows would begin, and `end`
+// when the latest would finish. That's to a microsecond, or for a time that's years off, to 14
+// digits.
+pub spec fn Prediction.spans(self, passing_time: F64, start: Duration, end: Duration) -> Bool {
+  earliest = passing_time - @uncertainty_s - @duration_s / 2.0
+  latest = passing_time + @uncertainty_s + @duration_s / 2.0
+  tolerance = 1e-6 + 1e-14 * passing_time.abs()
+  (start.float_seconds() - earliest).abs() <= tolerance
+    and (end.float_seconds() - latest).abs() <= tolerance
+}
+
+fn Prediction.around(self, passing_time: F64) -> (Duration, Duration) {
+  require passing_time.abs() <= 3e11
+  claim @spans(passing_time, result.0, result.1)
+
+  margin = @duration_s / 2.0 + @uncertainty_s
+  (from_seconds(passing_time - margin), from_seconds(passing_time + margin))
+}
+
 pub fn Event.forecast(self, observer: Observer) -> Forecast {
-  middle = @velocity.along(observer.east_km, observer.north_km) / @velocity.speed()
-  margin = @prediction.duration_s / 2.0 + @prediction.uncertainty_s
+  claim @prediction.spans(@passing_time(observer), result.start, result.end)
+  claim (result.duration.float_seconds() - @prediction.duration_s).abs() <= 1e-6
+
+  (start, end) = @prediction.around(@passing_time(observer))
   Forecast {
-    start: from_seconds(middle - margin),
-    end: from_seconds(middle + margin),
+    start,
+    end,
     duration: from_seconds(@prediction.duration_s),
     depth: 1.0 - F64.pow(10.0, -0.4 * @prediction.magnitude_drop),
   }
