@@ -21,14 +21,40 @@ pub fn Chord.length(self) -> F64 { @front.x - @back.x }
 
 pub fn Chord.length_sigma(self) -> F64 { @front.sigma.hypot(@back.sigma) }
 
+// Says that the place (x, track) in the shadow was over the observer at the edge's time. Rounding
+// is only bounded if the shadow had moved no more than ten million km by then.
+pub spec fn was_over(given: Event, observer: Observer, x: F64, track: F64, edge: Edge) -> Bool {
+  moved = given.velocity.speed() * edge.time.float_seconds()
+  not (moved.abs() <= 1e7) or given.velocity.leads_to(observer, x + moved, track)
+}
+
 fn place(given: Event, observer: Observer, edge: Edge) -> End {
+  claim was_over(given, observer, result.x, given.track(observer), edge)
+
   speed = given.velocity.speed()
   along = given.velocity.along(observer.east_km, observer.north_km)
-  End { x: along - speed * edge.time.float_seconds(), sigma: speed * edge.sigma }
+  moved = speed * edge.time.float_seconds()
+  x = along - moved
+  prove along.abs() <= 2.1e6
+  prove if moved.abs() <= 1e7 {
+    given.velocity.leads_to(observer, x + moved, given.track(observer))
+  } by {
+    event.axes_lead_back(given.velocity, observer, x + moved)
+  }
+
+  End { x, sigma: speed * edge.sigma }
 }
 
 pub fn observe(given: Event, observer: Observer, record: Record) -> Observation {
   claim (result.finding is :miss) == (sighting.judge(record, given.forecast(observer)) is :miss)
+  claim result.name == observer.name and identical(result.track, given.track(observer))
+
+  // A chord is on its observer's track, and its ends passed over them as the star went and came.
+  claim if result.finding is :chord(line, blink) {
+    identical(line.track, given.track(observer))
+      and was_over(given, observer, line.front.x, line.track, blink.disappearance)
+      and was_over(given, observer, line.back.x, line.track, blink.reappearance)
+  }
 
   track = given.track(observer)
   finding: Finding = match sighting.judge(record, given.forecast(observer)) {
@@ -46,6 +72,9 @@ pub fn observe(given: Event, observer: Observer, record: Record) -> Observation 
 
 pub fn chords_in(observations: [Observation]) -> List<Chord> {
   claim result.size == observations.count(seen => seen.finding is :chord(_, _))
+  claim every line in result {
+    any seen in observations { seen.finding is :chord(own, _) and identical(own, line) }
+  }
 
   var chords = List<Chord>()
   for seen in observations {

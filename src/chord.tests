@@ -1,4 +1,6 @@
-import ./helpers { Camera }
+import ./epoch { Epoch }
+import ./event { Prediction, Velocity }
+import ./helpers { Camera, without }
 
 test "an observer's place and the shadow's velocity put the chord in the shadow's axes" {
   given = event.parse("""
@@ -15,4 +17,40 @@ test "an observer's place and the shadow's velocity put the chord in the shadow'
   expect chord.track == 10.0
   expect chord.front.x.is_near(7.5, 0.01) and chord.back.x.is_near(-5.0, 0.01)
   expect chord.length().is_near(12.5, 0.01) and 0.0 < chord.length_sigma() < 0.01
+}
+
+// The shadow moves at 8 km/s toward this bearing. Its observer is 160 km along its path, where it
+// passes at 20 s, and 6 km to its left.
+fn event_toward(degrees: Int) -> Event {
+  (ahead, left) = (F64(degrees).to_radians(), F64(degrees - 90).to_radians())
+  observer = Observer {
+    name: "Ash",
+    east_km: 160.0 * ahead.sin() + 6.0 * left.sin(),
+    north_km: 160.0 * ahead.cos() + 6.0 * left.cos(),
+    record: "ash.csv",
+  }
+
+  Event {
+    epoch: Epoch.at("0") else panic("0 is a time"),
+    velocity: Velocity { east: 8.0 * ahead.sin(), north: 8.0 * ahead.cos() },
+    prediction: Prediction { time: "0", uncertainty_s: 1.0, duration_s: 4.0, magnitude_drop: 2.5 },
+    observers: [observer],
+  }
+}
+
+test "a chord is the same whichever way the shadow moves" {
+  given = event_toward(30 * each(0..12))
+  record = Camera { start: 10.0, end: 30.0 }.film([(19.0, 21.5)])
+  seen = observe(given, given.observers[0], record)
+  :chord(chord, blink) = seen.finding else panic("no chord")
+  expect seen.track.is_near(6.0, 1e-9) and chord.track == seen.track
+  expect chord.front.x.is_near(8.0, 0.1) and chord.back.x.is_near(-12.0, 0.1)
+  expect chord.front.sigma.is_near(8.0 * blink.disappearance.sigma, 1e-9)
+}
+
+test "a gap spoils a miss in the observer's own predicted event, and not in the origin's" {
+  given = event_toward(each(20, 160, 250))
+  (lost, is_miss) = each((0.0, true), (16.8, true), (17.0, false), (23.0, false), (23.2, true))
+  record = without(Camera { end: 30.0 }.film([]), lost - 0.05, lost + 0.05)
+  expect (observe(given, given.observers[0], record).finding is :miss) == is_miss
 }

@@ -17,6 +17,13 @@ Options is cli.Cli { folder as "FOLDER" }
 
 type BadInput { message: Text }
 
+spec fn lists_every_observer(given: Event, observations: [Observation]) -> Bool {
+  observations.size == given.observers.size and every i, observer in given.observers {
+    observations[i].name == observer.name
+      and identical(observations[i].track, given.track(observer))
+  }
+}
+
 fn read_event(folder: Path) -> Event {
   path: Path = "{folder}/event.json"
   source = io.read(path) catch e { fail BadInput { message: "{e.unquoted()}" } }
@@ -35,6 +42,8 @@ fn read_record(folder: Path, given: Event, observer: Observer) -> Record {
 }
 
 fn observe_all(folder: Path, given: Event) -> List<Observation> {
+  claim if succeeds { lists_every_observer(given, result) }
+
   given.observers.map(
     observer => chord.observe(given, observer, read_record(folder, given, observer))
   )
@@ -45,6 +54,11 @@ fn report_error(exit_code: u8, message: Str) -> u8 {
 }
 
 fn main() -> u8 {
+  // What's reported was concluded from all of the observers, each on their own track.
+  claim before report.write(night, seen, concluded) {
+    lists_every_observer(night, seen) and identical(concluded, conclusion.conclude(seen))
+  }
+
   options = cli.read<Options>("shadow") catch e { return cli.report(e) }
   folder = options.folder.path()
   given = read_event(folder) catch e { return report_error(2, e.message) }
