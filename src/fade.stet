@@ -18,6 +18,11 @@ const min_level = 1e-30
 // The star's usual brightness, and the standard deviation of one frame.
 pub data Light { level: F64, noise: F64, frame_count: Int }
 
+// Says that the light rests on enough frames, and that its noise can't make any blink look certain.
+pub spec fn Light.is_measured(self) -> Bool {
+  @frame_count >= 20 and not (@level <= 0.0) and not (@noise < 0.001 * @level)
+}
+
 // The frames from `start` up to `end`, which may be none, and the light in the others.
 pub data Fade { start: Int, end: Int, light: Light }
 
@@ -29,6 +34,8 @@ pub fn median_brightness(frames: [Frame]) -> F64 {
 // Only dips can pass for a blink, so the noise is measured below the level. That also leaves out
 // the flashes of cosmic rays.
 fn measure(frames: [Frame]) -> Light? {
+  claim if result is some(light) { light.is_measured() }
+
   if frames.size < min_steady_frames { return none }
   level = median_brightness(frames)
   if level < min_level { return none }

@@ -126,11 +126,25 @@ fn Search.sweep(self, light: Light) -> Sweep {
   }
 }
 
+// Returns the faintest stretch of the search, however shallow, and the light that a miss rests on.
+fn Search.find_dip(self) -> Fade? { @find_fade(@forecast.depth / shallow_divisor) }
+
+// Says that a blink of a fifth of the predicted duration would have been eight standard errors
+// deep, even without the frames that it only partly hid.
+spec fn Search.would_show_blink(self, light: Light) -> Bool {
+  whole_frames = @forecast.duration.micros() / 5 / @frame_time.micros() - 1
+  whole_frames >= 1
+    and light.level * @forecast.depth
+        / (light.noise * (1.0 / F64(whole_frames) + 1.0 / F64(light.frame_count)).sqrt())
+      >= 8.0
+}
+
 // Returns a reason why the star might have been hidden, though the search found no blink.
 fn Search.doubt_miss(self, record: Record) -> Doubt? {
   claim if result is none { 10 * @frame_time.micros() <= @forecast.duration.micros() }
+  claim if result is none { @find_dip() is some(dip) and @would_show_blink(dip.light) }
 
-  Fade { start, end, light } = @find_fade(@forecast.depth / shallow_divisor) else return :unmeasured
+  Fade { start, end, light } = @find_dip() else return :unmeasured
   if light.significance_of(@frames[start..end]) >= dip_significance {
     return :dip(@frames[start].time)
   }
@@ -162,6 +176,18 @@ pub fn judge(record: Record, forecast: Forecast) -> Sighting {
         10 * (frame.time.micros() - moment.micros()).abs() < forecast.duration.micros()
       }
     }
+  }
+
+  // A record that's too noisy to show a brief blink is never a miss.
+  claim if result is :miss and record.frame_time(forecast) is some(pace) {
+    Search(record, forecast, pace).find_dip() is some(dip)
+      and Search(record, forecast, pace).would_show_blink(dip.light)
+      and dip.light.is_measured()
+  }
+
+  // The camera showed what the star usually looks like.
+  claim if result is :miss {
+    record.frames.count(frame => frame.time < forecast.start or frame.time > forecast.end) >= 20
   }
 
   frame_time = record.frame_time(forecast)

@@ -192,3 +192,31 @@ test "a rise of less than half of the predicted depth doesn't spoil a miss" {
   record = under_sky(steady, time => if time.abs() < 1.0 { clarity } else { 1.0 })
   expect (judge(record, forecast) is :miss) == is_miss
 }
+
+// Returns a record with no blink, whose frames are in turn at 100, below it, at 100 and above it.
+fn flickering(camera: Camera, deviation: F64) -> Record {
+  var record = camera.film([])
+  for i, edit frame in record.frames {
+    frame.brightness = 100.0 + deviation * F64.sqrt(2.0) * [0.0, -1.0, 0.0, 1.0][i % 4]
+  }
+
+  record
+}
+
+// A loss of 90 in 7 frames, against 158 steady ones, is eight standard errors at a noise of 29.1.
+test "a miss allows only so much noise" {
+  expect judge(flickering(Camera {}, 28.5), forecast) is :miss
+  expect judge(flickering(Camera {}, 29.7), forecast) is :doubt(:too_noisy)
+}
+
+test "a miss needs ten frames in the predicted duration, and twenty outside the event" {
+  expect sight(Camera { start: -20.0, frame_time: 0.4, noise: 1.0 }, []) is :miss
+  expect sight(Camera { start: -20.0, frame_time: 0.401, noise: 1.0 }, []) is :doubt(:too_slow)
+  expect sight(Camera { start: -4.0, end: 4.0 }, []) is :miss
+  expect sight(Camera { start: -4.0, end: 3.9 }, []) is :doubt(:unmeasured)
+}
+
+test "a record with no star in it isn't a miss" {
+  record = under_sky(Camera {}.film([]), _ => 0.0)
+  expect judge(record, forecast) is :doubt(:unmeasured)
+}
