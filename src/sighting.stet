@@ -139,10 +139,18 @@ spec fn Search.would_show_blink(self, light: Light) -> Bool {
       >= 8.0
 }
 
+// Says that each part of the record that's as long as the predicted event was searched in one
+// piece, and showed no blink.
+spec fn Search.swept_all(self, record: Record, light: Light) -> Bool {
+  @sweep(light).stride >= (@forecast.end - @forecast.start) / @frame_time
+    and every at in 0..record.frames.size { @sweep(light).is_clear_from(record.frames, at) }
+}
+
 // Returns a reason why the star might have been hidden, though the search found no blink.
 fn Search.doubt_miss(self, record: Record) -> Doubt? {
   claim if result is none { 10 * @frame_time.micros() <= @forecast.duration.micros() }
   claim if result is none { @find_dip() is some(dip) and @would_show_blink(dip.light) }
+  claim if result is none and @find_dip() is some(dip) { @swept_all(record, dip.light) }
 
   Fade { start, end, light } = @find_dip() else return :unmeasured
   if light.significance_of(@frames[start..end]) >= dip_significance {
@@ -183,6 +191,12 @@ pub fn judge(record: Record, forecast: Forecast) -> Sighting {
     Search(record, forecast, pace).find_dip() is some(dip)
       and Search(record, forecast, pace).would_show_blink(dip.light)
       and dip.light.is_measured()
+  }
+
+  // No part of a miss's record is left out of the search for a blink.
+  claim if result is :miss and record.frame_time(forecast) is some(pace) {
+    Search(record, forecast, pace).find_dip() is some(dip)
+      and Search(record, forecast, pace).swept_all(record, dip.light)
   }
 
   // The camera showed what the star usually looks like.

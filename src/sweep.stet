@@ -45,16 +45,30 @@ fn has_dark_pair(frames: [Frame], threshold: F64) -> Bool {
   }
 }
 
-// Returns where a stretch starts and ends. The last ones are moved back, to keep their length.
-fn Sweep.bounds(self, index: Int, frame_count: Size) -> (Int, Int) {
-  end = min((index + 2) * @stride, frame_count)
-  (max(end - 2 * @stride, 0), end)
+// Says that the `stride` frames from `at` on were all in one stretch, which showed no blink.
+pub spec fn Sweep.is_clear_from(self, frames: [Frame], at: Int) -> Bool {
+  any start in 0..=at {
+    any end in min(at + @stride, frames.size)..=frames.size {
+      start <= end and @blink_in(frames[start..end]) is none
+    }
+  }
 }
 
 pub fn Sweep.find_blink(self, frames: [Frame]) -> Duration? {
-  for index in 0..frames.size.ceil_div(@stride) {
-    (start, end) = @bounds(index, frames.size)
+  claim if result is none {
+    every at in 0..frames.size { @is_clear_from(frames, at) }
+  }
+
+  var swept = 0
+  while swept < frames.size {
+    invariant swept >= 0
+    invariant every at in 0..min(swept, frames.size) { @is_clear_from(frames, at) }
+
+    // The last stretches are moved back, to keep their length.
+    end = min(swept + 2 * @stride, frames.size)
+    start = max(end - 2 * @stride, 0)
     if @blink_in(frames[start..end]) is some(time) { return time }
+    swept += @stride
   }
 
   none
