@@ -14,7 +14,8 @@
 ## Rules that must always hold
 1. If my record has a gap during the predicted event, I'm never counted as a miss.
 2. If my record was too slow or too noisy to show the blink, I'm never counted as a miss.
-3. An outline that crosses a confirmed miss is never presented as an acceptable fit.
+3. An outline that crosses a confirmed miss is never presented as an acceptable fit. That goes for the
+   one that I draw from the printed axes, angle and center, too.
 4. Fewer than three chords never give an ellipse: only a circle or a minimum size.
 5. Noise is never reported as a chord, and a clear blink is never reported as a miss.
 6. The uncertainties are honest: the truth is within one of them two times in three, or more.
@@ -40,6 +41,8 @@
 - Chords whose tracks are closer than a fiftieth of the longest chord count as one toward the three.
 - A miss between two chords' tracks, or on one, rules out every outline. A miss beside them holds the
   outline back: it may touch that track, and the report then says so.
+- Where plain rounding would take the printed outline across a miss, each axis loses one in its last
+  digit, or the center and the angle get more digits, or both. If that's not enough, it's refused.
 - An outline is refused if its long axis is uncertain by more than half. A circle is then tried in
   place of an ellipse.
 - The minimum size is the length of the chord that's longest after twice its uncertainty is taken off.

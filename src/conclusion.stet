@@ -1,6 +1,8 @@
 // Decides what the observations justify: an ellipse, a circle, a minimum size or nothing.
 import ./chord { Chord, Observation, chords_in }
 import ./estimate { Estimate }
+import ./event { Velocity }
+import ./figure { Figure }
 import ./fit { Room, Shape }
 import ./outline { Outline }
 
@@ -17,16 +19,23 @@ const max_uncertainty = 0.5
 // Why there's no ellipse, or no outline at all.
 pub type Obstacle = too_few_tracks | miss_among_chords(Text) | too_rough | undetermined
 
+// An acceptable fit, and the digits that describe it in the report.
+pub data Accepted { estimate: Estimate, figure: Figure }
+
+spec fn Accepted.is_circle(self) -> Bool {
+  @estimate.fit.is_circle() and @figure.form is :circle(_)
+}
+
 pub type Conclusion =
   | no_chord
   | minimum(Chord, Obstacle)
-  | circle(Estimate, Obstacle)
-  | ellipse(Estimate)
+  | circle(Accepted, Obstacle)
+  | ellipse(Accepted)
 
 pub fn Conclusion.outline(self) -> Outline? {
   match self {
     :no_chord | :minimum(_, _) => none
-    :circle(estimate, _) | :ellipse(estimate) => estimate.fit.outline
+    :circle(accepted, _) | :ellipse(accepted) => accepted.estimate.fit.outline
   }
 }
 
@@ -71,9 +80,10 @@ fn room_around(lowest: F64, highest: F64, observations: [Observation]) -> Room {
   room
 }
 
-fn acceptable_fit(shape: Shape, chords: [Chord], room: Room) -> Estimate {
-  claim if succeeds { room.holds(result.fit.outline) }
-  claim if succeeds and shape is :circle { result.fit.is_circle() }
+fn acceptable_fit(shape: Shape, chords: [Chord], room: Room, velocity: Velocity) -> Accepted {
+  claim if succeeds { room.holds(result.estimate.fit.outline) }
+  claim if succeeds { result.figure.fits_in(room, velocity) }
+  claim if succeeds and shape is :circle { result.is_circle() }
 
   fitted = fit.best(shape, chords, room)
   if not (fitted.is_bounded and fitted.outline.half_width > 0.0) { fail Obstacle.undetermined }
@@ -82,10 +92,16 @@ fn acceptable_fit(shape: Shape, chords: [Chord], room: Room) -> Estimate {
   estimate = Estimate(fitted)
   long = estimate.measure(outline => outline.axes().long)
   if not (long.sigma <= max_uncertainty * long.value) { fail Obstacle.undetermined }
-  estimate
+  rounded = figure.round(estimate, room, velocity) else fail Obstacle.undetermined
+  Accepted { estimate, figure: rounded }
 }
 
-fn fit_outline(chords: [Chord], longest: Chord, observations: [Observation]) -> Conclusion {
+fn fit_outline(
+  chords: [Chord],
+  longest: Chord,
+  observations: [Observation],
+  velocity: Velocity,
+) -> Conclusion {
   tracks = chords.map(line => line.track)
   (some(lowest), some(highest)) = (tracks.min(), tracks.max()) else panic("there's a chord")
   room = room_around(lowest, highest, observations)
@@ -93,34 +109,43 @@ fn fit_outline(chords: [Chord], longest: Chord, observations: [Observation]) -> 
   track_count = count_distinct(tracks, min_spacing * longest.length())
   if track_count < 2 { fail Obstacle.too_few_tracks }
   if track_count < 3 {
-    return :circle(acceptable_fit(:circle, chords, room), :too_few_tracks)
+    return :circle(acceptable_fit(:circle, chords, room, velocity), :too_few_tracks)
   }
 
-  Conclusion.ellipse(acceptable_fit(:ellipse, chords, room)) catch :undetermined {
+  Conclusion.ellipse(acceptable_fit(:ellipse, chords, room, velocity)) catch :undetermined {
     // If a circle won't do either, it's the ellipse's obstacle that explains the result.
-    circle = acceptable_fit(:circle, chords, room) catch _ { fail Obstacle.undetermined }
+    circle = acceptable_fit(:circle, chords, room, velocity) catch _ { fail Obstacle.undetermined }
     Conclusion.circle(circle, :undetermined)
   }
 }
 
-pub fn conclude(observations: [Observation]) -> Conclusion {
+pub fn conclude(observations: [Observation], velocity: Velocity) -> Conclusion {
   // An outline that crosses a confirmed miss is never presented.
-  claim if result is :circle(estimate, _) | :ellipse(estimate) {
+  claim if result is :circle(accepted, _) | :ellipse(accepted) {
     every seen in observations {
       if seen.finding is :miss {
-        not (estimate.fit.outline.bottom < seen.track < estimate.fit.outline.top)
+        not (accepted.estimate.fit.outline.bottom < seen.track < accepted.estimate.fit.outline.top)
       }
+    }
+  }
+
+  // The outline that a reader would draw from the printed axes, angle and center crosses none.
+  claim if result is :circle(accepted, _) | :ellipse(accepted) {
+    accepted.figure.span(velocity) is some((bottom, top)) and every seen in observations {
+      if seen.finding is :miss { seen.track <= bottom or seen.track >= top }
     }
   }
 
   // Fewer than three chords give only a circle or a minimum size, and one gives no outline.
   spec chord_count = observations.count(seen => seen.finding is :chord(_, _))
   claim if result is :ellipse(_) { chord_count >= 3 }
-  claim if result is :circle(estimate, _) { chord_count >= 2 and estimate.fit.is_circle() }
+  claim if result is :circle(accepted, _) { chord_count >= 2 and accepted.is_circle() }
   claim (result is :no_chord) == (chord_count == 0)
 
   // A chord that's long only by a doubtful timing isn't the best evidence of size.
   chords = chords_in(observations)
   longest = chords.max_by(line => line.length() - 2.0 * line.length_sigma()) else return :no_chord
-  fit_outline(chords, longest, observations) catch obstacle { :minimum(longest, obstacle) }
+  fit_outline(chords, longest, observations, velocity) catch obstacle {
+    :minimum(longest, obstacle)
+  }
 }

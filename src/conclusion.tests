@@ -4,9 +4,10 @@ import ./chord { End }
 import ./helpers { Asteroid, saw_chord, saw_miss }
 
 const round = Asteroid { long: 40.0, short: 40.0 }
+const motion = Velocity { east: 12.0, north: 5.0 }
 
 fn night(chords: [Chord], misses: [F64] = []) -> Conclusion {
-  conclude(chords.map(line => saw_chord(line)) + misses.map(track => saw_miss(track)))
+  conclude(chords.map(line => saw_chord(line)) + misses.map(track => saw_miss(track)), motion)
 }
 
 fn level_chord(track: F64, back: F64, front: F64) -> Chord {
@@ -29,7 +30,7 @@ test "a miss between two chords, or on one, rules out every outline" {
 test "an observer who can't confirm a miss doesn't limit the outline" {
   unsure = Observation { name: "Cedar", track: each(5.0, 12.0), finding: :doubt(:too_noisy) }
   observations = round.chords([-10.0, 0.0, 10.0]).map(line => saw_chord(line)) + [unsure]
-  outline = conclude(observations).outline() else panic("no outline")
+  outline = conclude(observations, motion).outline() else panic("no outline")
   expect outline.top.is_near(18.0, 0.01)
 }
 

@@ -56,14 +56,15 @@ fn report_error(exit_code: u8, message: Str) -> u8 {
 fn main() -> u8 {
   // What's reported was concluded from all of the observers, each on their own track.
   claim before report.write(night, seen, concluded) {
-    lists_every_observer(night, seen) and identical(concluded, conclusion.conclude(seen))
+    lists_every_observer(night, seen)
+      and identical(concluded, conclusion.conclude(seen, night.velocity))
   }
 
   options = cli.read<Options>("shadow") catch e { return cli.report(e) }
   folder = options.folder.path()
   given = read_event(folder) catch e { return report_error(2, e.message) }
   observations = observe_all(folder, given) catch e { return report_error(2, e.message) }
-  result = conclusion.conclude(observations)
+  result = conclusion.conclude(observations, given.velocity)
   io.write_stdout(report.write(given, observations, result)) catch e {
     return report_error(3, "output was lost: {e.unquoted()}")
   }

@@ -126,7 +126,7 @@ test "two chords give a circle, which a miss can hold back" with scenarios {
     expected = """
       From 2 chords and 1 miss: a circle.
       There's no ellipse, because too few chords lie on separate tracks.
-      Diameter   39.3 ± 1.2 km, if the asteroid is round
+      Diameter   39.2 ± 1.2 km, if the asteroid is round
       Center     -0.08 ± 0.69 km east and -0.6 ± 1.4 km north, at 0.000
       Roughness  0.61 km
       The outline rests against Cedar's miss, which the chords alone would cross.
@@ -167,5 +167,37 @@ test "a night of misses gives no size" with scenarios {
   scenarios.run(main, autostart: false, () => {
     stations = [watched("Ash", 30.0), watched("Birch", -30.0)]
     expect summary_of(stations) == (1, "From 0 chords and 2 misses: no size.")
+  })
+}
+
+// Returns the numbers on the summary's line that begins with a label.
+fn numbers_after(label: Str, summary: Str) -> List<F64>? {
+  line = try summary.lines().first_where(each_one => each_one.starts_with(label))
+  line.words().filter_map(word => word.to_float())
+}
+
+// Rebuilds the outline as a reader of the summary would.
+fn read_outline(summary: Str) -> Asteroid? {
+  center = try numbers_after("Center", summary)
+  (x, y) = (center[0], center[2])
+  if numbers_after("Diameter", summary) is some(diameter) {
+    return Asteroid { x, y, long: diameter[0], short: diameter[0] }
+  }
+
+  long = (try numbers_after("Long axis", summary))[0]
+  short = (try numbers_after("Short axis", summary))[0]
+  bearing = (try numbers_after("Position angle", summary))[0]
+  Asteroid { x, y, long, short, angle: (90.0 - bearing).to_radians() }
+}
+
+test "the printed outline doesn't cross the miss that it rests against" with scenarios {
+  scenarios.run(main, autostart: false, () => {
+    two: List<Station> = [saw("Ash", -8.0, [(-1.8, 1.8)]), saw("Birch", 8.0, [(-1.8, 1.8)])]
+    three: List<Station> = [watched("Ash", -14.0), watched("Birch", 0.0), watched("Dogwood", 11.0)]
+    (stations, miss) = each((two, 19.0), (three, 15.0))
+    (_, summary) = summary_of(stations + [saw("Cedar", miss, [])])
+    expect summary.contains("rests against Cedar's miss")
+    outline = read_outline(summary) else panic("there's no outline")
+    expect outline.chord(miss + 1e-9) is none and outline.chord(miss - 0.2) is not none
   })
 }

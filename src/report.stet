@@ -2,25 +2,17 @@
 import printf
 import unicode
 import ./chord { Finding, Observation }
-import ./conclusion { Conclusion, Obstacle }
+import ./conclusion { Accepted, Conclusion, Obstacle }
 import ./drawing { Drawing }
 import ./edge { Edge }
 import ./epoch { Epoch }
-import ./estimate { Estimate, Measure }
 import ./event { Event }
+import ./figure { Figure, within_turn }
 import ./outline { Outline }
+import ./printed { Printed, places_for }
 import ./sighting { Doubt }
 
-// Returns the number of decimal places that shows `scale` to this many digits.
-fn places_for(scale: F64, digits: Int) -> Int {
-  (F64(digits - 1) - scale.log10().floor()).to_int_clamped(0, 9)
-}
-
-// The uncertainty has two digits, and the value has as many places.
-fn plus_or_minus(value: F64, sigma: F64) -> Text {
-  places = places_for(sigma, 2)
-  "{value.to_fixed(places)} ± {sigma.to_fixed(places)}"
-}
+fn plus_or_minus(value: F64, sigma: F64) -> Text { Printed(value, sigma).text() }
 
 // Times are written to the millisecond, so their uncertainty is rounded up to one.
 fn describe_edge(edge: Edge, epoch: Epoch) -> Text {
@@ -64,36 +56,23 @@ fn observer_table(given: Event, observations: [Observation]) -> Text {
   unicode.format_table(rows, [:left, :right])
 }
 
-fn kilometers(measure: Measure) -> Text { "{plus_or_minus(measure.value, measure.sigma)} km" }
-
-// Returns `degrees` less a whole number of turns, so that it's from 0 to `turn`.
-fn within_turn(degrees: F64, turn: F64) -> F64 { degrees - turn * (degrees / turn).floor() }
-
-fn center_of(outline: Outline, given: Event) -> (F64, F64) {
-  given.velocity.to_plane(outline.center_x, outline.center_y())
-}
-
-fn size_table(given: Event, estimate: Estimate) -> Text {
-  diameter = kilometers(estimate.measure(outline => 2.0 * outline.mean_radius()))
+fn size_table(given: Event, accepted: Accepted) -> Text {
+  estimate = accepted.estimate
+  Figure { form, east, north } = accepted.figure
   var rows = List<List<Text>>()
-  match estimate.fit.problem.shape {
-    :circle => rows.push(["Diameter", "{diameter}, if the asteroid is round"])
-    :ellipse => {
-      angle = estimate.angle()
-      bearing = within_turn(given.velocity.heading() - angle.value.to_degrees(), 180.0)
-      rows.push(["Long axis", kilometers(estimate.measure(outline => outline.axes().long))])
-      rows.push(["Short axis", kilometers(estimate.measure(outline => outline.axes().short))])
-      rows.push(["Mean diameter", diameter])
-      rows.push([
-        "Position angle",
-        "{plus_or_minus(bearing, angle.sigma.to_degrees())} degrees east of north",
-      ])
+  match form {
+    :circle(diameter) => rows.push(["Diameter", "{diameter.text()} km, if the asteroid is round"])
+    :ellipse(long, short, bearing) => {
+      mean = estimate.measure(outline => 2.0 * outline.mean_radius())
+      rows.push(["Long axis", "{long.text()} km"])
+      rows.push(["Short axis", "{short.text()} km"])
+      rows.push(["Mean diameter", "{plus_or_minus(mean.value, mean.sigma)} km"])
+      rows.push(["Position angle", "{bearing.text()} degrees east of north"])
     }
   }
 
-  east = kilometers(estimate.measure(outline => center_of(outline, given).0))
-  north = kilometers(estimate.measure(outline => center_of(outline, given).1))
-  rows.push(["Center", "{east} east and {north} north, at {given.epoch.write(0s)}"])
+  center = "{east.text()} km east and {north.text()} km north"
+  rows.push(["Center", "{center}, at {given.epoch.write(0s)}"])
 
   roughness = estimate.fit.roughness
   rows.push([
@@ -137,10 +116,10 @@ fn describe_conclusion(given: Event, observations: [Observation], result: Conclu
     :minimum(line, obstacle) => "{evidence}: only a minimum size.\n"
       + "There's no acceptable outline, because {explain(obstacle)}.\n"
       + "Minimum size  {plus_or_minus(line.length(), line.length_sigma())} km\n"
-    :circle(estimate, obstacle) => "{evidence}: a circle.\n"
+    :circle(accepted, obstacle) => "{evidence}: a circle.\n"
       + "There's no ellipse, because {explain(obstacle)}.\n"
-      + size_table(given, estimate)
-    :ellipse(estimate) => "{evidence}: an ellipse.\n" + size_table(given, estimate)
+      + size_table(given, accepted)
+    :ellipse(accepted) => "{evidence}: an ellipse.\n" + size_table(given, accepted)
   }
 
   if result.outline() is some(outline) {
