@@ -1,6 +1,6 @@
 // Decides what the observations justify: an ellipse, a circle, a minimum size or nothing.
 import ./chord { Chord, Observation, chords_in }
-import ./estimate { Estimate }
+import ./estimate { Estimate, Measure }
 import ./event { Velocity }
 import ./figure { Figure }
 import ./fit { Room, Shape }
@@ -80,17 +80,29 @@ fn room_around(lowest: F64, highest: F64, observations: [Observation]) -> Room {
   room
 }
 
+// These are the limits in NOTES.md. They're written out, so that the code's own can't drift.
+spec fn is_within_limits(estimate: Estimate, long: Measure) -> Bool {
+  estimate.fit.roughness <= 0.15 * estimate.fit.outline.mean_radius()
+    and long.sigma <= 0.5 * long.value
+}
+
 fn acceptable_fit(shape: Shape, chords: [Chord], room: Room, velocity: Velocity) -> Accepted {
   claim if succeeds { room.holds(result.estimate.fit.outline) }
   claim if succeeds { result.figure.fits_in(room, velocity) }
+  claim if succeeds {
+    is_within_limits(result.estimate, result.estimate.long_axis())
+  }
+
   claim if succeeds and shape is :circle { result.is_circle() }
 
   fitted = fit.best(shape, chords, room)
   if not (fitted.is_bounded and fitted.outline.half_width > 0.0) { fail Obstacle.undetermined }
-  if fitted.roughness > max_roughness * fitted.outline.mean_radius() { fail Obstacle.too_rough }
+  if not (fitted.roughness <= max_roughness * fitted.outline.mean_radius()) {
+    fail Obstacle.too_rough
+  }
 
   estimate = Estimate(fitted)
-  long = estimate.measure(outline => outline.axes().long)
+  long = estimate.long_axis()
   if not (long.sigma <= max_uncertainty * long.value) { fail Obstacle.undetermined }
   rounded = figure.round(estimate, room, velocity) else fail Obstacle.undetermined
   Accepted { estimate, figure: rounded }
@@ -134,6 +146,11 @@ pub fn conclude(observations: [Observation], velocity: Velocity) -> Conclusion {
     accepted.figure.span(velocity) is some((bottom, top)) and every seen in observations {
       if seen.finding is :miss { seen.track <= bottom or seen.track >= top }
     }
+  }
+
+  // An outline is only presented if the chords' ends are near it, and they fix its size.
+  claim if result is :circle(accepted, _) | :ellipse(accepted) {
+    is_within_limits(accepted.estimate, accepted.estimate.long_axis())
   }
 
   // Fewer than three chords give only a circle or a minimum size, and one gives no outline.

@@ -47,6 +47,30 @@ test "chords that no ellipse comes near give no outline" {
   expect night(chords) == :minimum(chords[1], :too_rough)
 }
 
+// Sliding one of these chords along its track gives a roughness of 4% of the radius for each km.
+test "the chords' ends may scatter by 15% of the radius, and no more" {
+  fixed = level_chord(-12.0, -16.0, 16.0)
+  expect night([fixed, level_chord(12.0, 3.7 - 16.0, 3.7 + 16.0)]) is :circle(_, _)
+  expect night([fixed, level_chord(12.0, 3.8 - 16.0, 3.8 + 16.0)]) is :minimum(_, :too_rough)
+}
+
+test "the long axis may be uncertain by half, and no more" {
+  (timing, share, is_accepted) = each((13.6, 0.49, true), (14.0, 0.51, false))
+  chords = round.chords([-14.0, 10.0], timing)
+  long = Estimate(fit.best(:circle, chords, Room {})).long_axis()
+  expect (long.sigma / long.value).is_near(share, 0.005)
+  if is_accepted {
+    expect night(chords) is :circle(_, _)
+  } else {
+    expect night(chords) is :minimum(_, :undetermined)
+  }
+}
+
+test "tracks count as separate from a fiftieth of the longest chord" {
+  expect night(round.chords([-2.0, 10.0, 10.79], 0.01)) is :circle(_, :too_few_tracks)
+  expect night(round.chords([-2.0, 10.0, 10.81], 0.01)) is :ellipse(_)
+}
+
 test "chords that are too close together to fix an ellipse give a circle" {
   chords = [
     level_chord(-2.0, -20.0, 20.0),

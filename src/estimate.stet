@@ -52,6 +52,8 @@ pub fn Estimate.measure(self, quantity: fn(Outline) -> F64) -> Measure {
   Measure { value, sigma: spread(@repeats.map(outline => quantity(outline) - value)) }
 }
 
+pub fn Estimate.long_axis(self) -> Measure { @measure(outline => outline.axes().long) }
+
 // Returns the long axis's angle from x, in radians. Half a turn brings an axis back to itself.
 pub fn Estimate.angle(self) -> Measure {
   value = @fit.outline.axes().angle

@@ -63,7 +63,7 @@ fn Rounding.form(self, estimate: Estimate, velocity: Velocity) -> Form {
   match estimate.fit.problem.shape {
     :circle => :circle(@axis(estimate.measure(outline => 2.0 * outline.mean_radius())))
     :ellipse => {
-      long = @axis(estimate.measure(outline => outline.axes().long))
+      long = @axis(estimate.long_axis())
       short = @axis(estimate.measure(outline => outline.axes().short))
       angle = estimate.angle()
       bearing = within_turn(velocity.heading() - angle.value.to_degrees(), 180.0)
