@@ -220,3 +220,33 @@ test "a record with no star in it isn't a miss" {
   record = under_sky(Camera {}.film([]), _ => 0.0)
   expect judge(record, forecast) is :doubt(:unmeasured)
 }
+
+// The video's event is 7 s long. The slower camera's 50 frames take 10 s.
+test "the search goes as far as the event is long, or 50 frames if that's more" {
+  (frame_time, reach) = each((0.04, 10.5), (0.2, 13.5))
+  side = each(-1.0, 1.0)
+  camera = Camera { ..video, frame_time, noise: 1.0, depth: 0.3 }
+  (inside, outside) = (side * (reach - 0.2), side * (reach + 0.3))
+  expect judge(camera.film([(inside - 0.15, inside + 0.15)]), video_forecast) is :doubt(:dip(_))
+  expect judge(camera.film([(outside - 0.15, outside + 0.15)]), video_forecast) is :miss
+}
+
+test "a second blink spoils a chord only within the search" {
+  expect judge(video.film([(-1.5, 1.5), (8.0, 9.0)]), video_forecast) is :doubt(:twice)
+  expect judge(video.film([(-1.5, 1.5), (11.0, 12.0)]), video_forecast) is :blink(_)
+}
+
+test "a fifth of the predicted depth is a dip, and half of it is a chord" {
+  blinks = [(-1.05, 1.05)]
+  expect sight(Camera { noise: 0.0, depth: 0.17 }, blinks) is :miss
+  expect sight(Camera { noise: 0.0, depth: each(0.19, 0.44) }, blinks) is :doubt(:dip(_))
+  expect sight(Camera { noise: 0.0, depth: 0.46 }, blinks) is :blink(_)
+}
+
+test "one frame is a dip at five standard errors" {
+  (brightness, is_miss) = each((52.0, true), (48.0, false))
+  var record = flickering(Camera {}, 10.0)
+  record.frames[80].brightness = brightness
+  expected: Sighting = if is_miss { :miss } else { :doubt(:dip(0s)) }
+  expect judge(record, forecast) == expected
+}
