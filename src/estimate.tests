@@ -15,16 +15,29 @@ test "a miss that holds the outline doesn't make its size look certain" {
   expect held.measure(outline => 2.0 * outline.mean_radius()).sigma > 0.5
 }
 
-// Returns how often, out of 100 nights, each of the two axes and the angle is within its
-// uncertainty.
+fn count_diameter_and_center(estimate: Estimate, truth: Asteroid, edit counts: [Int]) {
+  diameter = (truth.long * truth.short).sqrt()
+  if estimate.measure(outline => 2.0 * outline.mean_radius()).covers(diameter) { counts[0] += 1 }
+  if estimate.measure(outline => outline.center_x).covers(truth.x) { counts[1] += 1 }
+  if estimate.measure(outline => outline.center_y()).covers(truth.y) { counts[2] += 1 }
+}
+
+// Chance can take one count of 100 nights some way below two in three, but hardly their mean.
+fn is_honest(counts: [Int]) -> Bool {
+  counts.all(count => 60 <= count <= 85) and 3 * counts.sum() >= 2 * 100 * counts.size
+}
+
+// Returns how often, out of 100 nights, each of the two axes, the angle, the mean diameter and the
+// center's x and y is within its uncertainty.
 fn coverage(tracks: [F64], roughness: F64, room: Room) -> List<Int> {
   truth = Asteroid {}
-  var counts: List<Int> = [0, 0, 0]
+  var counts: List<Int> = [0, 0, 0, 0, 0, 0]
   for seed in 100..200 {
     estimate = Estimate(fit.best(:ellipse, truth.rough_chords(tracks, 0.3, roughness, seed), room))
     if estimate.measure(outline => outline.axes().long).covers(truth.long) { counts[0] += 1 }
     if estimate.measure(outline => outline.axes().short).covers(truth.short) { counts[1] += 1 }
     if estimate.angle().covers(truth.angle) { counts[2] += 1 }
+    count_diameter_and_center(estimate, truth, edit counts[3..])
   }
 
   counts
@@ -32,13 +45,25 @@ fn coverage(tracks: [F64], roughness: F64, room: Room) -> List<Int> {
 
 test "the uncertainties of three chords are neither too small nor too large" {
   set_time_limit(120s)
-  for count in coverage([-14.0, 0.0, 10.0], 1.0, Room {}) { expect 60 <= count <= 85 }
+  counts = coverage([-14.0, 0.0, 10.0], 1.0, Room {})
+  expect is_honest(counts)
 }
 
 test "the uncertainties of six chords between close misses are neither too small nor too large" {
   set_time_limit(120s)
   tracks = [-16.0, -10.0, -4.0, 2.0, 8.0, 12.0]
-  for count in coverage(tracks, each(0.0, 1.0), Room { floor: -20.5, ceiling: 16.5 }) {
-    expect 60 <= count <= 85
+  counts = coverage(tracks, each(0.0, 1.0), Room { floor: -20.5, ceiling: 16.5 })
+  expect is_honest(counts)
+}
+
+test "the uncertainties of a circle from two chords are neither too small nor too large" {
+  set_time_limit(120s)
+  truth = Asteroid { long: 40.0, short: 40.0 }
+  var counts: List<Int> = [0, 0, 0]
+  for seed in 100..200 {
+    chords = truth.rough_chords([-12.0, 9.0], 0.3, 1.0, seed)
+    count_diameter_and_center(Estimate(fit.best(:circle, chords, Room {})), truth, edit counts)
   }
+
+  expect is_honest(counts)
 }
