@@ -59,10 +59,23 @@ pub fn parse(text: Str, epoch: Epoch) -> Record {
 }
 
 // Of two middle intervals this takes the shorter, which errs toward finding a gap.
+fn lower_median(intervals: [Duration]) -> Duration {
+  require intervals.size > 0
+
+  // Long intervals can only pass for the usual one if they're in the majority.
+  claim 2 * intervals.count(interval => interval >= result) > intervals.size
+
+  in_order = intervals.sorted()
+  middle = (in_order.size - 1) / 2
+  median = in_order[middle]
+  prove in_order[middle..].count(interval => interval >= median) == in_order.size - middle
+  prove in_order.count(interval => interval >= median) >= in_order.size - middle
+  median
+}
+
 fn median_interval(times: [Duration]) -> Duration? {
   if times.size < 2 { return none }
-  intervals = List.filled_by(times.size - 1, i => times[i + 1] - times[i]).sorted()
-  intervals[(intervals.size - 1) / 2]
+  lower_median(List.filled_by(times.size - 1, i => times[i + 1] - times[i]))
 }
 
 // Returns the usual time from one frame to the next. If the camera ran faster during the predicted
