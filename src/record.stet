@@ -59,17 +59,17 @@ pub fn parse(text: Str, epoch: Epoch) -> Record {
 }
 
 // Of two middle intervals this takes the shorter, which errs toward finding a gap.
-fn lower_median(intervals: [Duration]) -> Duration {
+fn lower_median(take intervals: List<Duration>) -> Duration {
   require intervals.size > 0
 
   // Long intervals can only pass for the usual one if they're in the majority.
-  claim 2 * intervals.count(interval => interval >= result) > intervals.size
+  claim 2 * (old intervals).count(interval => interval >= result) > (old intervals).size
 
-  in_order = intervals.sorted()
-  middle = (in_order.size - 1) / 2
-  median = in_order[middle]
-  prove in_order[middle..].count(interval => interval >= median) == in_order.size - middle
-  prove in_order.count(interval => interval >= median) >= in_order.size - middle
+  intervals.sort()
+  middle = (intervals.size - 1) / 2
+  median = intervals[middle]
+  prove intervals[middle..].count(interval => interval >= median) == intervals.size - middle
+  prove intervals.count(interval => interval >= median) >= intervals.size - middle
   median
 }
 
