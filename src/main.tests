@@ -194,10 +194,20 @@ test "the printed outline doesn't cross the miss that it rests against" with sce
   scenarios.run(main, autostart: false, () => {
     two: List<Station> = [saw("Ash", -8.0, [(-1.8, 1.8)]), saw("Birch", 8.0, [(-1.8, 1.8)])]
     three: List<Station> = [watched("Ash", -14.0), watched("Birch", 0.0), watched("Dogwood", 11.0)]
-    (stations, miss) = each((two, 19.0), (three, 15.0))
+    (stations, miss) = each((two, 19.0), (three, 15.0), (two, -19.0), (three, -19.0))
     (_, summary) = summary_of(stations + [saw("Cedar", miss, [])])
     expect summary.contains("rests against Cedar's miss")
     outline = read_outline(summary) else panic("there's no outline")
-    expect outline.chord(miss + 1e-9) is none and outline.chord(miss - 0.2) is not none
+    expect outline.chord(miss * (1.0 + 1e-10)) is none and outline.chord(miss * 0.99) is not none
+  })
+}
+
+test "a record in GPS time doesn't rule out the outline that it lies across" with scenarios {
+  scenarios.run(main, autostart: false, () => {
+    record = Camera { start: -30.0, end: 30.0, frame_time: 0.04 }.film([(16.5, 19.5)])
+    late = Station { name: "Cedar", north_km: 5.0, record }
+    ran = run_night([watched("Ash", -14.0), watched("Birch", 0.0), late, watched("Dogwood", 11.0)])
+    expect ran.stdout.contains("5.00  not used: a blink at 16.520, outside the predicted event\n")
+    expect ran.exit_code == 0 and ran.stdout.contains("From 3 chords and 0 misses: an ellipse.")
   })
 }

@@ -1,3 +1,18 @@
 expect plus_or_minus(41.2345, 0.312) == "41.23 ± 0.31"
 expect plus_or_minus(412.6, 31.2) == "413 ± 31"
 expect plus_or_minus(0.41234, 0.0031) == "0.4123 ± 0.0031"
+
+test "a record that isn't used is listed with the reason" {
+  cases: List<(Doubt, Text)> = [
+    (:unmeasured, "too little steady starlight outside the predicted event"),
+    (:too_slow, "too slow to rule out a brief blink"),
+    (:too_noisy, "too noisy to rule out a brief blink"),
+    (:rise(1s), "the star brightens at 101.000, which could hide a blink"),
+    (:twice, "the star vanishes more than once"),
+    (:cut_short, "the star isn't seen both before and after the blink"),
+  ]
+  predicted = Epoch.at("100") else panic("100 is a time")
+  for (doubt, reason) in cases {
+    expect describe_finding(:doubt(doubt), predicted) == "not used: {reason}"
+  }
+}

@@ -250,3 +250,35 @@ test "one frame is a dip at five standard errors" {
   expected: Sighting = if is_miss { :miss } else { :doubt(:dip(0s)) }
   expect judge(record, forecast) == expected
 }
+
+// Puts these values in the record, from the frame at `time` on.
+fn with_frames(take record: Record, time: Duration, values: [F64]) -> Record {
+  at = record.frames.find_where(frame => frame.time >= time) else panic("it's in the record")
+  for i, value in values { record.frames[at + i].brightness = value }
+  record
+}
+
+test "two dark frames with a shallow dip between them aren't a chord" {
+  record = with_frames(Camera {}.film([]), 0s, [10.0, 60.0, 60.0, 60.0, 10.0])
+  expect judge(record, forecast) is :doubt(:dip(_))
+}
+
+test "a chord stands beside a single dark frame, or partly outside the predicted event" {
+  expect judge(with_frames(Camera {}.film([(-1.0, 1.0)]), 4s, [0.0]), forecast) is :blink(_)
+  expect sight(Camera {}, [each((-5.0, -2.5), (2.5, 5.0))]) is :blink(_)
+}
+
+test "a cosmic ray in a slow record isn't a rise, and nor is one that the noise leaves in doubt" {
+  slow = Camera { start: -20.0, frame_time: 0.4 }.film([])
+  expect judge(with_frames(slow, 0s, [1e5]), forecast) is :miss
+  expect judge(with_frames(flickering(Camera {}, 25.0), -3s, [150.0; 7]), forecast) is :miss
+}
+
+test "a far blink's frames aren't taken for faults, if they're uneven or very noisy" {
+  uneven = with_frames(Camera { ..video, noise: 1.0 }.film([]), 18s, [10.0, 40.0])
+  expect judge(uneven, video_forecast) == :doubt(:unpredicted(18s))
+
+  fast = Camera { start: -12.0, end: 22.0, frame_time: 0.002, noise: 150.0 }
+  expect judge(fast.film([]), video_forecast) is :miss
+  expect judge(fast.film([(18.0, 18.8)], each(0..4)), video_forecast) is :doubt(:unpredicted(_))
+}

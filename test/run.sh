@@ -46,6 +46,7 @@ expect_exit 0 "$PROGRAM" "$tests/../example"
 expect_truth 2 4
 expect_text out 'not used: a gap'
 expect_text out 'From 5 chords and 2 misses: an ellipse.'
+expect_text out 'North is 23 degrees clockwise from up.'
 
 if [ -w /dev/full ]; then
   expect_exit 3 sh -c '"$PROGRAM" "$1" > /dev/full' sh "$tests/../example"
