@@ -117,7 +117,7 @@ fn Search.find_rise(self, light: Light, frame_count: Int) -> Duration? {
   none
 }
 
-// The sweep's stretches are about as long as the search, so that it's as quick to see a blink.
+// The sweep's stretches are about as long as the search, so they measure the noise as well.
 fn Search.sweep(self, light: Light) -> Sweep {
   Sweep {
     stride: search_margin(@forecast, @frame_time) / @frame_time * 3 / 2,

@@ -275,7 +275,8 @@ test "a cosmic ray in a slow record isn't a rise, and nor is one that the noise 
 }
 
 test "a far blink's frames aren't taken for faults, if they're uneven or very noisy" {
-  uneven = with_frames(Camera { ..video, noise: 1.0 }.film([]), 18s, [10.0, 40.0])
+  uneven =
+    with_frames(Camera { ..video, noise: 1.0 }.film([]), 18s, each([10.0, 40.0], [0.0, 50.0]))
   expect judge(uneven, video_forecast) == :doubt(:unpredicted(18s))
 
   fast = Camera { start: -12.0, end: 22.0, frame_time: 0.002, noise: 150.0 }

@@ -9,14 +9,19 @@ import ./record { Frame }
 // is a fault of the camera.
 pub data Sweep { stride: Int, depth: F64, fault_size: F64 } where stride > 0
 
+// If the neighbors differ, one of them is dark too, and this may be the darker frame of a blink.
+fn Sweep.is_fault(self, frames: [Frame], at: Int) -> Bool {
+  before = (frames.get(at - 1) else frames.get(at + 1) else return false).brightness
+  after = frames.get(at + 1)?.brightness else before
+  min(before, after) - frames[at].brightness > @fault_size and (before - after).abs() <= @fault_size
+}
+
 // A fault would pass for noise, or for the darkest run, and either could hide a blink near it.
 fn Sweep.without_faults(self, frames: [Frame]) -> List<Frame> {
   var sound = List<Frame>()
   sound.reserve(frames.size)
   for i, frame in frames {
-    before = frames.get(i - 1)?.brightness else F64.infinity()
-    after = frames.get(i + 1)?.brightness else F64.infinity()
-    if min(before, after) - frame.brightness <= @fault_size { sound.push(frame) }
+    if not @is_fault(frames, i) { sound.push(frame) }
   }
 
   sound
@@ -24,7 +29,7 @@ fn Sweep.without_faults(self, frames: [Frame]) -> List<Frame> {
 
 // Returns when the star clearly vanished, if it did. A blink may fill one half of the stretch, so
 // the first guess at the star's brightness comes from the brighter half.
-pub fn Sweep.blink_in(self, stretch: [Frame]) -> Duration? {
+fn Sweep.blink_in(self, stretch: [Frame]) -> Duration? {
   frames = @without_faults(stretch)
   if frames.size < fade.min_steady_frames { return none }
   middle = frames.size / 2
