@@ -66,11 +66,7 @@ fn lower_median(take intervals: List<Duration>) -> Duration {
   claim 2 * (old intervals).count(interval => interval >= result) > (old intervals).size
 
   intervals.sort()
-  middle = (intervals.size - 1) / 2
-  median = intervals[middle]
-  prove intervals[middle..].count(interval => interval >= median) == intervals.size - middle
-  prove intervals.count(interval => interval >= median) >= intervals.size - middle
-  median
+  intervals[(intervals.size - 1) / 2]
 }
 
 fn median_interval(times: [Duration]) -> Duration? {

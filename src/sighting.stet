@@ -44,6 +44,9 @@ fn search_margin(forecast: Forecast, frame_time: FrameTime) -> Duration {
 }
 
 fn Search.new(record: Record, forecast: Forecast, frame_time: FrameTime) -> Search {
+  claim result.frames.count(frame => frame.time < forecast.start or frame.time > forecast.end)
+    <= record.frames.count(frame => frame.time < forecast.start or frame.time > forecast.end)
+
   margin = search_margin(forecast, frame_time)
   frames =
     record.frames.filter(frame => forecast.start - margin <= frame.time <= forecast.end + margin)

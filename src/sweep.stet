@@ -66,9 +66,6 @@ pub fn Sweep.find_blink(self, frames: [Frame]) -> Duration? {
 
   var swept = 0
   while swept < frames.size {
-    invariant swept >= 0
-    invariant every at in 0..min(swept, frames.size) { @is_clear_from(frames, at) }
-
     // The last stretches are moved back, to keep their length.
     end = min(swept + 2 * @stride, frames.size)
     start = max(end - 2 * @stride, 0)
