@@ -29,8 +29,9 @@
   errors or more if the record is short, with the star seen before and after.
   A slow fade that's as deep, such as a cloud's, counts too.
 - A record with a gap still gives a chord. An edge that falls in the gap is as uncertain as the gap is long.
-- A single dark frame, a shallower dip, a second blink, or a blink outside the predicted event makes
-  the record neither a chord nor a miss. Two blinks with only a short return between them count as one.
+- Near the predicted event, a second blink spoils a chord. With no chord, a single dark frame, a
+  shallower dip, or a blink outside the event spoils a miss. Two blinks with only a short return
+  between them count as one.
 - A record isn't a miss if the star clearly brightens during the event, by half of the predicted depth
   or more, since that could hide a blink.
 - A miss needs 20 frames outside the predicted event, to measure the star's usual brightness, and ten

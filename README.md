@@ -78,18 +78,41 @@ The one argument is a folder that holds `event.json` and the records.
   seconds. The brightness is linear, in any unit, with the sky taken off. It's blank for a dropped frame.
 
 ## What's proved
-- A record is never a miss unless it spans the predicted event, with no blank frame in it and no two
-  frames more than one and a half of its usual intervals apart. In a miss, every moment of the event
-  is also within a tenth of the predicted duration of a frame.
-- No confirmed miss lies between the two edges of an outline that's accepted.
-- An ellipse has at least three chords. Two give no more than a true circle, and one no outline.
+- **Places and times.** An observer's track, and the time at which the shadow's center should pass
+  them, lead back to where they stood, to a millimeter. Their predicted event is that time, plus or
+  minus half the duration and the uncertainty, to about a microsecond (or 14 digits, if it's years off).
+- **Chords.** A chord is on its observer's track. Its ends were over that observer at the times found
+  for the blink, unless the shadow had moved ten million km by then. Finding those times is only tested.
+- **Gaps.** A record is never a miss unless it spans the predicted event, with no blank frame in it and
+  no two frames more than one and a half of its usual intervals apart. That interval is a median, and
+  which frames it's taken from is only tested.
+- **Slow records.** In a miss, every moment of the event is within a tenth of the predicted duration of
+  a frame, and at least 20 frames are outside the event.
+- **Noisy records.** In a miss, a blink of a fifth of the predicted duration would have been eight
+  standard errors deep. That's by the measured brightness and noise, and the depth that the magnitude
+  drop gives. Working out those three is only tested.
+- **Wrong clocks.** All of a miss's record was searched for a blink, however far from the predicted
+  event. That the search sees a blink which is there is only tested.
+- **Misses.** The conclusion that's reported is drawn from every observer, each on their own track. No
+  confirmed miss lies between the two edges of a fit that's accepted.
+- **Few chords.** An ellipse has at least three chords. Two give no more than a true circle, and one no
+  outline.
+
+## What's checked on every run
+It's proved that an outline is refused unless it passes these checks.
+- The ellipse is rebuilt from the digits to be printed for its axes, angle and center, and must cross
+  no confirmed miss. The trigonometry in that check, and putting the digits in the report, are only
+  tested.
+- The measured roughness is at most 15% of the mean radius, and the long axis's uncertainty at most
+  half of its length.
 
 ## What's only tested
-- Reading the files, working out each observer's predicted event and track, and a record's usual
-  interval.
-- Telling a blink from noise, timing it, and deciding that a record is clean enough to be a miss.
+- Reading the files.
+- Telling a blink from noise, and timing it.
+- That a clean record with no blink does give a miss.
 - That good chords do give an outline, that it's the best fit, and that the printed numbers and the
   drawing describe it.
-- The uncertainties. In simulated nights the truth is within one of them about 70% of the time. With
-  only three or four chords, it's beyond three of them about one time in ten. They take the bumps at
-  the chords' ends to be independent, and the clocks, positions and velocity to be exact.
+- The uncertainties. In simulated nights the truth is within one of them about 70% of the time, and up
+  to 90% for a few chords on a smooth asteroid. With only three or four chords, it's beyond three of
+  them about one time in ten. They take the bumps at the chords' ends to be independent, and the
+  clocks, positions and velocity to be exact.
