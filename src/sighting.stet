@@ -39,13 +39,18 @@ pub type Sighting = blink(Blink) | miss | doubt(Doubt)
 // The frames near the predicted event. Farther off, the sky or the camera may have been different.
 type Search { frames: List<Frame>, forecast: Forecast, frame_time: FrameTime }
 
+spec fn count_outside(frames: [Frame], forecast: Forecast) -> Int {
+  opaque
+
+  frames.count(frame => frame.time < forecast.start or frame.time > forecast.end)
+}
+
 fn search_margin(forecast: Forecast, frame_time: FrameTime) -> Duration {
   max(forecast.end - forecast.start, frame_time * min_margin_frames)
 }
 
 fn Search.new(record: Record, forecast: Forecast, frame_time: FrameTime) -> Search {
-  claim result.frames.count(frame => frame.time < forecast.start or frame.time > forecast.end)
-    <= record.frames.count(frame => frame.time < forecast.start or frame.time > forecast.end)
+  claim count_outside(result.frames, result.forecast) <= count_outside(record.frames, forecast)
 
   margin = search_margin(forecast, frame_time)
   frames =
@@ -154,6 +159,7 @@ fn Search.doubt_miss(self, record: Record) -> Doubt? {
   claim if result is none { 10 * @frame_time.micros() <= @forecast.duration.micros() }
   claim if result is none { @find_dip() is some(dip) and @would_show_blink(dip.light) }
   claim if result is none and @find_dip() is some(dip) { @swept_all(record, dip.light) }
+  claim if result is none { count_outside(@frames, @forecast) >= 20 }
 
   Fade { start, end, light } = @find_dip() else return :unmeasured
   if light.significance_of(@frames[start..end]) >= dip_significance {
@@ -203,9 +209,7 @@ pub fn judge(record: Record, forecast: Forecast) -> Sighting {
   }
 
   // The camera showed what the star usually looks like.
-  claim if result is :miss {
-    record.frames.count(frame => frame.time < forecast.start or frame.time > forecast.end) >= 20
-  }
+  claim if result is :miss { count_outside(record.frames, forecast) >= 20 }
 
   frame_time = record.frame_time(forecast)
     else return :doubt(:gap(Gap { start: forecast.start, end: forecast.end }))
