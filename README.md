@@ -84,8 +84,8 @@ The one argument is a folder that holds `event.json` and the records.
 - **Chords.** A chord is on its observer's track. Its ends were over that observer at the times found
   for the blink, unless the shadow had moved ten million km by then. Finding those times is only tested.
 - **Gaps.** A record is never a miss unless it spans the predicted event, with no blank frame in it and
-  no two frames more than one and a half of its usual intervals apart. That interval is a median, and
-  which frames it's taken from is only tested.
+  no two frames more than one and a half of its usual intervals apart. That interval is no longer than
+  the median of those it's picked from. Collecting those is only tested.
 - **Slow records.** In a miss, every moment of the event is within a tenth of the predicted duration of
   a frame, and at least 20 frames are outside the event.
 - **Noisy records.** In a miss, a blink of a fifth of the predicted duration would have been eight
@@ -107,7 +107,7 @@ It's proved that an outline is refused unless it passes these checks.
   half of its length.
 
 ## What's only tested
-- Reading the files.
+- Reading the files, and giving each observer their own record.
 - Telling a blink from noise, and timing it.
 - That a clean record with no blink does give a miss.
 - That good chords do give an outline, that it's the best fit, and that the printed numbers and the
