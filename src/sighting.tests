@@ -283,3 +283,9 @@ test "a far blink's frames aren't taken for faults, if they're uneven or very no
   expect judge(fast.film([]), video_forecast) is :miss
   expect judge(fast.film([(18.0, 18.8)], each(0..4)), video_forecast) is :doubt(:unpredicted(_))
 }
+
+test "a blink that outlasts the predicted event in a closely trimmed record isn't a miss" {
+  camera = Camera { start: -14.5, end: 14.5, noise: 2.0, depth: 0.5 }
+  long = Forecast { start: -11s, end: 11s, duration: 20s, depth: 0.5 }
+  expect judge(camera.film([(-13.0, 13.0)]), long) is not :miss
+}
