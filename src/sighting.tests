@@ -289,3 +289,11 @@ test "a blink that outlasts the predicted event in a closely trimmed record isn'
   long = Forecast { start: -11s, end: 11s, duration: 20s, depth: 0.5 }
   expect judge(camera.film([(-13.0, 13.0)]), long) is not :miss
 }
+
+test "a clear blink is never a miss, if the star shows for five frames anywhere in the search" {
+  depth = each(0.3, 0.9)
+  camera = Camera { frame_time: 0.04, noise: 0.5, depth }
+  shows = -8.02 + 0.04 * F64(4 * each(0..=99))
+  record = camera.film([(-9.0, shows), (shows + each(0.2, 1.0), 9.0)])
+  expect judge(record, Forecast { ..forecast, depth }) is not :miss
+}
