@@ -32,8 +32,8 @@
 - Near the predicted event, a second blink spoils a chord. With no chord, a single dark frame, a
   shallower dip, or a blink outside the event spoils a miss. Two blinks with only a short return
   between them count as one.
-- A record isn't a miss if the star clearly brightens during the event, by half of the predicted depth
-  or more, since that could hide a blink.
+- A record isn't a miss if the star clearly brightens during or near the event, by half of the predicted
+  depth or more. That could hide a blink, or be the only part of the record that's outside one.
 - A miss needs 20 frames outside the predicted event, to measure the star's usual brightness, and ten
   frames in the predicted duration.
 - A record with no frames counts as a gap. One that's malformed or out of order stops the whole run.

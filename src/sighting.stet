@@ -113,13 +113,17 @@ fn Search.judge_blink(self) -> Sighting? {
   })
 }
 
-// If the sky clears during the event, a blink may be no darker than the star's usual light.
+// A blink may be no darker than what passes for the star's usual light, if the sky cleared for the
+// event, or if the blink fills most of the search. Either way, the star is brighter somewhere.
 fn Search.find_rise(self, light: Light, frame_count: Int) -> Duration? {
-  during = @frames.filter(frame => not @is_outside_event(frame))
-  for run in during.chunks(max(frame_count, min_rise_frames)) {
-    gain = fade.median_brightness(run) - light.level
-    if run.size < min_rise_frames or gain < light.level * @forecast.depth / 2.0 { continue }
-    if light.significance(gain, run.size) >= miss_significance { return run[0].time }
+  for length in [min_rise_frames, max(frame_count, min_rise_frames)] {
+    for start in 0..@frames.size by length {
+      // The last run is moved back, to keep its length.
+      run = @frames.first_items(start + length).last_items(length)
+      gain = fade.median_brightness(run) - light.level
+      if gain < light.level * @forecast.depth / 2.0 { continue }
+      if light.significance(gain, run.size) >= miss_significance { return run[0].time }
+    }
   }
 
   none
