@@ -16,13 +16,15 @@ pub data Camera {
   frame_time: F64 = 0.1,
   noise: F64 = 5.0,
   depth: F64 = 0.9,
+  repeats: Int = 1,   // how many frames in a row have the same noise, as in an integrating camera
+  memory: F64 = 0.0,  // how much of the noise carries over to the next, as in slow twinkling
 }
 
 // Each of `blinks` says when the star vanishes and when it returns.
 pub fn Camera.film(self, blinks: [(F64, F64)], seed: Int = 1) -> Record {
   var rng = random.new(seed)
   count = ((@end - @start) / @frame_time).round().to_int() else panic("the count is small")
-  var frames = List<Frame>()
+  var frames = List<Frame>(), error = 0.0
   for i in 0..=count {
     time = @start + F64(i) * @frame_time
     var hidden = 0.0
@@ -30,7 +32,8 @@ pub fn Camera.film(self, blinks: [(F64, F64)], seed: Int = 1) -> Record {
       hidden += max(min(to, time + @frame_time / 2.0) - max(from, time - @frame_time / 2.0), 0.0)
     }
 
-    brightness = 100.0 * (1.0 - @depth * hidden / @frame_time) + @noise * rng.normal()
+    if i % @repeats == 0 { error = @memory * error + (1.0 - @memory.powi(2)).sqrt() * rng.normal() }
+    brightness = 100.0 * (1.0 - @depth * hidden / @frame_time) + @noise * error
     frames.push(Frame { time: seconds(time), brightness })
   }
 

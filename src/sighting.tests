@@ -297,3 +297,8 @@ test "a clear blink is never a miss, if the star shows for five frames anywhere 
   record = camera.film([(-9.0, shows), (shows + each(0.2, 1.0), 9.0)])
   expect judge(record, Forecast { ..forecast, depth }) is not :miss
 }
+
+test "the noise of a camera that repeats each exposure for eight frames isn't a chord" {
+  record = Camera { ..video, noise: 25.0, repeats: 8 }.film([], 31)
+  expect judge(record, video_forecast) is not :blink(_)
+}
