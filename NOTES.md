@@ -28,6 +28,9 @@
 - A chord needs two or more frames that lose at least half of the predicted depth, at six standard
   errors or more if the record is short, with the star seen before and after.
   A slow fade that's as deep, such as a cloud's, counts too.
+- Frames share their noise if the camera repeats each exposure, or the star twinkles slowly. Then a
+  chord's fall and rise also have to average twice the largest step in the light around it, and a miss
+  needs a predicted loss of two and a half times that step.
 - A record with a gap still gives a chord. An edge that falls in the gap is as uncertain as the gap is long.
 - Near the predicted event, a second blink spoils a chord. With no chord, a single dark frame, a
   shallower dip, or a blink outside the event spoils a miss. Two blinks with only a short return

@@ -31,6 +31,10 @@ pub fn median_brightness(frames: [Frame]) -> F64 {
   (sorted.quantiles(values, [0.5]) else panic("there are frames, and none is NaN"))[0]
 }
 
+pub fn mean_brightness(frames: [Frame]) -> F64 {
+  math.sum_of(frames, frame => frame.brightness) / F64(frames.size)
+}
+
 // Only dips can pass for a blink, so the noise is measured below the level. That also leaves out
 // the flashes of cosmic rays.
 fn measure(frames: [Frame]) -> Light? {
@@ -85,8 +89,7 @@ pub fn Light.significance(self, loss: F64, frame_count: Int) -> F64 {
 
 pub fn Light.significance_of(self, run: [Frame]) -> F64 {
   if run.is_empty() { return 0.0 }
-  mean = math.sum_of(run, frame => frame.brightness) / F64(run.size)
-  @significance(@level - mean, run.size)
+  @significance(@level - mean_brightness(run), run.size)
 }
 
 // Returns the significance, less what an underestimate of the noise could have added to it. This is

@@ -32,7 +32,10 @@ pub fn Camera.film(self, blinks: [(F64, F64)], seed: Int = 1) -> Record {
       hidden += max(min(to, time + @frame_time / 2.0) - max(from, time - @frame_time / 2.0), 0.0)
     }
 
-    if i % @repeats == 0 { error = @memory * error + (1.0 - @memory.powi(2)).sqrt() * rng.normal() }
+    if i % @repeats == 0 {
+      error = @memory * error + (1.0 - @memory.powi(2)).sqrt() * rng.normal()
+    }
+
     brightness = 100.0 * (1.0 - @depth * hidden / @frame_time) + @noise * error
     frames.push(Frame { time: seconds(time), brightness })
   }

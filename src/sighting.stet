@@ -4,11 +4,17 @@ import ./event { Forecast }
 import ./fade { Fade, Light, min_steady_frames }
 import ./record { Frame, FrameTime, Gap, Record, frame_is_near }
 import ./sweep { Sweep }
+import ./wander
 
 // These count standard errors. Noise almost never reaches a dip's, even in a long record, and a
 // blink that should reach a miss's will almost surely reach a dip's.
 const dip_significance = 5.0
 const miss_significance = 8.0
+
+// If frames share their noise, a blink has to be this many times the largest step in the steady
+// light, and a miss's predicted loss a little more.
+const blink_steps = 2.0
+const miss_steps = 2.5
 
 // A miss has to rule out a blink of this part of the predicted duration, or of the predicted depth.
 const brief_divisor = 5
@@ -96,6 +102,10 @@ fn Search.judge_blink(self) -> Sighting? {
     return :doubt(:twice)
   }
 
+  if wander.measure(@frames[..start - 1], @frames[end + 1..], light, dark.size) is some(noise) {
+    if noise.step_of_blink(@frames, start, end) < blink_steps * noise.step { return none }
+  }
+
   // The star may be only partly hidden in the first and last frames, so they can't show the depth.
   dark_level = if dark.size > 2 {
     fade.median_brightness(dark[1..dark.size - 1])
@@ -181,6 +191,10 @@ fn Search.doubt_miss(self, record: Record) -> Doubt? {
   }
 
   if @find_rise(light, hidden_frames) is some(time) { return :rise(time) }
+  if wander.measure(@frames, [], light, hidden_frames) is some(noise) {
+    if light.level * @forecast.depth < miss_steps * noise.step { return :too_noisy }
+  }
+
   :unpredicted(try @sweep(light).find_blink(record.frames))
 }
 

@@ -329,3 +329,10 @@ test "mild noise that frames share leaves a chord a chord, and a miss a miss" {
   expect judge(camera.film([(-1.0, 1.0)], seed), video_forecast) is :blink(_)
   expect judge(camera.film([], seed), video_forecast) is :miss
 }
+
+test "a slow change in the sky doesn't spoil a sudden blink" {
+  phase = F64(each(0..6))
+  record = Camera { ..video, noise: 3.0 }.film([(0.0, each(0.4, 2.0))])
+  cloudy = under_sky(record, time => 1.0 + 0.2 * (time / 2.0 + phase).sin())
+  expect judge(cloudy, video_forecast) is :blink(_)
+}
