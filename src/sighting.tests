@@ -336,3 +336,9 @@ test "a slow change in the sky doesn't spoil a sudden blink" {
   cloudy = under_sky(record, time => 1.0 + 0.2 * (time / 2.0 + phase).sin())
   expect judge(cloudy, video_forecast) is :blink(_)
 }
+
+test "a black frame after a shallow blink doesn't lengthen it" {
+  record = with_frames(Camera { noise: 1.0, depth: 0.3 }.film([(-1.0, 1.0)]), 1.5s, [0.0])
+  :blink(blink) = judge(record, Forecast { ..forecast, depth: 0.3 }) else panic("no blink")
+  expect (blink.reappearance.time - 1s).abs() < 50ms
+}
