@@ -37,7 +37,7 @@ pub fn mean_brightness(frames: [Frame]) -> F64 {
 
 // Only dips can pass for a blink, so the noise is measured below the level. That also leaves out
 // the flashes of cosmic rays.
-fn measure(frames: [Frame]) -> Light? {
+pub fn measure(frames: [Frame]) -> Light? {
   claim if result is some(light) { light.is_measured() }
 
   if frames.size < min_steady_frames { return none }

@@ -3,6 +3,7 @@ import ./edge { Edge, Step }
 import ./event { Forecast }
 import ./fade { Fade, Light, min_steady_frames }
 import ./record { Frame, FrameTime, Gap, Record, frame_is_near }
+import ./stray
 import ./sweep { Sweep }
 import ./wander
 
@@ -85,25 +86,42 @@ fn has_fade(frames: [Frame], light: Light, threshold: F64) -> Bool {
   end - start >= 2 and light.significance_of(frames[start..end]) >= dip_significance
 }
 
-// Returns none if the star didn't clearly vanish.
+fn Search.without_strays(self) -> Search {
+  if @frames.size < min_steady_frames { return self }
+  min_size = fade.median_brightness(@frames) * @forecast.depth / shallow_divisor
+  Search { ..self, frames: stray.without_strays(@frames, min_size) }
+}
+
+// Returns none if the star never seemed to lose half of the predicted depth.
 fn Search.judge_blink(self) -> Sighting? {
   claim result is not some(:miss)
 
-  Fade { start, end, light } = try @find_fade(@forecast.depth / 2.0)
-  dark = @frames[start..end]
-  if not light.is_blink(dark) { return none }
+  sound = @without_strays()
+  frames = sound.frames
+  Fade { start, end, light: sound_light } = try sound.find_fade(@forecast.depth / 2.0)
+  dark = frames[start..end]
+  if sound_light.significance_of(dark) < dip_significance { return none }
 
   first = dark[0].time
   last = dark[dark.size - 1].time
-  threshold = light.level * (1.0 - @forecast.depth / 2.0)
+  if not sound_light.is_blink(dark) { return :doubt(:dip(first)) }
   if last < @forecast.start or first > @forecast.end { return :doubt(:unpredicted(first)) }
-  if start == 0 or end == @frames.size { return :doubt(:cut_short) }
-  if has_fade(@frames[..start], light, threshold) or has_fade(@frames[end..], light, threshold) {
+  if start == 0 or end == frames.size { return :doubt(:cut_short) }
+
+  // Stray frames still count as noise, since a camera that gives many may give two in a row.
+  (before, after) = (frames[start - 1].time, frames[end].time)
+  light = try fade.measure(@frames.filter(frame => not (before <= frame.time <= after)))
+  if not light.is_blink(dark) { return :doubt(:dip(first)) }
+
+  threshold = light.level * (1.0 - @forecast.depth / 2.0)
+  if has_fade(frames[..start], light, threshold) or has_fade(frames[end..], light, threshold) {
     return :doubt(:twice)
   }
 
-  if wander.measure(@frames[..start - 1], @frames[end + 1..], light, dark.size) is some(noise) {
-    if noise.step_of_blink(@frames, start, end) < blink_steps * noise.step { return none }
+  if wander.measure(frames[..start - 1], frames[end + 1..], light, dark.size) is some(noise) {
+    if noise.step_of_blink(frames, start, end) < blink_steps * noise.step {
+      return :doubt(:dip(first))
+    }
   }
 
   // The star may be only partly hidden in the first and last frames, so they can't show the depth.
@@ -118,8 +136,8 @@ fn Search.judge_blink(self) -> Sighting? {
   step = Step { light, dark_level, frame_time: @frame_time }
   middle = (start + end) / 2
   :blink(Blink {
-    disappearance: step.time_disappearance(@frames[..middle]),
-    reappearance: step.time_reappearance(@frames[middle..]),
+    disappearance: step.time_disappearance(frames[..middle]),
+    reappearance: step.time_reappearance(frames[middle..]),
   })
 }
 
