@@ -367,3 +367,13 @@ test "a camera that often gives a black frame gives no chord when two come toget
   for at in 5..record.frames.size by 15 { record.frames[at].brightness = 0.0 }
   expect judge(record, forecast) is :doubt(_)
 }
+
+test "a blink of two frames isn't timed as if its depth were known" {
+  blink = blink_in(Camera { noise: 1.0, depth: 0.7 }.film([(-0.05, 0.15)]))
+  expect blink.disappearance.sigmas_from(-0.05) < 2.0
+}
+
+test "an edge's uncertainty spans two thirds of the gap that it's in" {
+  blink = blink_in(without(Camera {}.film([(-1.0, 1.0)]), -1.55, -0.35))
+  expect 2.0 * blink.disappearance.sigma >= 1.2 * 2.0 / 3.0
+}
