@@ -33,7 +33,9 @@
   needs a predicted loss of two and a half times that step.
 - A single frame that's far above or below both its neighbors is left out when a blink is found and
   timed, as if it were a gap. It still counts as noise, so a wild one such as -9999 can spoil a chord.
-- A record with a gap still gives a chord. An edge that falls in the gap is as uncertain as the gap is long.
+- A record with a gap still gives a chord. An edge that falls in the gap is put at its middle, give
+  or take a third of its length.
+- A blink of two frames is timed by the predicted depth. Its uncertainty allows for any other.
 - Near the predicted event, a second blink spoils a chord. With no chord, a single dark frame, a
   shallower dip, or a blink outside the event spoils a miss. Two blinks with only a short return
   between them count as one.

@@ -8,7 +8,7 @@ import ./event { Event, Observer }
 import ./record { Record }
 import ./sighting { Blink, Doubt }
 
-// `sigma` is the standard deviation of x that comes from the timing.
+// `sigma` is the uncertainty of x that comes from the timing.
 pub data End { x: F64, sigma: F64 }
 
 pub data Chord { track: F64, front: End, back: End }

@@ -56,12 +56,12 @@ test "a gap spoils a miss in the observer's own predicted event, and not in the 
 }
 
 // Returns how often the front, the back and the length of a chord are within their uncertainties,
-// in 300 records. Each is filmed from the times at which its star vanishes and returns.
-fn coverage(duration: F64, film: fn(F64, F64, Int) -> Record) -> List<F64> {
+// in many records. Each is filmed from the times at which its star vanishes and returns.
+fn coverage(record_count: Int, duration: F64, film: fn(F64, F64, Int) -> Record) -> List<F64> {
   given = event_toward(90)
   var counts: List<Int> = [0, 0, 0], chord_count = 0
-  for seed in 0..300 {
-    from = 19.0 + (F64(seed) + 0.5) / 300.0
+  for seed in 0..record_count {
+    from = 19.0 + (F64(seed) + 0.5) / F64(record_count)
     to = from + duration * (1.0 + F64(seed % 7) / 30.0)
     :chord(line, _) = observe(given, given.observers[0], film(from, to, seed)).finding else continue
     chord_count += 1
@@ -70,18 +70,19 @@ fn coverage(duration: F64, film: fn(F64, F64, Int) -> Record) -> List<F64> {
     if line.length().is_near(8.0 * (to - from), line.length_sigma()) { counts[2] += 1 }
   }
 
-  if chord_count < 200 { panic("only {chord_count} records gave a chord") }
+  if 3 * chord_count < 2 * record_count { panic("only {chord_count} records gave a chord") }
   counts.map(count => F64(count) / F64(chord_count))
 }
 
 test "a chord's uncertainties are honest, whatever the blink's length and true depth" {
   camera = Camera { start: 15.0, end: 25.0, noise: 4.0, depth: each(0.7, 0.9, 1.0) }
-  shares = coverage(each(0.2, 0.3, 0.5), (from, to, seed) => camera.film([(from, to)], seed))
+  shares = coverage(300, each(0.2, 0.3, 0.5), (from, to, seed) => camera.film([(from, to)], seed))
   for share in shares { expect share >= 2.0 / 3.0 }
 }
 
 test "a chord's uncertainties are honest if the star vanishes anywhere in a gap" {
   camera = Camera { start: 16.0, end: 24.0, frame_time: each(0.02, 0.1), noise: 2.0 }
-  shares = coverage(2.0, (from, to, seed) => without(camera.film([(from, to)], seed), 18.99, 20.01))
+  shares =
+    coverage(1000, 2.0, (from, to, seed) => without(camera.film([(from, to)], seed), 18.99, 20.01))
   for share in shares { expect share >= 2.0 / 3.0 }
 }

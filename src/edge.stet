@@ -10,10 +10,36 @@ import ./record { Frame, FrameTime }
 const slices_per_frame = 100
 const negligible_misfit = 30.0
 
-// `sigma` is the standard deviation of the time, in seconds.
+// A step that's anywhere in a slice is this near its middle 68% of the time, as a share of its
+// width. The standard deviation would cover only 58%, and a whole gap is one slice.
+const slice_spread = 0.34
+
+// A median's standard error is this many times a mean's.
+const median_error = 1.25
+
+// `sigma` is the uncertainty of the time, in seconds.
 pub data Edge { time: Duration, sigma: F64 }
 
-pub data Step { light: Light, dark_level: F64, frame_time: FrameTime }
+// `dark_level` is the brightness while the star is hidden, which may be as far off as
+// `dark_limits`.
+pub data Step { light: Light, dark_level: F64, dark_limits: [F64; 2], frame_time: FrameTime }
+
+// The star may be only partly hidden in the first and last dark frames, so they can't show the
+// depth. With no others, the predicted depth is only a guess.
+pub fn Step.new(light: Light, dark: [Frame], predicted_depth: F64, frame_time: FrameTime) -> Step {
+  require dark.size >= 2
+
+  if dark.size == 2 {
+    guess = light.level * (1.0 - predicted_depth)
+    darker = min(dark[0].brightness, dark[1].brightness)
+    return Step { light, dark_level: guess, dark_limits: [0.0, darker], frame_time }
+  }
+
+  inner = dark[1..dark.size - 1]
+  dark_level = fade.median_brightness(inner)
+  error = median_error * light.noise / F64(inner.size).sqrt()
+  Step { light, dark_level, dark_limits: [dark_level - error, dark_level + error], frame_time }
+}
 
 // A stretch of time in which the step may lie, in seconds outward from the blink's middle frame.
 // Its misfit is minus the log of its likelihood.
@@ -62,19 +88,32 @@ fn Step.slices(self, frames: [Frame]) -> List<Slice> {
   slices
 }
 
-// Returns how far the step is from the first frame, and the standard deviation of that.
-fn Step.locate(self, frames: [Frame]) -> (Duration, F64) {
+// Returns how far the step is from the first frame, and its uncertainty if the depth is right.
+fn Step.locate_at_depth(self, frames: [Frame]) -> (Duration, F64) {
   slices = @slices(frames)
   best = slices.map(slice => slice.misfit).min() else panic("the best frame has slices")
   weights = slices.map(slice => slice.width * (best - slice.misfit).exp())
   total = math.sum(weights)
   mean = math.sum_of_pairs(slices, weights, (slice, weight) => weight * slice.middle) / total
   squares = math.sum_of_pairs(slices, weights, (slice, weight) => {
-    weight * ((slice.middle - mean).powi(2) + slice.width.powi(2) / 12.0)
+    weight * ((slice.middle - mean).powi(2) + (slice_spread * slice.width).powi(2))
   })
 
   offset = Duration.from_float_seconds(mean) else panic("the step is among the frames")
   (offset, (squares / total).sqrt())
+}
+
+// Widens the uncertainty by as far as a wrong depth could move the step. That moves both ends of a
+// chord outward together, so it's scaled up for their errors to add like independent ones.
+fn Step.locate(self, frames: [Frame]) -> (Duration, F64) {
+  (offset, sigma) = @locate_at_depth(frames)
+  var shift = 0s
+  for dark_level in @dark_limits {
+    (moved, _) = Step { ..self, dark_level }.locate_at_depth(frames)
+    shift = max(shift, (moved - offset).abs())
+  }
+
+  (offset, sigma.hypot(F64.sqrt(2.0) * shift.float_seconds()))
 }
 
 // The last of the frames is in the middle of the blink.

@@ -83,7 +83,7 @@ test "each observer's result is listed, from the left of the path to its right" 
     expect ran.stdout.starts_with("""
       Observer  Track (km)  Saw
       Cedar          20.00  not used: a gap from 0.000 to 1.000
-      Birch           3.00  -1.221 ± 0.005 to 1.521 ± 0.005, a chord of 27.415 ± 0.068 km
+      Birch           3.00  -1.221 ± 0.005 to 1.521 ± 0.005, a chord of 27.415 ± 0.070 km
       Dogwood        -2.00  not used: a dip at 1.000, too brief or shallow to time
       Ash           -12.50  miss
       """)
@@ -109,11 +109,11 @@ test "three chords give an ellipse" with scenarios {
     stations = [watched("Ash", -14.0), watched("Birch", 0.0), watched("Dogwood", 11.0)]
     expected = """
       From 3 chords and 1 miss: an ellipse.
-      Long axis       50.104 ± 0.090 km
-      Short axis      29.965 ± 0.077 km
-      Mean diameter   38.748 ± 0.056 km
-      Position angle  61.38 ± 0.34 degrees east of north
-      Center          2.978 ± 0.045 km east and -1.988 ± 0.047 km north, at 0.000
+      Long axis       50.103 ± 0.092 km
+      Short axis      29.966 ± 0.078 km
+      Mean diameter   38.748 ± 0.057 km
+      Position angle  61.38 ± 0.35 degrees east of north
+      Center          2.978 ± 0.046 km east and -1.988 ± 0.047 km north, at 0.000
       Roughness       none beyond the timing's uncertainty
       """
     expect summary_of(stations + [watched("Fir", 25.0)]) == (0, expected)
@@ -140,7 +140,7 @@ test "one chord gives a minimum size, and exits with 1" with scenarios {
     expected = """
       From 1 chord and 0 misses: only a minimum size.
       There's no acceptable outline, because too few chords lie on separate tracks.
-      Minimum size  41.868 ± 0.073 km
+      Minimum size  41.868 ± 0.074 km
       """
     expect summary_of([watched("Ash", 0.0)]) == (1, expected)
   })
@@ -153,7 +153,7 @@ test "a miss between the chords refuses the outline, unless its record has a gap
     expected = """
       From 3 chords and 1 miss: only a minimum size.
       There's no acceptable outline, because Cedar's miss lies among the chords.
-      Minimum size  41.902 ± 0.071 km
+      Minimum size  41.902 ± 0.072 km
       """
     expect summary_of(stations + [miss]) == (1, expected)
 

@@ -124,16 +124,9 @@ fn Search.judge_blink(self) -> Sighting? {
     }
   }
 
-  // The star may be only partly hidden in the first and last frames, so they can't show the depth.
-  dark_level = if dark.size > 2 {
-    fade.median_brightness(dark[1..dark.size - 1])
-  } else {
-    light.level * (1.0 - @forecast.depth)
-  }
+  step = Step(light, dark, @forecast.depth, @frame_time)
+  if step.dark_level > threshold { return :doubt(:dip(first)) }
 
-  if dark_level > threshold { return none }
-
-  step = Step { light, dark_level, frame_time: @frame_time }
   middle = (start + end) / 2
   :blink(Blink {
     disappearance: step.time_disappearance(frames[..middle]),

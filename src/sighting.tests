@@ -38,7 +38,7 @@ test "a blink of two frames is timed by the predicted depth" {
 test "an edge in a gap could be anywhere in it" {
   blink = blink_in(without(Camera {}.film([(-1.0, 1.0)]), -1.55, -0.35))
   expect (blink.disappearance.time + 0.95s).abs() < 10ms
-  expect blink.disappearance.sigma.is_near(1.2 / F64.sqrt(12.0), 0.01)
+  expect blink.disappearance.sigma.is_near(1.2 * 0.68 / 2.0, 0.01)
   expect blink.reappearance.sigma < 0.01
 }
 
