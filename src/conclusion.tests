@@ -115,3 +115,11 @@ test "the outline stays on the chords' side of every miss, however wild they are
     for miss in misses { expect (y - miss) * (tracks[0] - miss) > -1e-6 }
   }
 }
+
+fn Measure.sigmas_from(self, truth: F64) -> F64 { (@value - truth).abs() / @sigma }
+
+test "three chords that happen to lie on an ellipse don't make its size certain" {
+  chords = Asteroid {}.rough_chords([-13.0, -2.0, 9.0], 0.05, 1.0, 19)
+  :ellipse(accepted) = night(chords) else panic("no ellipse")
+  expect accepted.estimate.long_axis().sigmas_from(50.0) < 3.0
+}
