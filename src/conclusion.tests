@@ -123,3 +123,30 @@ test "three chords that happen to lie on an ellipse don't make its size certain"
   :ellipse(accepted) = night(chords) else panic("no ellipse")
   expect accepted.estimate.long_axis().sigmas_from(50.0) < 3.0
 }
+
+// Returns the ellipses that are presented in 100 nights, of an asteroid with bumps of 1 km.
+fn presented(truth: Asteroid, tracks: [F64]) -> List<Estimate> {
+  var estimates = List<Estimate>()
+  for seed in 0..100 {
+    result = night(truth.rough_chords(tracks, 0.05, 1.0, seed))
+    if result is :ellipse(accepted) { estimates.push(accepted.estimate) }
+  }
+
+  estimates
+}
+
+test "the uncertainties of the ellipses that three chords give are honest" {
+  set_time_limit(120s)
+  truth = Asteroid { angle: each(0.0, 0.5, 1.2) }
+  estimates = presented(truth, [-13.0, -2.0, 9.0])
+  expect estimates.size >= 30
+
+  errors = estimates.flat_map(estimate => [
+    estimate.long_axis().sigmas_from(truth.long),
+    estimate.measure(outline => outline.axes().short).sigmas_from(truth.short),
+    estimate.measure(outline => outline.center_x).sigmas_from(truth.x),
+    estimate.measure(outline => outline.center_y()).sigmas_from(truth.y),
+  ])
+  expect 3 * errors.count(error => error <= 1.0) >= 2 * errors.size
+  expect 25 * errors.count(error => error > 3.0) <= errors.size
+}
