@@ -53,6 +53,8 @@
   digit, or the center and the angle get more digits, or both. If that's not enough, it's refused.
 - An outline is refused if its long axis is uncertain by more than half. A circle is then tried in
   place of an ellipse.
+- The uncertainties allow for every roughness up to 15% of the radius that the chords don't rule out.
+  So three chords that lie exactly on an ellipse still leave its size uncertain by a few percent.
 - The minimum size is the length of the chord that's longest after twice its uncertainty is taken off.
 - An observer's track is measured from the plane's origin, toward the left of the shadow's motion.
   The roughness is the scatter of the chords' ends about the outline, beyond their timing.

@@ -3,15 +3,12 @@ import ./chord { Chord, Observation, chords_in }
 import ./estimate { Estimate, Measure }
 import ./event { Velocity }
 import ./figure { Figure }
-import ./fit { Room, Shape }
+import ./fit { Room, Shape, max_roughness }
 import ./outline { Outline }
 
 // Tracks that are closer than this share of the longest chord say no more about shape than one
 // does.
 const min_spacing = 0.02
-
-// An outline is refused if the chords' ends scatter about it by more than this share of its radius.
-pub const max_roughness = 0.15
 
 // An outline is refused if its long axis is uncertain by more than this share of its length.
 const max_uncertainty = 0.5

@@ -55,7 +55,7 @@ test "the chords' ends may scatter by 15% of the radius, and no more" {
 }
 
 test "the long axis may be uncertain by half, and no more" {
-  (timing, share, is_accepted) = each((13.6, 0.49, true), (14.0, 0.51, false))
+  (timing, share, is_accepted) = each((13.6, 0.49, true), (14.2, 0.51, false))
   chords = round.chords([-14.0, 10.0], timing)
   long = Estimate(fit.best(:circle, chords, Room {})).long_axis()
   expect (long.sigma / long.value).is_near(share, 0.005)
@@ -68,7 +68,7 @@ test "the long axis may be uncertain by half, and no more" {
 
 test "tracks count as separate from a fiftieth of the longest chord" {
   expect night(round.chords([-2.0, 10.0, 10.79], 0.01)) is :circle(_, :too_few_tracks)
-  expect night(round.chords([-2.0, 10.0, 10.81], 0.01)) is :ellipse(_)
+  expect night(round.chords([-2.0, 10.0, 10.81], 0.01)) is :circle(_, :undetermined)
 }
 
 test "chords that are too close together to fix an ellipse give a circle" {

@@ -5,22 +5,39 @@
 import math { pi }
 import random
 import sorted
-import ./fit { Fit }
+import ./fit { Fit, max_roughness }
 import ./outline { Outline }
 
 const repeat_count = 200
+const roughness_steps = 1000
 
 // The truth is within `sigma` of `value` two times in three, or a little more often.
 pub data Measure { value: F64, sigma: F64 }
 
 pub data Estimate { fit: Fit, repeats: List<Outline> }
 
-// A few chords say little about the roughness, so each repeat draws one that the residuals allow.
-fn repeat(fitted: Fit, edit rng: random.Rng) -> Outline {
-  var chi_square = 0.0
-  for _ in 0..fitted.problem.degrees_of_freedom() { chi_square += rng.normal().powi(2) }
-  roughness = fitted.problem.roughness_for(fitted.outline, chi_square)
+// Returns a roughness for each repeat. A few chords can lie on an outline by luck, so every
+// roughness that's acceptable is weighed by the likelihood of their residuals.
+fn likely_roughnesses(fitted: Fit) -> List<F64> {
+  most = max(max_roughness * fitted.outline.mean_radius(), fitted.roughness)
+  tried = List.filled_by(roughness_steps, i => most * (F64(i) + 0.5) / F64(roughness_steps))
+  misfits = tried.map(roughness => fitted.problem.misfit_of_roughness(fitted.outline, roughness))
+  best = misfits.min() else panic("some were tried")
+  weights = misfits.map(misfit => (best - misfit).exp())
+  total = math.sum(weights)
 
+  var at = 0, passed = weights[0]
+  List.filled_by(repeat_count, i => {
+    while passed < total * (F64(i) + 0.5) / F64(repeat_count) {
+      at += 1
+      passed += weights[at]
+    }
+
+    tried[at]
+  })
+}
+
+fn repeat(fitted: Fit, roughness: F64, edit rng: random.Rng) -> Outline {
   var problem = copy fitted.problem
   for edit point in problem.points {
     error = point.variance(fitted.outline, roughness).sqrt() * rng.normal()
@@ -36,7 +53,7 @@ pub fn Estimate.new(take fitted: Fit) -> Estimate {
 
   var rng = random.new(1)
   var repeats = List<Outline>()
-  for _ in 0..repeat_count { repeats.push(repeat(fitted, edit rng)) }
+  for roughness in likely_roughnesses(fitted) { repeats.push(repeat(fitted, roughness, edit rng)) }
   Estimate { fit: fitted, repeats }
 }
 

@@ -23,8 +23,8 @@ fn count_diameter_and_center(estimate: Estimate, truth: Asteroid, edit counts: [
 }
 
 // Chance can take one count of 100 nights some way below two in three, but hardly their mean.
-fn is_honest(counts: [Int]) -> Bool {
-  counts.all(count => 60 <= count <= 85) and 3 * counts.sum() >= 2 * 100 * counts.size
+fn is_honest(counts: [Int], most: Int = 85) -> Bool {
+  counts.all(count => 60 <= count <= most) and 3 * counts.sum() >= 2 * 100 * counts.size
 }
 
 // Returns how often, out of 100 nights, each of the two axes, the angle, the mean diameter and the
@@ -46,14 +46,17 @@ fn coverage(tracks: [F64], roughness: F64, room: Room) -> List<Int> {
 test "the uncertainties of three chords are neither too small nor too large" {
   set_time_limit(120s)
   counts = coverage([-14.0, 0.0, 10.0], 1.0, Room {})
-  expect is_honest(counts)
+
+  // Three chords can't rule out a much rougher asteroid than this one.
+  expect is_honest(counts, most: 97)
 }
 
 test "the uncertainties of six chords between close misses are neither too small nor too large" {
   set_time_limit(120s)
   tracks = [-16.0, -10.0, -4.0, 2.0, 8.0, 12.0]
-  counts = coverage(tracks, each(0.0, 1.0), Room { floor: -20.5, ceiling: 16.5 })
-  expect is_honest(counts)
+  (roughness, most) = each((0.0, 90), (1.0, 85))
+  counts = coverage(tracks, roughness, Room { floor: -20.5, ceiling: 16.5 })
+  expect is_honest(counts, most)
 }
 
 test "the uncertainties of a circle from two chords are neither too small nor too large" {

@@ -15,6 +15,9 @@ const reach = 10.0
 // A bump moves the end of a slanting chord farther, but on a curved limb not without limit.
 const min_squareness = 0.25
 
+// An outline is refused if the chords' ends scatter about it by more than this share of its radius.
+pub const max_roughness = 0.15
+
 pub table Shape | parameter_count: Int {
   circle        | 3
   ellipse       | 5
@@ -137,10 +140,20 @@ pub fn Point.variance(self, outline: Outline, roughness: F64) -> F64 {
   @timing_sigma.powi(2) + (roughness / squareness).powi(2)
 }
 
-pub fn Problem.degrees_of_freedom(self) -> Int { @points.size - @shape.parameter_count }
+fn Problem.degrees_of_freedom(self) -> Int { @points.size - @shape.parameter_count }
 
-// Returns the roughness that brings the outline's chi-square down to the given one, by bisection.
-pub fn Problem.roughness_for(self, outline: Outline, chi_square: F64) -> F64 {
+// Returns minus the log of a roughness's likelihood. The fit has used up some of the residuals.
+pub fn Problem.misfit_of_roughness(self, outline: Outline, roughness: F64) -> F64 {
+  free_share = F64(@degrees_of_freedom()) / F64(@points.size)
+  math.sum_of(@points, point => {
+    variance = point.variance(outline, roughness)
+    (point.residual(outline).powi(2) / variance + free_share * variance.ln()) / 2.0
+  })
+}
+
+// Returns the roughness that brings the chi-square down to the degrees of freedom, by bisection.
+fn Problem.roughness_of(self, outline: Outline) -> F64 {
+  chi_square = F64(@degrees_of_freedom())
   squares = math.sum_of(@points, point => point.residual(outline).powi(2))
   var low = 0.0, high = (squares / chi_square).sqrt()
   for _ in 0..search_steps {
@@ -183,7 +196,7 @@ pub fn best(shape: Shape, chords: [Chord], room: Room) -> Fit {
   var problem = Problem { shape, points, lowest, highest, limits }
   var outline = problem.solve(), roughness = 0.0
   for _ in 0..reweighting_passes {
-    roughness = problem.roughness_for(outline, F64(problem.degrees_of_freedom()))
+    roughness = problem.roughness_of(outline)
     for edit point in problem.points { point.weight = 1.0 / point.variance(outline, roughness) }
     outline = problem.solve()
   }

@@ -109,11 +109,11 @@ test "three chords give an ellipse" with scenarios {
     stations = [watched("Ash", -14.0), watched("Birch", 0.0), watched("Dogwood", 11.0)]
     expected = """
       From 3 chords and 1 miss: an ellipse.
-      Long axis       50.103 ± 0.092 km
-      Short axis      29.966 ± 0.078 km
-      Mean diameter   38.748 ± 0.057 km
-      Position angle  61.38 ± 0.35 degrees east of north
-      Center          2.978 ± 0.046 km east and -1.988 ± 0.047 km north, at 0.000
+      Long axis       50.1 ± 1.4 km
+      Short axis      29.97 ± 0.73 km
+      Mean diameter   38.7 ± 1.1 km
+      Position angle  61.4 ± 2.4 degrees east of north
+      Center          2.98 ± 0.25 km east and -1.99 ± 0.35 km north, at 0.000
       Roughness       none beyond the timing's uncertainty
       """
     expect summary_of(stations + [watched("Fir", 25.0)]) == (0, expected)
@@ -126,8 +126,8 @@ test "two chords give a circle, which a miss can hold back" with scenarios {
     expected = """
       From 2 chords and 1 miss: a circle.
       There's no ellipse, because too few chords lie on separate tracks.
-      Diameter   39.2 ± 1.2 km, if the asteroid is round
-      Center     -0.08 ± 0.69 km east and -0.6 ± 1.4 km north, at 0.000
+      Diameter   39.2 ± 1.1 km, if the asteroid is round
+      Center     -0.08 ± 0.69 km east and -0.6 ± 1.6 km north, at 0.000
       Roughness  0.61 km
       The outline rests against Cedar's miss, which the chords alone would cross.
       """
