@@ -377,3 +377,8 @@ test "an edge's uncertainty spans two thirds of the gap that it's in" {
   blink = blink_in(without(Camera {}.film([(-1.0, 1.0)]), -1.55, -0.35))
   expect 2.0 * blink.disappearance.sigma >= 1.2 * 2.0 / 3.0
 }
+
+test "a far blink's darker frame isn't a fault, if the noise could explain the difference" {
+  record = with_frames(flickering(video, 11.0), 18s, [90.0, 0.0, 50.0])
+  expect judge(record, video_forecast) == :doubt(:unpredicted(18.04s))
+}
