@@ -49,6 +49,11 @@ pub fn observe(given: Event, observer: Observer, record: Record) -> Observation 
   claim (result.finding is :miss) == (sighting.judge(record, given.forecast(observer)) is :miss)
   claim result.name == observer.name and identical(result.track, given.track(observer))
 
+  // Its times are the ones that were found in the record.
+  claim if result.finding is :chord(_, blink) {
+    sighting.judge(record, given.forecast(observer)) is :blink(found) and identical(blink, found)
+  }
+
   // A chord is on its observer's track, and its ends passed over them as the star went and came.
   claim if result.finding is :chord(line, blink) {
     identical(line.track, given.track(observer))

@@ -71,6 +71,7 @@ pub fn parse(source: [u8]) -> Event {
 
 pub fn Velocity.speed(self) -> F64 {
   claim 1e-5 <= result <= 1.5e6
+  claim (result * result - (@east * @east + @north * @north)).abs() <= 1e-14 * result * result
 
   (@east * @east + @north * @north).sqrt()
 }
