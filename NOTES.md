@@ -10,6 +10,17 @@
   the record.
 - The spec doesn't say what makes a fit acceptable, beyond the misses. Here the chords' ends also have
   to lie near the outline: their scatter may be at most 15% of its mean radius.
+- Should bunched chords give an ellipse at all? Three or four that are close together, or on one side,
+  sometimes fit a small one by luck, and its uncertainties break rule 6. Here it's presented. Asking for
+  a least spread of tracks would stop that, and would also refuse some thin asteroids.
+- Should the event file give each camera's exposure? Here it's the record's median interval. So a record
+  that steadily loses two frames in five has no gap, and can be a miss: its times look just like those
+  of a coarse clock. A camera that repeats its exposures, or slows down, is timed too confidently.
+- Should a blink have to look like the prediction? Here a quick cloud, two black frames in a row or a
+  one-second burst of heavy noise can be a chord, and such a burst can hide a blink of three frames.
+  A clear blink of under a fifth of the predicted depth, as a blended star may give, is a miss.
+  Stricter rules would keep rule 5 better, and leave more records unused.
+- Should two observers be allowed to name the same record? Here it counts for both.
 
 ## Rules that must always hold
 1. If my record has a gap during the predicted event, I'm never counted as a miss.
@@ -27,7 +38,7 @@
   miss, but not a chord. A single dark frame, a shallower dip or a slow change there is ignored.
 - A chord needs two or more frames that lose at least half of the predicted depth, at six standard
   errors or more if the record is short, with the star seen before and after.
-  A slow fade that's as deep, such as a cloud's, counts too.
+  A fade that takes more than a second or so, such as a cloud's, is usually not used.
 - Frames share their noise if the camera repeats each exposure, or the star twinkles slowly. Then a
   chord's fall and rise also have to average twice the largest step in the light around it, and a miss
   needs a predicted loss of two and a half times that step.
@@ -37,8 +48,8 @@
   or take a third of its length.
 - A blink of two frames is timed by the predicted depth. Its uncertainty allows for any other.
 - Near the predicted event, a second blink spoils a chord. With no chord, a single dark frame, a
-  shallower dip, or a blink outside the event spoils a miss. Two blinks with only a short return
-  between them count as one.
+  dip of a fifth of the predicted depth, or a blink outside the event spoils a miss. Two blinks count as
+  one if the return between them is shorter than either.
 - A record isn't a miss if the star clearly brightens during or near the event, by half of the predicted
   depth or more. That could hide a blink, or be the only part of the record that's outside one.
 - A miss needs 20 frames outside the predicted event, to measure the star's usual brightness, and ten

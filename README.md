@@ -11,12 +11,12 @@ After a table of what each observer saw, that prints:
 
 ```
 From 5 chords and 2 misses: an ellipse.
-Long axis       51.7 ± 1.4 km
-Short axis      33.66 ± 0.65 km
-Mean diameter   41.70 ± 0.70 km
-Position angle  113.6 ± 3.0 degrees east of north
-Center          4.22 ± 0.37 km east and -3.66 ± 0.35 km north, at 03:14:20.000
-Roughness       0.56 km
+Long axis       51.7 ± 1.5 km
+Short axis      33.67 ± 0.81 km
+Mean diameter   41.70 ± 0.93 km
+Position angle  113.6 ± 3.5 degrees east of north
+Center          4.22 ± 0.53 km east and -3.65 ± 0.49 km north, at 03:14:20.000
+Roughness       0.55 km
 
 - - - - - - - - - - - - - - - - - - - - - - - - - - - -   Alder (miss)
 
@@ -42,7 +42,7 @@ Roughness       0.56 km
                 '.                                .'
                   '.                              :
                     R============================D        Fir
-                       ''..                   ..'
+                       ''..                   .''
                            '''...         ...'
                                  '''''''''
 
@@ -76,6 +76,8 @@ The one argument is a folder that holds `event.json` and the records.
 - A record is a CSV file whose first line names the columns `time` and `brightness`. The time is the
   middle of the exposure, and is written as the prediction's is: `HH:MM:SS.sss`, or a number of
   seconds. The brightness is linear, in any unit, with the sky taken off. It's blank for a dropped frame.
+  Give one row for each exposure. If a camera repeats an exposure over several rows, or slows down for
+  the event, its times will look far more certain than they are.
 
 ## What's proved
 - **Places and times.** An observer's track, and the time at which the shadow's center should pass
@@ -92,7 +94,8 @@ The one argument is a folder that holds `event.json` and the records.
   standard errors deep. That's by the measured brightness and noise, and the depth that the magnitude
   drop gives. Working out those three is only tested.
 - **Wrong clocks.** All of a miss's record was searched for a blink, however far from the predicted
-  event. That the search sees a blink which is there is only tested.
+  event. That the search sees a blink which is there is only tested. It can overlook one that lasts
+  three times as long as the predicted event, and leaves little of the record.
 - **Misses.** The conclusion that's reported is drawn from every observer, each on their own track. No
   confirmed miss lies between the two edges of a fit that's accepted.
 - **Few chords.** An ellipse has at least three chords. Two give no more than a true circle, and one no
@@ -107,12 +110,16 @@ It's proved that an outline is refused unless it passes these checks.
   half of its length.
 
 ## What's only tested
-- Reading the files, and giving each observer their own record.
-- Telling a blink from noise, and timing it.
+- Reading the files, giving each observer their own record, and passing what it showed on to the fit
+  and the report.
+- Telling a blink from noise, and timing it. Heavy noise that frames share gave a false chord in up to
+  2 records in 1,000, and in 1% to 9% of those that held only five to ten separate exposures.
 - That a clean record with no blink does give a miss.
 - That good chords do give an outline, that it's the best fit, and that the printed numbers and the
   drawing describe it.
-- The uncertainties. In simulated nights the truth is within one of them about 70% of the time, and up
-  to 90% for a few chords on a smooth asteroid. With only three or four chords, it's beyond three of
-  them about one time in ten. They take the bumps at the chords' ends to be independent, and the
-  clocks, positions and velocity to be exact.
+- The uncertainties. In simulated nights with chords spread across the asteroid, the truth is within one
+  of them 66% to 97% of the time, and beyond three at most 3%. **They're too small if three or four
+  chords are bunched together or on one side:** then it's within one as seldom as 20% of the time. For
+  the angle of a nearly round outline it's about half. A circle's hold only if the asteroid is round.
+  They take the bumps at the chords' ends to be independent, and the clocks, positions and velocity to
+  be exact.
