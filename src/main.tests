@@ -42,7 +42,10 @@ test "a record that can't be read exits with 2" with scenarios {
 // An observer who stands on the plane's north axis, while the shadow moves east at 10 km/s.
 data Station { name: Text, north_km: F64, record: Record }
 
-fn run_night(stations: [Station]) -> CommandResult {
+const at_zero = `{ "time": "0", "uncertainty_s": 1, "duration_s": 4, "magnitude_drop": 2.5 }`
+const at_100 = `{ "time": "100", "uncertainty_s": 0.5, "duration_s": 5, "magnitude_drop": 2.5 }`
+
+fn run_night(stations: [Station], prediction: Str = at_zero) -> CommandResult {
   var observers = List<Text>()
   for i, station in stations {
     observers.push(
@@ -60,7 +63,7 @@ fn run_night(stations: [Station]) -> CommandResult {
     """
       \{
         "velocity_km_s": \{ "east": 10, "north": 0 },
-        "prediction": \{ "time": "0", "uncertainty_s": 1, "duration_s": 4, "magnitude_drop": 2.5 },
+        "prediction": {prediction},
         "observers": [{observers.join(", ")}]
       }
       """,
@@ -98,8 +101,8 @@ fn watched(name: Str, north_km: F64) -> Station {
 }
 
 // Returns the exit code, and the paragraph that follows the table of observers.
-fn summary_of(stations: [Station]) -> (Int, Text) {
-  ran = run_night(stations)
+fn summary_of(stations: [Station], prediction: Str = at_zero) -> (Int, Text) {
+  ran = run_night(stations, prediction)
   summary = ran.stdout.split_text("\n\n").get(1) else panic("there's no summary")
   (ran.exit_code, summary.trim_end())
 }
@@ -209,5 +212,67 @@ test "a record in GPS time doesn't rule out the outline that it lies across" wit
     ran = run_night([watched("Ash", -14.0), watched("Birch", 0.0), late, watched("Dogwood", 11.0)])
     expect ran.stdout.contains("5.00  not used: a blink at 16.520, outside the predicted event\n")
     expect ran.exit_code == 0 and ran.stdout.contains("From 3 chords and 0 misses: an ellipse.")
+  })
+}
+
+const around_100 = Camera { start: 94.0, end: 106.0, noise: 0.0 }
+
+// Brightens the star to 1000, and gives it a little noise that repeats every eleven frames.
+fn rippled(take record: Record) -> Record {
+  ripple = [0.0, 7.0, -5.0, 3.0, -8.0, 6.0, -2.0, 9.0, -6.0, 1.0, -4.0]
+  for i, edit frame in record.frames {
+    frame.brightness = (10.0 * frame.brightness + ripple[i % ripple.size]).round()
+  }
+
+  record
+}
+
+fn saw_at_100(name: Str, north_km: F64, blinks: [(F64, F64)]) -> Station {
+  Station { name, north_km, record: rippled(around_100.film(blinks)) }
+}
+
+test "three chords 2 km apart, on a round asteroid of 42 km, give a circle" with scenarios {
+  scenarios.run(main, autostart: false, () => {
+    stations = [
+      saw_at_100("Ash", 5.0, [(98.07, 102.13)]),
+      saw_at_100("Birch", 3.0, [(97.93, 102.27)]),
+      saw_at_100("Cedar", 1.0, [(98.07, 102.13)]),
+    ]
+    expected = """
+      From 3 chords and 0 misses: a circle.
+      There's no ellipse, because the chords' tracks are too close together.
+      Diameter   41.7 ± 5.9 km, if the asteroid is round
+      Center     -1.00 ± 0.50 km east and 3.0 ± 6.7 km north, at 100.000
+      Roughness  0.86 km
+      """
+    expect summary_of(stations, at_100) == (0, expected)
+  })
+}
+
+test "close chords give a thin ellipse only if misses hem them in" with scenarios {
+  scenarios.run(main, autostart: false, () => {
+    stations: List<Station> = [
+      saw_at_100("Ash", 9.0, []),
+      saw_at_100("Birch", 5.0, [(98.2504, 101.7496)]),
+      saw_at_100("Cedar", 0.0, [(97.5, 102.5)]),
+      saw_at_100("Dogwood", -5.0, [(98.2504, 101.7496)]),
+    ]
+    hemmed = """
+      From 3 chords and 2 misses: an ellipse.
+      Long axis       50.01 ± 0.31 km
+      Short axis      14.00 ± 0.39 km
+      Mean diameter   26.46 ± 0.49 km
+      Position angle  90.00 ± 0.30 degrees east of north
+      Center          0.00 ± 0.20 km east and 0.000 ± 0.079 km north, at 100.000
+      Roughness       none beyond the timing's uncertainty
+      """
+    expect summary_of(stations + [saw_at_100("Elm", -9.0, [])], at_100) == (0, hemmed)
+
+    bunched = """
+      From 3 chords and 2 misses: only a minimum size.
+      There's no acceptable outline, because the chords' tracks are too close together.
+      Minimum size  50.0121 ± 0.0093 km
+      """
+    expect summary_of(stations + [saw_at_100("Elm", -12.0, [])], at_100) == (1, bunched)
   })
 }
