@@ -128,6 +128,22 @@ fn fit_outline(
   }
 }
 
+// Says that the distance between the outermost tracks is less than a third of some chord's length,
+// and less than half of the distance between any two misses on opposite sides of the chords.
+spec fn are_bunched(chords: [Chord], observations: [Observation]) -> Bool {
+  tracks = chords.map(line => line.track)
+  (some(lowest), some(highest)) = (tracks.min(), tracks.max()) else return false
+  any line in chords { highest - lowest < line.length() / 3.0 } and every left in observations {
+    every right in observations {
+      if left.finding is :miss and right.finding is :miss {
+        if left.track > highest and right.track < lowest {
+          highest - lowest < (left.track - right.track) / 2.0
+        }
+      }
+    }
+  }
+}
+
 pub fn conclude(observations: [Observation], velocity: Velocity) -> Conclusion {
   // An outline that crosses a confirmed miss is never presented.
   claim if result is :circle(accepted, _) | :ellipse(accepted) {
@@ -155,6 +171,9 @@ pub fn conclude(observations: [Observation], velocity: Velocity) -> Conclusion {
   claim if result is :ellipse(_) { chord_count >= 3 }
   claim if result is :circle(accepted, _) { chord_count >= 2 and accepted.is_circle() }
   claim (result is :no_chord) == (chord_count == 0)
+
+  // Bunched chords, however many, never give an ellipse.
+  claim if result is :ellipse(_) { not are_bunched(chords_in(observations), observations) }
 
   // A chord that's long only by a doubtful timing isn't the best evidence of size.
   chords = chords_in(observations)

@@ -150,3 +150,14 @@ test "the uncertainties of the ellipses that three chords give are honest" {
   expect 3 * errors.count(error => error <= 1.0) >= 2 * errors.size
   expect 25 * errors.count(error => error > 3.0) <= errors.size
 }
+
+// The strip is at most 10 km wide, and its chords are over 30 km long.
+test "any number of chords on a narrow strip of a round asteroid give no ellipse" (seed: u32) {
+  set_time_limit(120s)
+  var rng = random.new(seed)
+  (middle, width) = (round.y + 12.0 * rng.float() - 6.0, 2.0 + 8.0 * rng.float())
+  tracks = List.filled_by(3 + rng.below(3), _ => middle + width * (rng.float() - 0.5))
+  chords = round.rough_chords(tracks, 0.05, 0.5 + 0.5 * rng.float(), seed)
+  misses = [round.y - 21.0, round.y + 21.0]
+  expect night(chords, misses.first_items(rng.below(3))) is not :ellipse(_)
+}
