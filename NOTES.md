@@ -10,9 +10,6 @@
   the record.
 - The spec doesn't say what makes a fit acceptable, beyond the misses. Here the chords' ends also have
   to lie near the outline: their scatter may be at most 15% of its mean radius.
-- Should bunched chords give an ellipse at all? Three or four that are close together, or on one side,
-  sometimes fit a small one by luck, and its uncertainties break rule 6. Here it's presented. Asking for
-  a least spread of tracks would stop that, and would also refuse some thin asteroids.
 - Should the event file give each camera's exposure? Here it's the record's median interval. So a record
   that steadily loses two frames in five has no gap, and can be a miss: its times look just like those
   of a coarse clock. A camera that repeats its exposures, or slows down, is timed too confidently.
@@ -30,6 +27,7 @@
 4. Fewer than three chords never give an ellipse: only a circle or a minimum size.
 5. Noise is never reported as a chord, and a clear blink is never reported as a miss.
 6. The uncertainties are honest: the truth is within one of them two times in three, or more.
+7. Bunched chords never give an ellipse, however many there are.
 
 ## Other rules that a user would notice
 - Chords and dips are sought near the predicted event: as far on each side as the event is long, or
@@ -58,6 +56,10 @@
 - The camera is taken to expose for the whole of each frame, and the star to vanish at once.
 - A time of day is within 12 hours of the prediction, so a record may pass midnight.
 - Chords whose tracks are closer than a fiftieth of the longest chord count as one toward the three.
+- The spread is the distance between the two outermost chords' tracks. Chords are bunched if it's both
+  less than a third of the greatest chord length, and less than half the distance between the nearest
+  confirmed misses on either side (endless, if a side has none). They give a circle, or else the minimum
+  size. A miss among the chords, and too few separate tracks, are reported ahead of that.
 - A miss between two chords' tracks, or on one, rules out every outline. A miss beside them holds the
   outline back: it may touch that track, and the report then says so.
 - Where plain rounding would take the printed outline across a miss, each axis loses one in its last

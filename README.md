@@ -52,8 +52,10 @@ The shadow moves to the right. The star disappears at D, and returns at R.
 North is 23 degrees clockwise from up. A column is 0.92 km, and a row twice that.
 ```
 
-Three chords can give an ellipse, two a circle, and one only a minimum size. The exit code is 0 for an
-acceptable outline, 1 for none, 2 for bad input and 3 if the output was lost.
+Three chords can give an ellipse, two a circle, and one only a minimum size. *Bunched* chords give no
+more than a circle: their tracks span less than a third of the greatest chord length, and less than half
+the distance between the nearest misses on either side, if both sides have one. The exit code is 0 for
+an acceptable outline, 1 for none, 2 for bad input and 3 if the output was lost.
 
 ## Input
 The one argument is a folder that holds `event.json` and the records.
@@ -100,6 +102,7 @@ The one argument is a folder that holds `event.json` and the records.
   confirmed miss lies between the two edges of a fit that's accepted.
 - **Few chords.** An ellipse has at least three chords. Two give no more than a true circle, and one no
   outline.
+- **Bunched chords.** They never give an ellipse.
 
 ## What's checked on every run
 It's proved that an outline is refused unless it passes these checks.

@@ -10,11 +10,16 @@ import ./outline { Outline }
 // does.
 const min_spacing = 0.02
 
+// Chords are bunched if their tracks span less than a third of the greatest length, and less than
+// half of the room between the misses. Small bumps can then pass for the curve of a thin ellipse.
+const length_divisor = 3.0
+const room_divisor = 2.0
+
 // An outline is refused if its long axis is uncertain by more than this share of its length.
 const max_uncertainty = 0.5
 
 // Why there's no ellipse, or no outline at all.
-pub type Obstacle = too_few_tracks | miss_among_chords(Text) | too_rough | undetermined
+pub type Obstacle = too_few_tracks | miss_among_chords(Text) | bunched | too_rough | undetermined
 
 // An acceptable fit, and the digits that describe it in the report.
 pub data Accepted { estimate: Estimate, figure: Figure }
@@ -56,13 +61,28 @@ spec fn has_no_miss(room: Room, observations: [Observation]) -> Bool {
   }
 }
 
+spec fn ends_at_misses(room: Room, lowest: F64, highest: F64, observations: [Observation]) -> Bool {
+  has_floor = any seen in observations {
+    seen.finding is :miss and identical(seen.track, room.floor)
+  }
+
+  has_ceiling = any seen in observations {
+    seen.finding is :miss and identical(seen.track, room.ceiling)
+  }
+
+  (room.floor == -F64.infinity() or (has_floor and room.floor < lowest))
+    and (room.ceiling == F64.infinity() or (has_ceiling and room.ceiling > highest))
+}
+
 // Finds the nearest miss on each side. An ellipse can't reach past a miss that's among the chords.
 fn room_around(lowest: F64, highest: F64, observations: [Observation]) -> Room {
   claim if succeeds { has_no_miss(result, observations) }
+  claim if succeeds { ends_at_misses(result, lowest, highest, observations) }
 
   var room = Room {}
   for seen in observations {
     invariant not room.floor.is_nan() and not room.ceiling.is_nan()
+    invariant ends_at_misses(room, lowest, highest, observations)
 
     if seen.finding is not :miss { continue }
     if seen.track > highest {
@@ -75,6 +95,41 @@ fn room_around(lowest: F64, highest: F64, observations: [Observation]) -> Room {
   }
 
   room
+}
+
+// Says that the distance between the outermost tracks is at least half of that between two misses,
+// one on each side of them.
+spec fn fills_half_of_room(lowest: F64, highest: F64, observations: [Observation]) -> Bool {
+  any left in observations {
+    left.finding is :miss and left.track > highest and any right in observations {
+      right.finding is :miss
+        and right.track < lowest
+        and not (highest - lowest < (left.track - right.track) / 2.0)
+    }
+  }
+}
+
+// This is the rule in NOTES.md. It's written out, so that the code's own numbers can't drift.
+spec fn are_bunched(chords: [Chord], observations: [Observation]) -> Bool {
+  tracks = chords.map(line => line.track)
+  (some(lowest), some(highest)) = (tracks.min(), tracks.max()) else return false
+  is_narrow = any line in chords { highest - lowest < line.length() / 3.0 }
+  is_narrow and not fills_half_of_room(lowest, highest, observations)
+}
+
+proof fn narrow_room_has_two_misses(
+  room: Room,
+  lowest: F64,
+  highest: F64,
+  observations: [Observation],
+) {
+  require ends_at_misses(room, lowest, highest, observations)
+  require highest - lowest < F64.infinity()
+  require not (highest - lowest < (room.ceiling - room.floor) / 2.0)
+  claim fills_half_of_room(lowest, highest, observations)
+
+  prove room.ceiling != F64.infinity()
+  prove room.floor != -F64.infinity()
 }
 
 // These are the limits in NOTES.md. They're written out, so that the code's own can't drift.
@@ -105,12 +160,24 @@ fn acceptable_fit(shape: Shape, chords: [Chord], room: Room, velocity: Velocity)
   Accepted { estimate, figure: rounded }
 }
 
+// If a circle won't do either, it's the ellipse's obstacle that explains the result.
+fn circle_instead(
+  obstacle: Obstacle,
+  chords: [Chord],
+  room: Room,
+  velocity: Velocity,
+) -> Conclusion {
+  :circle(acceptable_fit(:circle, chords, room, velocity) catch _ { fail obstacle }, obstacle)
+}
+
 fn fit_outline(
   chords: [Chord],
   longest: Chord,
   observations: [Observation],
   velocity: Velocity,
 ) -> Conclusion {
+  claim if succeeds and result is :ellipse(_) { not are_bunched(chords, observations) }
+
   tracks = chords.map(line => line.track)
   (some(lowest), some(highest)) = (tracks.min(), tracks.max()) else panic("there's a chord")
   room = room_around(lowest, highest, observations)
@@ -121,26 +188,20 @@ fn fit_outline(
     return :circle(acceptable_fit(:circle, chords, room, velocity), :too_few_tracks)
   }
 
-  Conclusion.ellipse(acceptable_fit(:ellipse, chords, room, velocity)) catch :undetermined {
-    // If a circle won't do either, it's the ellipse's obstacle that explains the result.
-    circle = acceptable_fit(:circle, chords, room, velocity) catch _ { fail Obstacle.undetermined }
-    Conclusion.circle(circle, :undetermined)
+  spread = highest - lowest
+  if chords.any(line => spread < line.length() / length_divisor)
+      and spread < (room.ceiling - room.floor) / room_divisor {
+    return circle_instead(:bunched, chords, room, velocity)
   }
-}
 
-// Says that the distance between the outermost tracks is less than a third of some chord's length,
-// and less than half of the distance between any two misses on opposite sides of the chords.
-spec fn are_bunched(chords: [Chord], observations: [Observation]) -> Bool {
-  tracks = chords.map(line => line.track)
-  (some(lowest), some(highest)) = (tracks.min(), tracks.max()) else return false
-  any line in chords { highest - lowest < line.length() / 3.0 } and every left in observations {
-    every right in observations {
-      if left.finding is :miss and right.finding is :miss {
-        if left.track > highest and right.track < lowest {
-          highest - lowest < (left.track - right.track) / 2.0
-        }
-      }
+  prove not are_bunched(chords, observations) by {
+    if chords.any(line => spread < line.length() / length_divisor) {
+      narrow_room_has_two_misses(room, lowest, highest, observations)
     }
+  }
+
+  Conclusion.ellipse(acceptable_fit(:ellipse, chords, room, velocity)) catch :undetermined {
+    circle_instead(:undetermined, chords, room, velocity)
   }
 }
 

@@ -68,7 +68,7 @@ test "the long axis may be uncertain by half, and no more" {
 
 test "tracks count as separate from a fiftieth of the longest chord" {
   expect night(round.chords([-2.0, 10.0, 10.79], 0.01)) is :circle(_, :too_few_tracks)
-  expect night(round.chords([-2.0, 10.0, 10.81], 0.01)) is :circle(_, :undetermined)
+  expect night(round.chords([-2.0, 10.0, 10.81], 0.01)) is :circle(_, :bunched)
 }
 
 test "chords that are too close together to fix an ellipse give a circle" {
@@ -77,7 +77,37 @@ test "chords that are too close together to fix an ellipse give a circle" {
     level_chord(0.0, -19.9, 19.9),
     level_chord(2.0, -20.0, 20.0),
   ]
+  expect night(chords) is :circle(_, :bunched)
+}
+
+test "chords that aren't bunched, but fix no ellipse, give a circle" {
+  chords = [-7.0, 0.0, 7.0].map(track => level_chord(track, -20.0, 20.0))
   expect night(chords) is :circle(_, :undetermined)
+}
+
+// Three chords of a thin asteroid, whose middle one is 48 km long.
+fn thin_chords(spread: F64) -> List<Chord> {
+  side = spread / 2.0
+  [level_chord(-side, -12.0, 12.0), level_chord(0.0, -24.0, 24.0), level_chord(side, -12.0, 12.0)]
+}
+
+test "chords are bunched under a third of the greatest length, however badly that one is timed" {
+  (spread, is_bunched) = each((15.99, true), (16.0, false))
+  var chords = thin_chords(spread)
+  chords[1].front.sigma = each(0.1, 13.0)
+  expect (night(chords) is :circle(_, :bunched) | :minimum(_, :bunched)) == is_bunched
+}
+
+test "close chords aren't bunched if they span half of the room between the nearest misses" {
+  chords = thin_chords(10.0)
+  expect night(chords, [30.0, 8.0, -12.0, -40.0]) is :ellipse(_)
+  expect night(chords, [30.0, 8.0, -12.01, -40.0]) is :minimum(_, :bunched)
+  expect night(chords, each([6.0, 7.0], [-6.0, -7.0])) is :minimum(_, :bunched)
+}
+
+test "a miss among bunched chords, and too few tracks, come first" {
+  expect night(thin_chords(10.0), [1.0]) is :minimum(_, :miss_among_chords(_))
+  expect night(round.chords([-4.0, 0.0, 0.1])) is :circle(_, :too_few_tracks)
 }
 
 test "chords that fix no ellipse and fit no circle give no outline" {

@@ -102,6 +102,7 @@ fn explain(obstacle: Obstacle) -> Text {
   match obstacle {
     :too_few_tracks => "too few chords lie on separate tracks"
     :miss_among_chords(name) => "{printf.replace_control_chars(name)}'s miss lies among the chords"
+    :bunched => "the chords' tracks are too close together"
     :too_rough => "the chords' ends are too far from the best one that crosses no miss"
     :undetermined => "the chords leave its size too uncertain"
   }
