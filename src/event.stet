@@ -1,11 +1,13 @@
 // The event file: the prediction, the shadow's velocity and where each observer stood.
 import json { Json }
 import ./epoch { Epoch }
+import ./record { FrameTime }
 
 // These ranges are far wider than any real event. They keep the arithmetic finite.
 type Kilometers = F64 where -1e6 <= it <= 1e6, "must be within a million km of the origin"
 type KmPerSecond = F64 where -1e6 <= it <= 1e6, "must be within a million km/s of 0"
 type Seconds = F64 where 0.0 <= it <= 1e6, "must be from 0 to a million seconds"
+type Exposure = F64 where 0.0 < it <= 1e6, "must be above 0 and at most a million seconds"
 type Magnitudes = F64 where 0.0 < it <= 100.0, "must be above 0 and at most 100"
 type Name = Text where not it.is_blank(), "can't be blank"
 
@@ -19,7 +21,15 @@ pub data Prediction is Json {
   magnitude_drop: Magnitudes,
 } where duration_s > 0.0, "duration_s must be above 0"
 
-pub data Observer is Json { name: Name, east_km: Kilometers, north_km: Kilometers, record: Text }
+pub data Observer {
+  name: Name,
+  east_km: Kilometers,
+  north_km: Kilometers,
+  record: Text,
+  exposure_s: Exposure? = none,  // the length of one exposure during the event
+}
+
+Observer is Json { null_is_none = false }
 
 data EventFile is Json {
   velocity_km_s: Velocity,
@@ -153,6 +163,16 @@ fn from_seconds(seconds: F64) -> Duration {
   claim (result.float_seconds() - seconds).abs() <= 6e-7 + 1e-15 * seconds.abs()
 
   Duration.from_float_seconds(seconds) else panic("the event's ranges keep every time in range")
+}
+
+// Times are kept to the microsecond, so that's also the shortest exposure.
+pub fn Observer.exposure(self) -> FrameTime? {
+  claim (result is none) == (@exposure_s is none)
+  claim if result is some(length) and @exposure_s is some(stated) {
+    (length.float_seconds() - stated).abs() <= 1e-6
+  }
+
+  max(from_seconds(try @exposure_s), 1us)
 }
 
 // Says that `start` is when the earliest blink that the prediction allows would begin, and `end`

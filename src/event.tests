@@ -53,3 +53,21 @@ test "the shadow's axes turn back into east and north" {
   (east, north) = velocity.to_plane(velocity.along(7.0, -2.0), velocity.across(7.0, -2.0))
   expect east.is_near(7.0, 1e-9) and north.is_near(-2.0, 1e-9)
 }
+
+fn with_exposure(value: Str) -> Text {
+  valid.replace(`"ash.csv"`, `"ash.csv", "exposure_s": ` + value)
+}
+
+test "an observer may give their exposure" {
+  (value, expected) = each(("0.04", 40ms), ("0.3", 300ms), ("1e-300", 1us), ("1000000", 1000000s))
+  event = parse(with_exposure(value))
+  expect event.observers[0].exposure() == expected
+  expect event.observers[1].exposure() is none
+}
+
+test "any other exposure is a mistake, which is named" {
+  value = each("0", "-0.0", "-0.1", "1000000.1", "1e999", "null", "true", "[1]", `"0.1"`, `"NaN"`)
+  var message = ""
+  _ = parse(with_exposure(value)) catch e { message = e.message }
+  expect message.contains("exposure_s")
+}

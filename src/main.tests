@@ -40,7 +40,7 @@ test "a record that can't be read exits with 2" with scenarios {
 }
 
 // An observer who stands on the plane's north axis, while the shadow moves east at 10 km/s.
-data Station { name: Text, north_km: F64, record: Record }
+data Station { name: Text, north_km: F64, record: Record, exposure_s: F64? = none }
 
 const at_zero = `{ "time": "0", "uncertainty_s": 1, "duration_s": 4, "magnitude_drop": 2.5 }`
 const at_100 = `{ "time": "100", "uncertainty_s": 0.5, "duration_s": 5, "magnitude_drop": 2.5 }`
@@ -48,11 +48,12 @@ const at_100 = `{ "time": "100", "uncertainty_s": 0.5, "duration_s": 5, "magnitu
 fn run_night(stations: [Station], prediction: Str = at_zero) -> CommandResult {
   var observers = List<Text>()
   for i, station in stations {
+    exposure = station.exposure_s.map(length => ", \"exposure_s\": {length}") else ""
     observers.push(
       `{"name": "`
         + station.name
         + `", "east_km": 0, `
-        + "\"north_km\": {station.north_km}, \"record\": \"{i}.csv\"}"
+        + "\"north_km\": {station.north_km}, \"record\": \"{i}.csv\"{exposure}}"
     )
     rows = station.record.frames.map(frame => "{frame.time.float_seconds()},{frame.brightness}\n")
     write_file("night/{i}.csv", "time,brightness\n{rows.join("")}")
@@ -274,5 +275,12 @@ test "close chords give a thin ellipse only if misses hem them in" with scenario
       Minimum size  50.0121 ± 0.0093 km
       """
     expect summary_of(stations + [saw_at_100("Elm", -12.0, [])], at_100) == (1, bunched)
+  })
+}
+
+test "an exposure of 0 exits with 2" with scenarios {
+  scenarios.run(main, autostart: false, () => {
+    ran = run_night([Station { ..saw_at_100("Ash", 0.0, []), exposure_s: 0.0 }], at_100)
+    expect ran.exit_code == 2 and ran.stdout == "" and ran.stderr.contains("exposure_s")
   })
 }
