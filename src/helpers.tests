@@ -47,6 +47,16 @@ pub fn without(record: Record, from: F64, to: F64) -> Record {
   Record { frames: record.frames.filter(frame => not (from < frame.time.float_seconds() < to)) }
 }
 
+// Loses the frames whose numbers `is_lost` picks, and leaves no row for them.
+pub fn losing(record: Record, is_lost: fn(Int) -> Bool) -> Record {
+  var frames = List<Frame>()
+  for i, frame in record.frames {
+    if not is_lost(i) { frames.push(frame) }
+  }
+
+  Record { frames }
+}
+
 // An ellipse as a textbook gives it: by its center, its whole axes and the long one's angle from x.
 pub data Asteroid {
   x: F64 = 3.0,

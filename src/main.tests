@@ -1,6 +1,6 @@
 // These tests run the real main on a simulated machine.
 import server/scenarios { CommandResult, run_command, write_file }
-import ./helpers { Asteroid, Camera, without }
+import ./helpers { Asteroid, Camera, losing, without }
 
 test "an event that can't be read exits with 2" with scenarios {
   scenarios.run(main, autostart: false, files: [("bad/event.json", "[]")], () => {
@@ -282,5 +282,60 @@ test "an exposure of 0 exits with 2" with scenarios {
   scenarios.run(main, autostart: false, () => {
     ran = run_night([Station { ..saw_at_100("Ash", 0.0, []), exposure_s: 0.0 }], at_100)
     expect ran.exit_code == 2 and ran.stdout == "" and ran.stderr.contains("exposure_s")
+  })
+}
+
+test "a record that loses two frames in five has a gap, if its exposure is given" with scenarios {
+  scenarios.run(main, autostart: false, () => {
+    whole = rippled(around_100.film([]))
+    lossy = losing(whole, i => i % 5 is 1 | 3)
+    stations = [
+      Station { name: "Ash", north_km: 20.0, record: lossy, exposure_s: 0.1 },
+      Station { name: "Birch", north_km: 10.0, record: lossy },
+      Station { name: "Cedar", north_km: 0.0, record: whole, exposure_s: 0.1 },
+    ]
+    expected = """
+      Observer  Track (km)  Saw
+      Ash            20.00  not used: a gap from 97.000 to 97.200
+      Birch          10.00  miss
+      Cedar           0.00  miss
+
+      From 0 chords and 2 misses: no size.
+      """
+    expect run_night(stations, at_100) == CommandResult { exit_code: 1, stdout: "{expected}\n" }
+  })
+}
+
+test "an exposure that's longer than the usual interval doesn't hide a gap" with scenarios {
+  scenarios.run(main, autostart: false, () => {
+    whole = rippled(around_100.film([]))
+    stations = [
+      Station {
+        name: "Ash",
+        north_km: 10.0,
+        record: without(whole, 99.95, 100.05),
+        exposure_s: 0.14,
+      },
+      Station { name: "Birch", north_km: 0.0, record: whole, exposure_s: 0.14 },
+    ]
+    expected = """
+      Observer  Track (km)  Saw
+      Ash            10.00  not used: a gap from 99.900 to 100.100
+      Birch           0.00  miss
+
+      From 0 chords and 1 miss: no size.
+      """
+    expect run_night(stations, at_100) == CommandResult { exit_code: 1, stdout: "{expected}\n" }
+  })
+}
+
+test "a blink just after a lost frame isn't timed as if the camera had been exposing"
+    with scenarios {
+  scenarios.run(main, autostart: false, () => {
+    // The frame at 98.1 is lost, so the star may have vanished at any time from 98.05 to 98.15.
+    record = losing(rippled(around_100.film([(98.13, 102.0)])), i => i % 5 is 1 | 3)
+    ran = run_night([Station { name: "Ash", north_km: 0.0, record, exposure_s: 0.1 }], at_100)
+    row = numbers_after("Ash", ran.stdout) else panic("Ash isn't listed")
+    expect row[1].is_near(98.13, row[2])
   })
 }
