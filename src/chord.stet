@@ -49,6 +49,13 @@ pub fn observe(given: Event, observer: Observer, record: Record) -> Observation 
   claim (result.finding is :miss) == (sighting.judge(record, given.forecast(observer)) is :miss)
   claim result.name == observer.name and identical(result.track, given.track(observer))
 
+  // A miss lost no frame during the predicted event, if its exposure is given. The middle of a lost
+  // one would be a whole exposure from every other.
+  claim if result.finding is :miss and observer.exposure() is some(exposure) {
+    record.is_unbroken(given.forecast(observer), exposure)
+      and record.watched_all(given.forecast(observer), exposure)
+  }
+
   // Its times are the ones that were found in the record.
   claim if result.finding is :chord(_, blink) {
     sighting.judge(record, given.forecast(observer)) is :blink(found) and identical(blink, found)

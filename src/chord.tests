@@ -1,6 +1,7 @@
+import random
 import ./epoch { Epoch }
 import ./event { Prediction, Velocity }
-import ./helpers { Camera, without }
+import ./helpers { Camera, losing, without }
 
 test "an observer's place and the shadow's velocity put the chord in the shadow's axes" {
   given = event.parse("""
@@ -55,15 +56,25 @@ test "a gap spoils a miss in the observer's own predicted event, and not in the 
   expect (observe(given, given.observers[0], record).finding is :miss) == is_miss
 }
 
+// The predicted event is from 17 to 23 s.
+fn finding_in(record: Record, exposure_s: F64?) -> Finding {
+  given = event_toward(90)
+  observe(given, Observer { ..given.observers[0], exposure_s }, record).finding
+}
+
 // Returns how often the front, the back and the length of a chord are within their uncertainties,
 // in many records. Each is filmed from the times at which its star vanishes and returns.
-fn coverage(record_count: Int, duration: F64, film: fn(F64, F64, Int) -> Record) -> List<F64> {
-  given = event_toward(90)
+fn coverage(
+  record_count: Int,
+  duration: F64,
+  film: fn(F64, F64, Int) -> Record,
+  exposure_s: F64? = none,
+) -> List<F64> {
   var counts: List<Int> = [0, 0, 0], chord_count = 0
   for seed in 0..record_count {
     from = 19.0 + (F64(seed) + 0.5) / F64(record_count)
     to = from + duration * (1.0 + F64(seed % 7) / 30.0)
-    :chord(line, _) = observe(given, given.observers[0], film(from, to, seed)).finding else continue
+    :chord(line, _) = finding_in(film(from, to, seed), exposure_s) else continue
     chord_count += 1
     if line.front.x.is_near(160.0 - 8.0 * from, line.front.sigma) { counts[0] += 1 }
     if line.back.x.is_near(160.0 - 8.0 * to, line.back.sigma) { counts[1] += 1 }
@@ -84,5 +95,33 @@ test "a chord's uncertainties are honest if the star vanishes anywhere in a gap"
   camera = Camera { start: 16.0, end: 24.0, frame_time: each(0.02, 0.1), noise: 2.0 }
   shares =
     coverage(1000, 2.0, (from, to, seed) => without(camera.film([(from, to)], seed), 18.99, 20.01))
+  for share in shares { expect share >= 2.0 / 3.0 }
+}
+
+test "no pattern of lost frames is a miss, if the exposure is given" {
+  // Each of the pattern's bits says whether to lose one frame in every six.
+  pattern = each(1..64)
+  camera = Camera { start: 10.0, end: 30.0, frame_time: 0.04 }
+  record = losing(camera.film([]), i => ((pattern >> (i % 6)) & 1) == 1)
+  expect finding_in(record, 0.04) is :doubt(:gap(_))
+}
+
+// Returns `count` choices of whether to lose a frame, each with this chance.
+fn chance_losses(count: Int, chance: F64, seed: Int) -> List<Bool> {
+  var rng = random.new(-1 - seed)
+  List.filled_by(count, _ => rng.float() < chance)
+}
+
+test "a chord's uncertainties are honest however frames are lost, if the exposure is given" {
+  camera = Camera { start: 14.0, end: 26.0, noise: each(1.0, 10.0) }
+  kind = each(0..4)
+  shares = coverage(1000, 2.0, exposure_s: 0.1, (from, to, seed) => {
+    by_chance = chance_losses(121, 0.6, seed)
+    losing(
+      camera.film([(from, to)], seed),
+      i => [i % 5 is 1 | 3, i % 2 == 1, i % 5 != 0, by_chance[i]][kind],
+    )
+  })
+
   for share in shares { expect share >= 2.0 / 3.0 }
 }

@@ -9,11 +9,12 @@ pub fn seconds(value: F64) -> Duration {
   Duration.from_float_seconds(value) else panic("the test's times are small")
 }
 
-// A camera that exposes without a pause, on a star whose brightness is 100. Times are in seconds.
+// A camera on a star whose brightness is 100. Times are in seconds.
 pub data Camera {
   start: F64 = -8.0,
   end: F64 = 8.0,
   frame_time: F64 = 0.1,
+  duty: F64 = 1.0,  // the length of an exposure, as a share of the frame time
   noise: F64 = 5.0,
   depth: F64 = 0.9,
   repeats: Int = 1,   // how many frames in a row have the same noise, as in an integrating camera
@@ -24,19 +25,20 @@ pub data Camera {
 pub fn Camera.film(self, blinks: [(F64, F64)], seed: Int = 1) -> Record {
   var rng = random.new(seed)
   count = ((@end - @start) / @frame_time).round().to_int() else panic("the count is small")
+  exposure = @duty * @frame_time
   var frames = List<Frame>(), error = 0.0
   for i in 0..=count {
     time = @start + F64(i) * @frame_time
     var hidden = 0.0
     for (from, to) in blinks {
-      hidden += max(min(to, time + @frame_time / 2.0) - max(from, time - @frame_time / 2.0), 0.0)
+      hidden += max(min(to, time + exposure / 2.0) - max(from, time - exposure / 2.0), 0.0)
     }
 
     if i % @repeats == 0 {
       error = @memory * error + (1.0 - @memory.powi(2)).sqrt() * rng.normal()
     }
 
-    brightness = 100.0 * (1.0 - @depth * hidden / @frame_time) + @noise * error
+    brightness = 100.0 * (1.0 - @depth * hidden / exposure) + @noise * error
     frames.push(Frame { time: seconds(time), brightness })
   }
 

@@ -97,6 +97,17 @@ pub spec fn Record.is_unbroken(self, forecast: Forecast, frame_time: FrameTime) 
     }
 }
 
+// Says that each moment of the event is within three quarters of an exposure of a frame's middle.
+pub spec fn Record.watched_all(self, forecast: Forecast, exposure: FrameTime) -> Bool {
+  every moment: Duration {
+    if forecast.start <= moment <= forecast.end {
+      any frame in @frames {
+        4 * (frame.time.micros() - moment.micros()).abs() <= 3 * exposure.micros()
+      }
+    }
+  }
+}
+
 // In an unbroken record, each moment of the event is within three quarters of a frame time of a
 // frame. The proof walks on from a frame that's no later than the moment.
 pub proof fn frame_is_near(
