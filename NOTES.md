@@ -28,6 +28,10 @@
 5. Noise is never reported as a chord, and a clear blink is never reported as a miss.
 6. The uncertainties are honest: the truth is within one of them two times in three, or more.
 7. Bunched chords never give an ellipse, however many there are.
+8. If I give my exposure and lost a frame during the predicted event, I'm never a miss. Giving it never
+   makes a miss of a record that isn't one without it.
+9. If I give my exposure, my chord's true ends are within their uncertainties two times in three or
+   more, even where frames were lost.
 
 ## Other rules that a user would notice
 - Chords and dips are sought near the predicted event: as far on each side as the event is long, or
@@ -53,7 +57,14 @@
 - A miss needs 20 frames outside the predicted event, to measure the star's usual brightness, and ten
   frames in the predicted duration.
 - A record with no frames counts as a gap. One that's malformed or out of order stops the whole run.
-- The camera is taken to expose for the whole of each frame, and the star to vanish at once.
+- A record's usual interval is the median time between its rows, or the median during the predicted
+  event if that's shorter.
+- With no `exposure_s`, the camera is taken to expose for the whole usual interval, so giving just that
+  changes nothing. The star is taken to vanish at once.
+- An `exposure_s` is rounded to the microsecond, as times are, and counts as at least one. A null is bad
+  input.
+- A shorter exposure than the usual interval leaves the camera idle for part of it. An edge may fall
+  there as in a gap, and each uncertainty is wider by 0.3 times the idle share: 15% if that's half.
 - A time of day is within 12 hours of the prediction, so a record may pass midnight.
 - Chords whose tracks are closer than a fiftieth of the longest chord count as one toward the three.
 - The spread is the distance between the two outermost chords' tracks. Chords are bunched if it's both

@@ -65,7 +65,7 @@ The one argument is a folder that holds `event.json` and the records.
   "velocity_km_s": { "east": 12, "north": 5 },
   "prediction": { "time": "03:14:20", "uncertainty_s": 1.5, "duration_s": 4, "magnitude_drop": 2.5 },
   "observers": [
-    { "name": "Birch", "east_km": 10, "north_km": 14, "record": "birch.csv" }
+    { "name": "Birch", "east_km": 10, "north_km": 14, "record": "birch.csv", "exposure_s": 0.1 }
   ]
 }
 ```
@@ -80,6 +80,9 @@ The one argument is a folder that holds `event.json` and the records.
   seconds. The brightness is linear, in any unit, with the sky taken off. It's blank for a dropped frame.
   Give one row for each exposure. If a camera repeats an exposure over several rows, or slows down for
   the event, its times will look far more certain than they are.
+- `exposure_s` is optional. It's the length of one exposure during the event, above 0 and at most a
+  million seconds. Two neighboring frames that are more than one and a half exposures apart are then a
+  gap, and a chord's uncertainties allow for the time when the camera wasn't exposing.
 
 ## What's proved
 - **Places and times.** An observer's track, and the time at which the shadow's center should pass
@@ -90,6 +93,9 @@ The one argument is a folder that holds `event.json` and the records.
 - **Gaps.** A record is never a miss unless it spans the predicted event, with no blank frame in it and
   no two frames more than one and a half of its usual intervals apart. That interval is no longer than
   the median of those it's picked from. Collecting those is only tested.
+- **Lost frames.** If the exposure is given, no two neighboring frames of a miss are more than one and a
+  half exposures apart during the predicted event, so there's no room for a lost one. Giving it never
+  makes a miss of a record that isn't one without it.
 - **Slow records.** In a miss, every moment of the event is within a tenth of the predicted duration of
   a frame, and at least 20 frames are outside the event.
 - **Noisy records.** In a miss, a blink of a fifth of the predicted duration would have been eight

@@ -46,7 +46,8 @@ fn place(given: Event, observer: Observer, edge: Edge) -> End {
 }
 
 pub fn observe(given: Event, observer: Observer, record: Record) -> Observation {
-  claim (result.finding is :miss) == (sighting.judge(record, given.forecast(observer)) is :miss)
+  claim (result.finding is :miss)
+    == (sighting.judge(record, given.forecast(observer), observer.exposure()) is :miss)
   claim result.name == observer.name and identical(result.track, given.track(observer))
 
   // A miss lost no frame during the predicted event, if its exposure is given. The middle of a lost
@@ -58,7 +59,8 @@ pub fn observe(given: Event, observer: Observer, record: Record) -> Observation 
 
   // Its times are the ones that were found in the record.
   claim if result.finding is :chord(_, blink) {
-    sighting.judge(record, given.forecast(observer)) is :blink(found) and identical(blink, found)
+    sighting.judge(record, given.forecast(observer), observer.exposure()) is :blink(found)
+      and identical(blink, found)
   }
 
   // A chord is on its observer's track, and its ends passed over them as the star went and came.
@@ -69,7 +71,7 @@ pub fn observe(given: Event, observer: Observer, record: Record) -> Observation 
   }
 
   track = given.track(observer)
-  finding: Finding = match sighting.judge(record, given.forecast(observer)) {
+  finding: Finding = match sighting.judge(record, given.forecast(observer), observer.exposure()) {
     :blink(blink) => {
       front = place(given, observer, blink.disappearance)
       back = place(given, observer, blink.reappearance)

@@ -113,10 +113,10 @@ fn chance_losses(count: Int, chance: F64, seed: Int) -> List<Bool> {
 }
 
 test "a chord's uncertainties are honest however frames are lost, if the exposure is given" {
-  camera = Camera { start: 14.0, end: 26.0, noise: each(1.0, 10.0) }
+  camera = Camera { start: 12.0, end: 28.0, noise: each(1.0, 10.0) }
   kind = each(0..4)
   shares = coverage(1000, 2.0, exposure_s: 0.1, (from, to, seed) => {
-    by_chance = chance_losses(121, 0.6, seed)
+    by_chance = chance_losses(161, 0.6, seed)
     losing(
       camera.film([(from, to)], seed),
       i => [i % 5 is 1 | 3, i % 2 == 1, i % 5 != 0, by_chance[i]][kind],
@@ -124,4 +124,16 @@ test "a chord's uncertainties are honest however frames are lost, if the exposur
   })
 
   for share in shares { expect share >= 2.0 / 3.0 }
+}
+
+test "a chord's uncertainties are honest if the camera is mostly idle, in noise or a brief blink" {
+  (noise, depth, duration) = each((15.0, 0.9, 2.0), (2.0, 0.7, 0.4))
+  camera = Camera { start: 15.0, end: 25.0, frame_time: 0.2, duty: each(0.1, 0.3), noise, depth }
+  shares = coverage(
+    1000,
+    duration,
+    (from, to, seed) => camera.film([(from, to)], seed),
+    camera.frame_time * camera.duty,
+  )
+  expect shares.all(share => share >= 2.0 / 3.0)
 }

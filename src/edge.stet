@@ -14,6 +14,11 @@ const negligible_misfit = 30.0
 // width. The standard deviation would cover only 58%, and a whole gap is one slice.
 const slice_spread = 0.34
 
+// If the camera is idle between exposures, the odds are flat there, and noise spreads them more
+// than their deviation shows. An uncertainty grows by this times the idle share, which keeps two in
+// three simulated edges within theirs. Without it, as few as 61% are.
+const idle_widening = 0.3
+
 // A median's standard error is this many times a mean's.
 const median_error = 1.25
 
@@ -22,23 +27,36 @@ pub data Edge { time: Duration, sigma: F64 }
 
 // `dark_level` is the brightness while the star is hidden, which may be as far off as
 // `dark_limits`.
-pub data Step { light: Light, dark_level: F64, dark_limits: [F64; 2], frame_time: FrameTime }
+pub data Step {
+  light: Light,
+  dark_level: F64,
+  dark_limits: [F64; 2],
+  frame_time: FrameTime,
+  exposure: FrameTime,
+}
 
 // The star may be only partly hidden in the first and last dark frames, so they can't show the
 // depth. With no others, the predicted depth is only a guess.
-pub fn Step.new(light: Light, dark: [Frame], predicted_depth: F64, frame_time: FrameTime) -> Step {
+pub fn Step.new(
+  light: Light,
+  dark: [Frame],
+  predicted_depth: F64,
+  frame_time: FrameTime,
+  exposure: FrameTime,
+) -> Step {
   require dark.size >= 2
 
   if dark.size == 2 {
     guess = light.level * (1.0 - predicted_depth)
     darker = min(dark[0].brightness, dark[1].brightness)
-    return Step { light, dark_level: guess, dark_limits: [0.0, darker], frame_time }
+    return Step { light, dark_level: guess, dark_limits: [0.0, darker], frame_time, exposure }
   }
 
   inner = dark[1..dark.size - 1]
   dark_level = fade.median_brightness(inner)
   error = median_error * light.noise / F64(inner.size).sqrt()
-  Step { light, dark_level, dark_limits: [dark_level - error, dark_level + error], frame_time }
+  dark_limits = [dark_level - error, dark_level + error]
+  Step { light, dark_level, dark_limits, frame_time, exposure }
 }
 
 // A stretch of time in which the step may lie, in seconds outward from the blink's middle frame.
@@ -53,7 +71,7 @@ fn Step.misfit(self, frame: Frame, hidden: F64) -> F64 {
 
 // The frames run outward from the middle of the blink, so they begin dark and end bright.
 fn Step.slices(self, frames: [Frame]) -> List<Slice> {
-  exposure = @frame_time.float_seconds()
+  exposure = @exposure.float_seconds()
   offsets = frames.map(frame => (frame.time - frames[0].time).abs().float_seconds())
 
   // misfits[i] is for a step that leaves just the first i frames dark.
@@ -103,17 +121,25 @@ fn Step.locate_at_depth(self, frames: [Frame]) -> (Duration, F64) {
   (offset, (squares / total).sqrt())
 }
 
+// Returns the share of its frame time for which the camera isn't exposing.
+fn Step.idle_share(self) -> F64 {
+  max(1.0 - @exposure.float_seconds() / @frame_time.float_seconds(), 0.0)
+}
+
 // Widens the uncertainty by as far as a wrong depth could move the step. That moves both ends of a
 // chord outward together, so it's scaled up for their errors to add like independent ones.
 fn Step.locate(self, frames: [Frame]) -> (Duration, F64) {
   (offset, sigma) = @locate_at_depth(frames)
-  var shift = 0s
+  var shift = 0.0
   for dark_level in @dark_limits {
-    (moved, _) = Step { ..self, dark_level }.locate_at_depth(frames)
-    shift = max(shift, (moved - offset).abs())
+    (moved, moved_sigma) = Step { ..self, dark_level }.locate_at_depth(frames)
+
+    // It may move out of an exposure, to anywhere in the idle time.
+    loosening = @idle_share() * max(moved_sigma - sigma, 0.0)
+    shift = max(shift, (moved - offset).abs().float_seconds() + loosening)
   }
 
-  (offset, sigma.hypot(F64.sqrt(2.0) * shift.float_seconds()))
+  (offset, sigma.hypot(F64.sqrt(2.0) * shift) * (1.0 + idle_widening * @idle_share()))
 }
 
 // The last of the frames is in the middle of the blink.

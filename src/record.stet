@@ -110,7 +110,7 @@ pub spec fn Record.watched_all(self, forecast: Forecast, exposure: FrameTime) ->
 
 // In an unbroken record, each moment of the event is within three quarters of a frame time of a
 // frame. The proof walks on from a frame that's no later than the moment.
-pub proof fn frame_is_near(
+proof fn frame_is_near(
   record: Record,
   forecast: Forecast,
   frame_time: FrameTime,
@@ -131,9 +131,31 @@ pub proof fn frame_is_near(
   }
 }
 
-// Returns a stretch of the predicted event that the record doesn't cover, if there is one.
-pub fn Record.find_gap(self, forecast: Forecast, frame_time: FrameTime) -> Gap? {
-  claim (result is none) == @is_unbroken(forecast, frame_time)
+pub proof fn all_is_watched(record: Record, forecast: Forecast, frame_time: FrameTime) {
+  require record.is_unbroken(forecast, frame_time)
+  claim record.watched_all(forecast, frame_time)
+
+  prove every moment: Duration {
+    if forecast.start <= moment <= forecast.end {
+      any frame in record.frames {
+        4 * (frame.time.micros() - moment.micros()).abs() <= 3 * frame_time.micros()
+      }
+    }
+  } by {
+    frame_is_near(record, forecast, frame_time, moment, 0)
+  }
+}
+
+// Returns a stretch of the predicted event that the record doesn't cover, if there is one. A camera
+// that steadily loses frames has a long frame time, and then only its exposure shows the gaps.
+pub fn Record.find_gap(
+  self,
+  forecast: Forecast,
+  frame_time: FrameTime,
+  exposure: FrameTime,
+) -> Gap? {
+  claim (result is none)
+    == (@is_unbroken(forecast, frame_time) and @is_unbroken(forecast, exposure))
 
   Forecast { start, end, .. } = forecast
   if @frames.is_empty() { return Gap { start, end } }
@@ -145,7 +167,7 @@ pub fn Record.find_gap(self, forecast: Forecast, frame_time: FrameTime) -> Gap? 
   for i in 1..@frames.size {
     before = @frames[i - 1].time
     after = @frames[i].time
-    is_wide = 2 * (after.micros() - before.micros()) > 3 * frame_time.micros()
+    is_wide = 2 * (after.micros() - before.micros()) > 3 * min(frame_time, exposure).micros()
     if is_wide and after > start and before < end { return Gap { start: before, end: after } }
   }
 

@@ -6,8 +6,9 @@ fn frames_at(milliseconds: [Int]) -> Record {
   Record { frames: milliseconds.map(ms => Frame { time: Duration.from_ms(ms), brightness: 1.0 }) }
 }
 
-fn gap_in(record: Record) -> Gap? {
-  record.find_gap(forecast, record.frame_time(forecast) else panic("the test gives two rows"))
+fn gap_in(record: Record, exposure: FrameTime? = none) -> Gap? {
+  frame_time = record.frame_time(forecast) else panic("the test gives two rows")
+  record.find_gap(forecast, frame_time, exposure else frame_time)
 }
 
 test "columns are found by name, and a blank brightness is a dropped frame" {
@@ -53,6 +54,12 @@ test "a record that starts late or ends early has a gap" {
 test "jitter of up to half a frame isn't a gap" {
   expect gap_in(frames_at([1000, 2000, 3000, 4500, 5000, 6000, 7000])) is none
   expect gap_in(frames_at([1000, 2000, 3000, 4501, 5000, 6000, 7000])) is not none
+}
+
+test "frames that are more than one and a half exposures apart are a gap" {
+  record = frames_at(List.filled_by(12, i => i * 600))
+  expect gap_in(record, 400ms) is none
+  expect gap_in(record, 399999us) == Gap { start: 1.8s, end: 2.4s }
 }
 
 test "a dropped frame is a gap, however close its neighbors are" {

@@ -2,7 +2,7 @@
 import ./edge { Edge, Step }
 import ./event { Forecast }
 import ./fade { Fade, Light, min_steady_frames }
-import ./record { Frame, FrameTime, Gap, Record, frame_is_near }
+import ./record { Frame, FrameTime, Gap, Record, all_is_watched }
 import ./stray
 import ./sweep { Sweep }
 import ./wander
@@ -93,7 +93,7 @@ fn Search.without_strays(self) -> Search {
 }
 
 // Returns none if the star never seemed to lose half of the predicted depth.
-fn Search.judge_blink(self) -> Sighting? {
+fn Search.judge_blink(self, exposure: FrameTime) -> Sighting? {
   claim result is not some(:miss)
 
   sound = @without_strays()
@@ -124,7 +124,7 @@ fn Search.judge_blink(self) -> Sighting? {
     }
   }
 
-  step = Step(light, dark, @forecast.depth, @frame_time)
+  step = Step(light, dark, @forecast.depth, @frame_time, exposure)
   if step.dark_level > threshold { return :doubt(:dip(first)) }
 
   middle = (start + end) / 2
@@ -209,10 +209,16 @@ fn Search.doubt_miss(self, record: Record) -> Doubt? {
   :unpredicted(try @sweep(light).find_blink(record.frames))
 }
 
-pub fn judge(record: Record, forecast: Forecast) -> Sighting {
+// Unless the exposure is given, the camera is taken to expose for the whole of its usual interval.
+pub fn judge(record: Record, forecast: Forecast, given_exposure: FrameTime? = none) -> Sighting {
   // A record with a gap during the predicted event is never a miss.
   claim if result is :miss {
     record.frame_time(forecast) is some(pace) and record.is_unbroken(forecast, pace)
+  }
+
+  // Nor is one that has a gap by the exposure that's given.
+  claim if result is :miss and given_exposure is some(length) {
+    record.is_unbroken(forecast, length) and record.watched_all(forecast, length)
   }
 
   // The camera was looking: no blink of a fifth of the predicted duration fits between its frames.
@@ -242,20 +248,18 @@ pub fn judge(record: Record, forecast: Forecast) -> Sighting {
 
   frame_time = record.frame_time(forecast)
     else return :doubt(:gap(Gap { start: forecast.start, end: forecast.end }))
+  exposure = given_exposure else frame_time
   search = Search(record, forecast, frame_time)
-  if search.judge_blink() is some(sighting) { return sighting }
-  if record.find_gap(forecast, frame_time) is some(gap) { return :doubt(:gap(gap)) }
+  if search.judge_blink(exposure) is some(sighting) { return sighting }
+  if record.find_gap(forecast, frame_time, exposure) is some(gap) { return :doubt(:gap(gap)) }
   if search.doubt_miss(record) is some(doubt) { return :doubt(doubt) }
 
-  prove every moment: Duration {
-    if forecast.start <= moment <= forecast.end {
-      any frame in record.frames {
-        4 * (frame.time.micros() - moment.micros()).abs() <= 3 * frame_time.micros()
-      }
-    }
-  } by {
-    frame_is_near(record, forecast, frame_time, moment, 0)
-  }
-
+  proof all_is_watched(record, forecast, frame_time)
+  proof all_is_watched(record, forecast, exposure)
   :miss
+}
+
+// Giving the exposure never makes a miss of a record that isn't one without it.
+pub proof fn exposure_makes_no_miss(record: Record, forecast: Forecast, exposure: FrameTime) {
+  claim if judge(record, forecast, exposure) is :miss { judge(record, forecast) is :miss }
 }

@@ -1,4 +1,4 @@
-import ./helpers { Camera, seconds, without }
+import ./helpers { Camera, losing, seconds, without }
 
 const forecast = Forecast { start: -3s, end: 3s, duration: 4s, depth: 0.9 }
 
@@ -381,4 +381,11 @@ test "an edge's uncertainty spans two thirds of the gap that it's in" {
 test "a far blink's darker frame isn't a fault, if the noise could explain the difference" {
   record = with_frames(flickering(video, 11.0), 18s, [90.0, 0.0, 50.0])
   expect judge(record, video_forecast) == :doubt(:unpredicted(18.04s))
+}
+
+test "an exposure that equals the usual interval changes nothing" (seed: u32) {
+  blinks: List<(F64, F64)> = each([], [(-1.03, 0.98)], [(-0.03, 0.14)])
+  period = each(3, 17, 1000)
+  record = losing(Camera {}.film(blinks, seed), i => i % period == 2)
+  expect judge(record, forecast, 100ms) == judge(record, forecast)
 }
