@@ -59,6 +59,17 @@ pub fn losing(record: Record, is_lost: fn(Int) -> Bool) -> Record {
   Record { frames }
 }
 
+// Writes a row at each `interval`, with the brightness of the exposure that was under way.
+pub fn repeating(record: Record, exposure: Duration, interval: Duration) -> Record {
+  start = record.frames[0].time - exposure / 2
+  frames = List.filled_by(exposure * record.frames.size / interval, i => {
+    elapsed = interval * i + interval / 2
+    Frame { time: start + elapsed, brightness: record.frames[elapsed / exposure].brightness }
+  })
+
+  Record { frames }
+}
+
 // An ellipse as a textbook gives it: by its center, its whole axes and the long one's angle from x.
 pub data Asteroid {
   x: F64 = 3.0,

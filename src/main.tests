@@ -1,6 +1,6 @@
 // These tests run the real main on a simulated machine.
 import server/scenarios { CommandResult, run_command, write_file }
-import ./helpers { Asteroid, Camera, losing, without }
+import ./helpers { Asteroid, Camera, losing, repeating, without }
 
 test "an event that can't be read exits with 2" with scenarios {
   scenarios.run(main, autostart: false, files: [("bad/event.json", "[]")], () => {
@@ -337,5 +337,30 @@ test "a blink just after a lost frame isn't timed as if the camera had been expo
     ran = run_night([Station { name: "Ash", north_km: 0.0, record, exposure_s: 0.1 }], at_100)
     row = numbers_after("Ash", ran.stdout) else panic("Ash isn't listed")
     expect row[1].is_near(98.13, row[2])
+  })
+}
+
+test "a record that repeats each exposure on several rows isn't used" with scenarios {
+  scenarios.run(main, autostart: false, () => {
+    slow = Camera { start: 88.0, end: 112.0, frame_time: 0.8, noise: 0.0 }
+    steady = repeating(rippled(slow.film([])), 800ms, 100ms)
+    blink = rippled(Camera { ..slow, frame_time: 0.4 }.film([(98.9, 101.3)]))
+    stations = [
+      Station { name: "Ash", north_km: 10.0, record: steady, exposure_s: 0.8 },
+      Station {
+        name: "Birch",
+        north_km: 0.0,
+        record: repeating(blink, 400ms, 100ms),
+        exposure_s: 0.4,
+      },
+    ]
+    expected = """
+      Observer  Track (km)  Saw
+      Ash            10.00  not used: more rows than exposures
+      Birch           0.00  not used: more rows than exposures
+
+      From 0 chords and 0 misses: no size.
+      """
+    expect run_night(stations, at_100) == CommandResult { exit_code: 1, stdout: "{expected}\n" }
   })
 }
