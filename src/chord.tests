@@ -1,7 +1,7 @@
 import random
 import ./epoch { Epoch }
 import ./event { Prediction, Velocity }
-import ./helpers { Camera, losing, without }
+import ./helpers { Camera, losing, repeating, seconds, without }
 
 test "an observer's place and the shadow's velocity put the chord in the shadow's axes" {
   given = event.parse("""
@@ -136,4 +136,29 @@ test "a chord's uncertainties are honest if the camera is mostly idle, in noise 
     camera.frame_time * camera.duty,
   )
   expect shares.all(share => share >= 2.0 / 3.0)
+}
+
+// Films exposures of this length, and writes ten rows a second.
+fn in_tenths(exposure_s: F64, blinks: [(F64, F64)], seed: Int) -> Record {
+  camera = Camera {
+    start: 12.0 + F64(seed % 97) / 97.0,
+    end: 28.0,
+    frame_time: exposure_s,
+    noise: 2.0,
+  }
+
+  repeating(camera.film(blinks, seed), seconds(exposure_s), 100ms)
+}
+
+test "a record with over three rows to two exposures isn't used, whatever it shows" (seed: u32) {
+  exposure_s = each(0.150001, 0.2, 0.33, 0.8, 1.6)
+  blinks: List<(F64, F64)> = each([], [(18.9, 21.3)], [(17.0, 18.5), (21.0, 23.0)], [(0.0, 20.0)])
+  expect finding_in(in_tenths(exposure_s, blinks, seed), exposure_s) is :doubt(_)
+}
+
+test "a chord's uncertainties are honest if only some of its exposures are repeated" {
+  exposure_s = each(0.103, 0.11, 0.125, 0.14, 0.15)
+  shares =
+    coverage(500, 2.0, (from, to, seed) => in_tenths(exposure_s, [(from, to)], seed), exposure_s)
+  for share in shares { expect share >= 2.0 / 3.0 }
 }

@@ -230,6 +230,16 @@ pub fn judge(record: Record, forecast: Forecast, given_exposure: FrameTime? = no
     }
   }
 
+  // Nor does such a blink fit in one of its exposures, however many rows it writes for each.
+  claim if result is :miss and given_exposure is some(length) {
+    5 * length.micros() < forecast.duration.micros()
+  }
+
+  // A record whose usual interval is under two thirds of its exposure is never used.
+  claim if given_exposure is some(length) and record.frame_time(forecast) is some(pace) {
+    if 3 * pace.micros() < 2 * length.micros() { result is :doubt(_) }
+  }
+
   // A record that's too noisy to show a brief blink is never a miss.
   claim if result is :miss and record.frame_time(forecast) is some(pace) {
     Search(record, forecast, pace).find_dip() is some(dip)
