@@ -10,9 +10,6 @@
   the record.
 - The spec doesn't say what makes a fit acceptable, beyond the misses. Here the chords' ends also have
   to lie near the outline: their scatter may be at most 15% of its mean radius.
-- Should the event file give each camera's exposure? Here it's the record's median interval. So a record
-  that steadily loses two frames in five has no gap, and can be a miss: its times look just like those
-  of a coarse clock. A camera that repeats its exposures, or slows down, is timed too confidently.
 - Should a blink have to look like the prediction? Here a quick cloud, two black frames in a row or a
   one-second burst of heavy noise can be a chord, and such a burst can hide a blink of three frames.
   A clear blink of under a fifth of the predicted depth, as a blended star may give, is a miss.
@@ -65,6 +62,9 @@
   input.
 - A shorter exposure than the usual interval leaves the camera idle for part of it. An edge may fall
   there as in a gap, and each uncertainty is wider by 0.3 times the idle share: 15% if that's half.
+- A longer exposure than the usual interval means that some rows repeat one, and are off its middle. If
+  the record is still used, each edge gains an uncertainty of twelve times the excess, up to 0.4 of an
+  exposure. A camera that slows to under two thirds of its pace, just for the event, isn't used.
 - A time of day is within 12 hours of the prediction, so a record may pass midnight.
 - Chords whose tracks are closer than a fiftieth of the longest chord count as one toward the three.
 - The spread is the distance between the two outermost chords' tracks. Chords are bunched if it's both

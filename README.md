@@ -78,11 +78,15 @@ The one argument is a folder that holds `event.json` and the records.
 - A record is a CSV file whose first line names the columns `time` and `brightness`. The time is the
   middle of the exposure, and is written as the prediction's is: `HH:MM:SS.sss`, or a number of
   seconds. The brightness is linear, in any unit, with the sky taken off. It's blank for a dropped frame.
-  Give one row for each exposure. If a camera repeats an exposure over several rows, or slows down for
-  the event, its times will look far more certain than they are.
+  Give one row for each exposure.
 - `exposure_s` is optional. It's the length of one exposure during the event, above 0 and at most a
   million seconds. Two neighboring frames that are more than one and a half exposures apart are then a
-  gap, and a chord's uncertainties allow for the time when the camera wasn't exposing.
+  gap, and a chord's uncertainties allow for the time when the camera wasn't exposing. A record whose
+  usual interval is less than two thirds of it is `not used: more rows than exposures`.
+- **Without `exposure_s`,** the camera is taken to expose for the whole of the record's usual interval.
+  So a record that steadily loses frames, or repeats slow exposures over several rows, can be a false
+  miss. If a camera does either, pauses between exposures or slows down for the event, its chord's times
+  will look far more certain than they are.
 
 ## What's proved
 - **Places and times.** An observer's track, and the time at which the shadow's center should pass
@@ -96,6 +100,8 @@ The one argument is a folder that holds `event.json` and the records.
 - **Lost frames.** If the exposure is given, no two neighboring frames of a miss are more than one and a
   half exposures apart during the predicted event, so there's no room for a lost one. Giving it never
   makes a miss of a record that isn't one without it.
+- **Repeated exposures.** A record whose usual interval is less than two thirds of its given exposure is
+  neither a chord nor a miss. A miss's given exposure is under a fifth of the predicted duration.
 - **Slow records.** In a miss, every moment of the event is within a tenth of the predicted duration of
   a frame, and at least 20 frames are outside the event.
 - **Noisy records.** In a miss, a blink of a fifth of the predicted duration would have been eight

@@ -153,7 +153,7 @@ fn in_tenths(exposure_s: F64, blinks: [(F64, F64)], seed: Int) -> Record {
 test "a record with over three rows to two exposures isn't used, whatever it shows" (seed: u32) {
   exposure_s = each(0.150001, 0.2, 0.33, 0.8, 1.6)
   blinks: List<(F64, F64)> = each([], [(18.9, 21.3)], [(17.0, 18.5), (21.0, 23.0)], [(0.0, 20.0)])
-  expect finding_in(in_tenths(exposure_s, blinks, seed), exposure_s) is :doubt(_)
+  expect finding_in(in_tenths(exposure_s, blinks, seed), exposure_s) is :doubt(:repeated)
 }
 
 test "a chord's uncertainties are honest if only some of its exposures are repeated" {

@@ -19,6 +19,13 @@ const slice_spread = 0.34
 // three simulated edges within theirs. Without it, as few as 61% are.
 const idle_widening = 0.3
 
+// If an exposure is longer than the frame time, some are on two rows, and a row's time may be
+// anywhere in its exposure. It's within this share of one from the middle four times in five.
+const max_drift = 0.4
+
+// A slight excess is likelier to be a rounded clock, so the drift is at most this many times it.
+const drift_per_excess = 12.0
+
 // A median's standard error is this many times a mean's.
 const median_error = 1.25
 
@@ -126,6 +133,12 @@ fn Step.idle_share(self) -> F64 {
   max(1.0 - @exposure.float_seconds() / @frame_time.float_seconds(), 0.0)
 }
 
+// Returns the uncertainty of a row's own time, in seconds.
+fn Step.drift(self) -> F64 {
+  excess = max(@exposure - @frame_time, 0s).float_seconds()
+  min(drift_per_excess * excess, max_drift * @exposure.float_seconds())
+}
+
 // Widens the uncertainty by as far as a wrong depth could move the step. That moves both ends of a
 // chord outward together, so it's scaled up for their errors to add like independent ones.
 fn Step.locate(self, frames: [Frame]) -> (Duration, F64) {
@@ -139,7 +152,8 @@ fn Step.locate(self, frames: [Frame]) -> (Duration, F64) {
     shift = max(shift, (moved - offset).abs().float_seconds() + loosening)
   }
 
-  (offset, sigma.hypot(F64.sqrt(2.0) * shift) * (1.0 + idle_widening * @idle_share()))
+  widened = sigma.hypot(F64.sqrt(2.0) * shift) * (1.0 + idle_widening * @idle_share())
+  (offset, widened.hypot(@drift()))
 }
 
 // The last of the frames is in the middle of the blink.

@@ -22,6 +22,7 @@ fn describe_edge(edge: Edge, epoch: Epoch) -> Text {
 fn describe_doubt(doubt: Doubt, epoch: Epoch) -> Text {
   match doubt {
     :gap(gap) => "a gap from {epoch.write(gap.start)} to {epoch.write(gap.end)}"
+    :repeated => "more rows than exposures"
     :unmeasured => "too little steady starlight outside the predicted event"
     :too_slow => "too slow to rule out a brief blink"
     :too_noisy => "too noisy to rule out a brief blink"

@@ -32,6 +32,7 @@ pub data Blink { disappearance: Edge, reappearance: Edge }
 // Why a record is neither a chord nor a miss.
 pub type Doubt =
   | gap(Gap)
+  | repeated    // there are more rows than exposures
   | unmeasured  // the star isn't seen steadily for long enough
   | too_slow
   | too_noisy
@@ -237,7 +238,7 @@ pub fn judge(record: Record, forecast: Forecast, given_exposure: FrameTime? = no
 
   // A record whose usual interval is under two thirds of its exposure is never used.
   claim if given_exposure is some(length) and record.frame_time(forecast) is some(pace) {
-    if 3 * pace.micros() < 2 * length.micros() { result is :doubt(_) }
+    if 3 * pace.micros() < 2 * length.micros() { result is :doubt(:repeated) }
   }
 
   // A record that's too noisy to show a brief blink is never a miss.
@@ -259,6 +260,8 @@ pub fn judge(record: Record, forecast: Forecast, given_exposure: FrameTime? = no
   frame_time = record.frame_time(forecast)
     else return :doubt(:gap(Gap { start: forecast.start, end: forecast.end }))
   exposure = given_exposure else frame_time
+  if 3 * frame_time.micros() < 2 * exposure.micros() { return :doubt(:repeated) }
+
   search = Search(record, forecast, frame_time)
   if search.judge_blink(exposure) is some(sighting) { return sighting }
   if record.find_gap(forecast, frame_time, exposure) is some(gap) { return :doubt(:gap(gap)) }

@@ -389,3 +389,21 @@ test "an exposure that equals the usual interval changes nothing" (seed: u32) {
   record = losing(Camera {}.film(blinks, seed), i => i % period == 2)
   expect judge(record, forecast, 100ms) == judge(record, forecast)
 }
+
+test "a usual interval of just two thirds of the exposure is still used" {
+  expect judge(Camera {}.film([]), forecast, 150ms) is :miss
+  expect judge(Camera {}.film([]), forecast, 150001us) is :doubt(:repeated)
+}
+
+test "a camera that slows down for the event has more rows than exposures" {
+  fast = Camera { start: -20.0, end: 20.0 }.film([(-1.0, 1.0)])
+  record = losing(fast, i => 160 < i < 240 and i % 2 == 1)
+  expect judge(record, forecast, 200ms) is :doubt(:repeated)
+}
+
+test "a clock that's rounded to the millisecond leaves an edge well timed" {
+  var record = Camera { frame_time: 1.0 / 30.0 }.film([(-1.01, 1.0)])
+  for edit frame in record.frames { frame.time = (frame.time + 500us).round_down(1ms) }
+  :blink(blink) = judge(record, forecast, 33333us) else panic("no blink")
+  expect blink.disappearance.sigmas_from(-1.01) < 2.0 and blink.disappearance.sigma < 0.005
+}
