@@ -1,5 +1,5 @@
 // These tests run the real main on a simulated machine.
-import server/scenarios { CommandResult, run_command, write_file }
+import server/scenarios { CommandResult, read_file, run_command, write_file }
 import ./helpers { Asteroid, Camera, losing, repeating, without }
 
 test "an event that can't be read exits with 2" with scenarios {
@@ -362,5 +362,20 @@ test "a record that repeats each exposure on several rows isn't used" with scena
       From 0 chords and 0 misses: no size.
       """
     expect run_night(stations, at_100) == CommandResult { exit_code: 1, stdout: "{expected}\n" }
+  })
+}
+
+test "two observers can't give the same record, though two records may be equal" with scenarios {
+  scenarios.run(main, autostart: false, () => {
+    ash = saw_at_100("Ash", 5.0, [(98.0, 102.0)])
+    expect run_night([ash, Station { ..ash, name: "Birch", north_km: -5.0 }], at_100).exit_code == 0
+
+    description = read_file("night/event.json") else panic("it was just written")
+    (copied, message) = each(
+      ("0.csv", "shadow: night/event.json: Ash and Birch both give the record 0.csv\n"),
+      ("./0.csv", "shadow: Birch's record must be a file inside night\n"),
+    )
+    write_file("night/event.json", description.replace("1.csv", copied))
+    expect run_command("night") == CommandResult { exit_code: 2, stderr: message }
   })
 }
