@@ -54,6 +54,12 @@ pub data Forecast {
   depth: F64,  // the share of the light that's lost while the star is hidden
 }
 
+pub spec fn have_own_records(observers: [Observer]) -> Bool {
+  every later in 0..observers.size {
+    every earlier in 0..later { observers[earlier].record != observers[later].record }
+  }
+}
+
 pub fn parse(source: [u8]) -> Event {
   file = json.decode_strict<EventFile>(source) catch e { fail BadEvent { message: "{e}" } }
   epoch = Epoch.at(file.prediction.time) else fail BadEvent {

@@ -60,6 +60,9 @@ fn main() -> u8 {
       and identical(concluded, conclusion.conclude(seen, night.velocity))
   }
 
+  // No record counts for two of them.
+  claim before report.write(night, _, _) { event.have_own_records(night.observers) }
+
   options = cli.read<Options>("shadow") catch e { return cli.report(e) }
   folder = options.folder.path()
   given = read_event(folder) catch e { return report_error(2, e.message) }
