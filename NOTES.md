@@ -14,7 +14,6 @@
   one-second burst of heavy noise can be a chord, and such a burst can hide a blink of three frames.
   A clear blink of under a fifth of the predicted depth, as a blended star may give, is a miss.
   Stricter rules would keep rule 5 better, and leave more records unused.
-- Should two observers be allowed to name the same record? Here it counts for both.
 
 ## Rules that must always hold
 1. If my record has a gap during the predicted event, I'm never counted as a miss.
@@ -82,4 +81,5 @@
 - The minimum size is the length of the chord that's longest after twice its uncertainty is taken off.
 - An observer's track is measured from the plane's origin, toward the left of the shadow's motion.
   The roughness is the scatter of the chords' ends about the outline, beyond their timing.
+- Records are told apart by their names. A link to another observer's record is allowed, as a copy is.
 - The same input always gives the same report.

@@ -78,7 +78,7 @@ The one argument is a folder that holds `event.json` and the records.
 - A record is a CSV file whose first line names the columns `time` and `brightness`. The time is the
   middle of the exposure, and is written as the prediction's is: `HH:MM:SS.sss`, or a number of
   seconds. The brightness is linear, in any unit, with the sky taken off. It's blank for a dropped frame.
-  Give one row for each exposure.
+  Give one row for each exposure. Two observers who give the same `record` are bad input.
 - `exposure_s` is optional. It's the length of one exposure during the event, above 0 and at most a
   million seconds. Two neighboring frames that are more than one and a half exposures apart are then a
   gap, and a chord's uncertainties allow for the time when the camera wasn't exposing. A record whose
@@ -112,6 +112,7 @@ The one argument is a folder that holds `event.json` and the records.
   three times as long as the predicted event, and leaves little of the record.
 - **Misses.** The conclusion that's reported is drawn from every observer, each on their own track. No
   confirmed miss lies between the two edges of a fit that's accepted.
+- **Own records.** There's no report if two observers give the same `record`.
 - **Few chords.** An ellipse has at least three chords. Two give no more than a true circle, and one no
   outline.
 - **Bunched chords.** They never give an ellipse.

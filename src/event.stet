@@ -60,7 +60,31 @@ pub spec fn have_own_records(observers: [Observer]) -> Bool {
   }
 }
 
+// A path inside the folder has only one spelling, since main refuses any with `.`, `..` or `//`.
+fn check_records(observers: [Observer]) {
+  claim succeeds == have_own_records(observers)
+
+  var owners = Map<Text, Text>()
+  for at, observer in observers {
+    invariant have_own_records(observers[..at])
+    invariant every done in observers[..at] { owners.has(done.record) }
+    invariant every file, _ in owners {
+      any done in observers[..at] { done.record == file }
+    }
+
+    if owners.get(observer.record) is some(owner) {
+      fail BadEvent {
+        message: "{owner} and {observer.name} both give the record {observer.record}",
+      }
+    }
+
+    owners[observer.record] = observer.name
+  }
+}
+
 pub fn parse(source: [u8]) -> Event {
+  claim if succeeds { have_own_records(result.observers) }
+
   file = json.decode_strict<EventFile>(source) catch e { fail BadEvent { message: "{e}" } }
   epoch = Epoch.at(file.prediction.time) else fail BadEvent {
     message: "the prediction's time must be HH:MM:SS.sss or a number of seconds",
@@ -77,6 +101,7 @@ pub fn parse(source: [u8]) -> Event {
     names.add(observer.name)
   }
 
+  check_records(file.observers)
   Event {
     epoch,
     velocity: file.velocity_km_s,

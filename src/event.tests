@@ -34,6 +34,7 @@ test "a mistake in the event is named" {
     (`"east_km": 30`, `"east_km": "NaN"`, "east_km"),
     (`"east_km": 30`, `"east_km": 30, "height": 1`, "isn't allowed here"),
     (`"Birch"`, `"Ash"`, "two observers are named Ash"),
+    (`birch.csv`, `ash.csv`, "Ash and Birch both give the record ash.csv"),
     (`"Birch"`, `" "`, "can't be blank"),
   )
   var message = ""

@@ -25,6 +25,8 @@ spec fn lists_every_observer(given: Event, observations: [Observation]) -> Bool 
 }
 
 fn read_event(folder: Path) -> Event {
+  claim if succeeds { event.have_own_records(result.observers) }
+
   path: Path = "{folder}/event.json"
   source = io.read(path) catch e { fail BadInput { message: "{e.unquoted()}" } }
   event.parse(source) catch e { fail BadInput { message: "{path.display()}: {e.message}" } }
