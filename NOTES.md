@@ -1,19 +1,12 @@
 # Notes
 
 ## Open questions about the spec
-- The spec speaks of "the predicted event", but doesn't list a prediction among the inputs. The event
-  file has to give one: its time, how far off that may be, its longest duration and its magnitude drop.
-- The spec doesn't say what confirms a miss. Here a record has to be free of gaps and of dips, and be
-  quick and clean enough to have shown a blink that lasted a fifth of the predicted duration.
-- Far from the predicted event, a blink with a wrong clock looks like a sudden cloud or a capped lens.
-  Here each of them spoils a miss. The report gives its time, so an observer who knows better can trim
-  the record.
-- The spec doesn't say what makes a fit acceptable, beyond the misses. Here the chords' ends also have
-  to lie near the outline: their scatter may be at most 15% of its mean radius.
-- Should a blink have to look like the prediction? Here a quick cloud, two black frames in a row or a
-  one-second burst of heavy noise can be a chord, and such a burst can hide a blink of three frames.
-  A clear blink of under a fifth of the predicted depth, as a blended star may give, is a miss.
-  Stricter rules would keep rule 5 better, and leave more records unused.
+- Should three or four chords that aren't bunched, but cover only the middle or one side of a rough
+  asteroid, give an ellipse? Here they do, and its uncertainties can break rule 6 (README.md has the
+  figures). Asking for a fourth chord, or a chord on each side of the center, would refuse more nights.
+- Should a two-frame blink be a chord if it's noisy and much shallower than predicted? Here it is, and
+  its uncertainties can fall short of rules 6 and 9. Widening them would change records that give no
+  exposure, or just their usual interval.
 
 ## Rules that must always hold
 1. If my record has a gap during the predicted event, I'm never counted as a miss.
@@ -60,7 +53,8 @@
 - An `exposure_s` is rounded to the microsecond, as times are, and counts as at least one. A null is bad
   input.
 - A shorter exposure than the usual interval leaves the camera idle for part of it. An edge may fall
-  there as in a gap, and each uncertainty is wider by 0.3 times the idle share: 15% if that's half.
+  there as in a gap, and each uncertainty is wider by 0.3 times the idle share: 15% if that's half. It's
+  wider still in a blink of two frames, whose depth can't show whether an edge fell in an exposure.
 - A longer exposure than the usual interval means that some rows repeat one, and are off its middle. If
   the record is still used, each edge gains an uncertainty of twelve times the excess, up to 0.4 of an
   exposure. A camera that slows to under two thirds of its pace, just for the event, isn't used.

@@ -133,9 +133,25 @@ It's proved that an outline is refused unless it passes these checks.
 - That a clean record with no blink does give a miss.
 - That good chords do give an outline, that it's the best fit, and that the printed numbers and the
   drawing describe it.
-- The uncertainties. In simulated nights with chords spread across the asteroid, the truth is within one
-  of them 66% to 97% of the time, and beyond three at most 3%. **They're too small if three or four
-  chords are bunched together or on one side:** then it's within one as seldom as 20% of the time. For
-  the angle of a nearly round outline it's about half. A circle's hold only if the asteroid is round.
-  They take the bumps at the chords' ends to be independent, and the clocks, positions and velocity to
-  be exact.
+- The uncertainties. They take the bumps at the chords' ends to be independent, and the clocks,
+  positions and velocity to be exact. This is how often the truth was within one of them in simulations,
+  with bumps of up to 1 km on an asteroid of about 40 km:
+
+  | What's measured | Within one uncertainty |
+  |-|-|
+  | A chord's ends, given the exposure, with up to four frames in five lost | 69% to 100% |
+  | An ellipse, from chords spread across an elongated asteroid | 65% to 100%, and beyond three at most 2% |
+  | The same on a round asteroid, apart from the angle | 57% to 100%, the least for the short axis |
+  | A circle, from bunched chords on a round asteroid | 70% to 99% |
+
+## Limits
+- **An ellipse's uncertainties are too small if three or four chords cover only the middle or one side**
+  of a rough asteroid, though they aren't bunched. With bumps of 1 km the truth was within one as seldom
+  as 24% of the time, and almost never if three chords all crossed one tip.
+- For the angle of a nearly round outline, the truth is within the uncertainty about half the time.
+- A circle's uncertainties hold only if the asteroid is round.
+- In a noisy blink of two frames that's much shallower than predicted, the ends were within their
+  uncertainties as seldom as 64% of the time, and the length 53%.
+- A quick cloud, black frames or a burst of noise can pass for a chord.
+- Such a burst can hide a very brief blink.
+- A blink of under a fifth of the predicted depth can be a miss.
