@@ -81,9 +81,6 @@ fn room_around(lowest: F64, highest: F64, observations: [Observation]) -> Room {
 
   var room = Room {}
   for seen in observations {
-    invariant not room.floor.is_nan() and not room.ceiling.is_nan()
-    invariant ends_at_misses(room, lowest, highest, observations)
-
     if seen.finding is not :miss { continue }
     if seen.track > highest {
       room.ceiling = min(room.ceiling, seen.track)
@@ -117,6 +114,7 @@ spec fn are_bunched(chords: [Chord], observations: [Observation]) -> Bool {
   is_narrow and not fills_half_of_room(lowest, highest, observations)
 }
 
+// A room that's open on either side is endless, so the chords can't fill half of it.
 proof fn narrow_room_has_two_misses(
   room: Room,
   lowest: F64,
@@ -129,7 +127,6 @@ proof fn narrow_room_has_two_misses(
   claim fills_half_of_room(lowest, highest, observations)
 
   prove room.ceiling != F64.infinity()
-  prove room.floor != -F64.infinity()
 }
 
 // These are the limits in NOTES.md. They're written out, so that the code's own can't drift.

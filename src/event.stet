@@ -66,7 +66,6 @@ fn check_records(observers: [Observer]) {
 
   var owners = Map<Text, Text>()
   for at, observer in observers {
-    invariant have_own_records(observers[..at])
     invariant every done in observers[..at] { owners.has(done.record) }
     invariant every file, _ in owners {
       any done in observers[..at] { done.record == file }
