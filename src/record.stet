@@ -110,7 +110,7 @@ pub spec fn Record.watched_all(self, forecast: Forecast, exposure: FrameTime) ->
 
 // In an unbroken record, each moment of the event is within three quarters of a frame time of a
 // frame. The proof walks on from a frame that's no later than the moment.
-proof fn frame_is_near(
+pub proof fn frame_is_near(
   record: Record,
   forecast: Forecast,
   frame_time: FrameTime,
