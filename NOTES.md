@@ -1,12 +1,7 @@
 # Notes
 
 ## Open questions about the spec
-- Should three or four chords that aren't bunched, but cover only the middle or one side of a rough
-  asteroid, give an ellipse? Here they do, and its uncertainties can break rule 6 (README.md has the
-  figures). Asking for a fourth chord, or a chord on each side of the center, would refuse more nights.
-- Should a two-frame blink be a chord if it's noisy and much shallower than predicted? Here it is, and
-  its uncertainties can fall short of rules 6 and 9. Widening them would change records that give no
-  exposure, or just their usual interval.
+None.
 
 ## Rules that must always hold
 1. If my record has a gap during the predicted event, I'm never counted as a miss.
@@ -15,12 +10,18 @@
    one that I draw from the printed axes, angle and center, too.
 4. Fewer than three chords never give an ellipse: only a circle or a minimum size.
 5. Noise is never reported as a chord, and a clear blink is never reported as a miss.
-6. The uncertainties are honest: the truth is within one of them two times in three, or more.
+6. The uncertainties are honest: the truth is within one of them two times in three, or more. The
+   exceptions are under "Limits" in README.md.
 7. Bunched chords never give an ellipse, however many there are.
 8. If I give my exposure and lost a frame during the predicted event, I'm never a miss. Giving it never
    makes a miss of a record that isn't one without it.
 9. If I give my exposure, my chord's true ends are within their uncertainties two times in three or
-   more, even where frames were lost.
+   more, even where frames were lost. The exceptions are under "Limits" in README.md.
+10. Sliding never changes my chord's length or track, and with no clock uncertainty my chord never slides.
+11. I'm never a miss if my corrected record has a gap in my widened event, or if I wouldn't be one without
+    my clock's uncertainty.
+12. If the clocks err as stated, even all of them, the truth is within one of the outline's uncertainties
+    two times in three or more. The exceptions are under "Limits" in README.md.
 
 ## Other rules that a user would notice
 - Chords and dips are sought near the predicted event: as far on each side as the event is long, or
@@ -58,7 +59,10 @@
 - A longer exposure than the usual interval means that some rows repeat one, and are off its middle. If
   the record is still used, each edge gains an uncertainty of twelve times the excess, up to 0.4 of an
   exposure. A camera that slows to under two thirds of its pace, just for the event, isn't used.
-- A time of day is within 12 hours of the prediction, so a record may pass midnight.
+- A time of day is within 12 hours of the prediction, once it's corrected, so a record may pass midnight.
+- A clock's correction, and the widening for its uncertainty, are rounded to the microsecond. A null for
+  either number is bad input.
+- A record that's a miss in its widened event, but not in the plain one, is reported as in the plain one.
 - Chords whose tracks are closer than a fiftieth of the longest chord count as one toward the three.
 - The spread is the distance between the two outermost chords' tracks. Chords are bunched if it's both
   less than a third of the greatest chord length, and less than half the distance between the nearest
@@ -74,6 +78,8 @@
   So three chords that lie exactly on an ellipse still leave its size uncertain by a few percent.
 - The minimum size is the length of the chord that's longest after twice its uncertainty is taken off.
 - An observer's track is measured from the plane's origin, toward the left of the shadow's motion.
-  The roughness is the scatter of the chords' ends about the outline, beyond their timing.
+  The roughness is the scatter of the chords' ends about the outline, beyond their timing and clocks.
+- In the advice on clocks, the greatest chord length is that of any chord, firm or not. Chords share one
+  track if they're within a millimeter.
 - Records are told apart by their names. A link to another observer's record is allowed, as a copy is.
 - The same input always gives the same report.
