@@ -30,6 +30,11 @@ pub fn Epoch.at(predicted: Str) -> Epoch? {
   }
 }
 
+// Returns the predicted time as it's shown by a clock that's behind by `lag`.
+pub fn Epoch.on_slow_clock(self, lag: Duration) -> Epoch {
+  Epoch { ..self, predicted: @predicted - lag }
+}
+
 // A time of day is taken to be within 12 hours of the prediction, so a record may pass midnight.
 pub fn Epoch.read(self, text: Str) -> Duration? {
   match @notation {

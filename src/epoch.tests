@@ -28,3 +28,10 @@ test "a time that's written reads back" (ms: i16) {
   since = Duration.from_ms(ms)
   expect origin.read(origin.write(since)) == since
 }
+
+test "a slow clock's time reads as the corrected time would" (shown_s: i32, lag_ms: i32) {
+  origin = epoch(each("100", "00:00:00", "12:00:00", "23:59:50.5"))
+  (shown, lag) = (Duration.from_seconds(shown_s), Duration.from_ms(lag_ms % 86_400_001))
+  expect origin.on_slow_clock(lag).read(origin.write(shown))
+    == origin.read(origin.write(shown + lag))
+}

@@ -8,6 +8,7 @@ type Kilometers = F64 where -1e6 <= it <= 1e6, "must be within a million km of t
 type KmPerSecond = F64 where -1e6 <= it <= 1e6, "must be within a million km/s of 0"
 type Seconds = F64 where 0.0 <= it <= 1e6, "must be from 0 to a million seconds"
 type Exposure = F64 where 0.0 < it <= 1e6, "must be above 0 and at most a million seconds"
+type ClockCorrection = F64 where -86400.0 <= it <= 86400.0, "must be from -86,400 to 86,400 seconds"
 type Magnitudes = F64 where 0.0 < it <= 100.0, "must be above 0 and at most 100"
 type Name = Text where not it.is_blank(), "can't be blank"
 
@@ -26,7 +27,8 @@ pub data Observer {
   east_km: Kilometers,
   north_km: Kilometers,
   record: Text,
-  exposure_s: Exposure? = none,  // the length of one exposure during the event
+  exposure_s: Exposure? = none,               // the length of one exposure during the event
+  clock_correction_s: ClockCorrection = 0.0,  // what to add to every time in the record
 }
 
 Observer is Json { null_is_none = false }
@@ -203,6 +205,11 @@ pub fn Observer.exposure(self) -> FrameTime? {
   }
 
   max(from_seconds(try @exposure_s), 1us)
+}
+
+// Returns the epoch that reads an observer's times with their clock's correction added.
+pub fn Event.epoch_of(self, observer: Observer) -> Epoch {
+  @epoch.on_slow_clock(from_seconds(observer.clock_correction_s))
 }
 
 // Says that `start` is when the earliest blink that the prediction allows would begin, and `end`

@@ -72,3 +72,21 @@ test "any other exposure is a mistake, which is named" {
   _ = parse(with_exposure(value)) catch e { message = e.message }
   expect message.contains("exposure_s")
 }
+
+fn with_field(name: Str, value: Str) -> Text {
+  valid.replace(`"ash.csv"`, "\"ash.csv\", \"{name}\": {value}")
+}
+
+test "an observer's correction is added to their own times alone" {
+  (value, expected) = each(("0", 0s), ("-0.25", -250ms), ("86400", 24h), ("-86400", -24h))
+  event = parse(with_field("clock_correction_s", value))
+  expect event.epoch_of(event.observers[0]).read("100") == expected
+  expect event.epoch_of(event.observers[1]).read("100") == 0s
+}
+
+test "any other correction is a mistake, which is named" {
+  value = each("86400.001", "-86400.001", "1e999", "null", "true", "[1]", `"1"`, `"NaN"`)
+  var message = ""
+  _ = parse(with_field("clock_correction_s", value)) catch e { message = e.message }
+  expect message.contains("clock_correction_s")
+}

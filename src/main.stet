@@ -38,7 +38,7 @@ fn read_record(folder: Path, given: Event, observer: Observer) -> Record {
   }
 
   text = io.read_text(path) catch e { fail BadInput { message: "{e.unquoted()}" } }
-  record.parse(text, given.epoch) catch e {
+  record.parse(text, given.epoch_of(observer)) catch e {
     fail BadInput { message: "{path.display()}: {e.message}" }
   }
 }

@@ -40,7 +40,13 @@ test "a record that can't be read exits with 2" with scenarios {
 }
 
 // An observer who stands on the plane's north axis, while the shadow moves east at 10 km/s.
-data Station { name: Text, north_km: F64, record: Record, exposure_s: F64? = none }
+data Station {
+  name: Text,
+  north_km: F64,
+  record: Record,
+  exposure_s: F64? = none,
+  correction_s: F64? = none,
+}
 
 const at_zero = `{ "time": "0", "uncertainty_s": 1, "duration_s": 4, "magnitude_drop": 2.5 }`
 const at_100 = `{ "time": "100", "uncertainty_s": 0.5, "duration_s": 5, "magnitude_drop": 2.5 }`
@@ -49,11 +55,12 @@ fn run_night(stations: [Station], prediction: Str = at_zero) -> CommandResult {
   var observers = List<Text>()
   for i, station in stations {
     exposure = station.exposure_s.map(length => ", \"exposure_s\": {length}") else ""
+    correction = station.correction_s.map(lag => ", \"clock_correction_s\": {lag}") else ""
     observers.push(
       `{"name": "`
         + station.name
         + `", "east_km": 0, `
-        + "\"north_km\": {station.north_km}, \"record\": \"{i}.csv\"{exposure}}"
+        + "\"north_km\": {station.north_km}, \"record\": \"{i}.csv\"{exposure}{correction}}"
     )
     rows = station.record.frames.map(frame => "{frame.time.float_seconds()},{frame.brightness}\n")
     write_file("night/{i}.csv", "time,brightness\n{rows.join("")}")
@@ -377,5 +384,34 @@ test "two observers can't give the same record, though two records may be equal"
     )
     write_file("night/event.json", description.replace("1.csv", copied))
     expect run_command("night") == CommandResult { exit_code: 2, stderr: message }
+  })
+}
+
+// An asteroid of 50 by 30 km, whose long axis is 60 degrees east of north.
+fn five_chords_and_a_miss() -> List<Station> {
+  [
+    saw_at_100("Ash", 16.0, [(97.644, 100.265)]),
+    saw_at_100("Birch", 10.0, [(97.41, 101.138)]),
+    saw_at_100("Cedar", 3.0, [(97.57, 101.724)]),
+    saw_at_100("Dogwood", -3.5, [(98.012, 101.974)]),
+    saw_at_100("Elm", -12.0, [(99.136, 101.757)]),
+    saw_at_100("Fir", -19.0, []),
+  ]
+}
+
+fn Station.set_clock_ahead(edit self, error: Duration) {
+  for edit frame in @record.frames { frame.time += error }
+}
+
+test "a corrected clock gives the report of a right one" with scenarios {
+  scenarios.run(main, autostart: false, () => {
+    var stations = five_chords_and_a_miss()
+    right = run_night(stations, at_100)
+    expect right.stdout.contains("From 5 chords and 1 miss: an ellipse.")
+
+    (at, error) = each((2, 1s), (5, -24h), (0, 0s))
+    stations[at].set_clock_ahead(error)
+    stations[at].correction_s = -error.float_seconds()
+    expect run_night(stations, at_100) == right
   })
 }

@@ -74,3 +74,15 @@ test "slower frames elsewhere don't hide a gap" {
 }
 
 expect frames_at([5]).frame_time(forecast) is none
+
+test "a record is corrected before it's placed within 12 hours of the prediction" {
+  predicted = Epoch.at("23:59:58") else panic("that's a time")
+  (first, last, lag) = each(
+    ("00:00:09", "00:00:23", -18s),
+    ("11:59:51", "12:00:05", 12h),
+    ("11:59:51", "12:00:05", -12h),
+    ("23:59:51", "00:00:05", 24h),
+  )
+  record = parse("time,brightness\n{first},1\n{last},\n", predicted.on_slow_clock(lag))
+  expect record == Record { frames: [Frame { time: -7s, brightness: 1.0 }], dropped: [7s] }
+}
