@@ -6,7 +6,7 @@
 import ./edge { Edge }
 import ./event { Event, Observer }
 import ./record { Record }
-import ./sighting { Blink, Doubt }
+import ./sighting { Blink, Doubt, Sighting }
 
 // `sigma` is the uncertainty of x that comes from the timing.
 pub data End { x: F64, sigma: F64 }
@@ -45,22 +45,39 @@ fn place(given: Event, observer: Observer, edge: Edge) -> End {
   End { x, sigma: speed * edge.sigma }
 }
 
+// A wider event takes in more of the record, whose light or pace may hide what spoils a miss. So a
+// miss has to be one in the plain event too.
+fn judge(given: Event, observer: Observer, record: Record) -> Sighting {
+  widened = sighting.judge(record, given.widened_forecast(observer), observer.exposure())
+  if widened is :miss and observer.clock_uncertainty_s > 0.0 {
+    sighting.judge(record, given.forecast(observer), observer.exposure())
+  } else {
+    widened
+  }
+}
+
 pub fn observe(given: Event, observer: Observer, record: Record) -> Observation {
   claim (result.finding is :miss)
-    == (sighting.judge(record, given.forecast(observer), observer.exposure()) is :miss)
+    == (sighting.judge(record, given.forecast(observer), observer.exposure()) is :miss
+      and sighting.judge(record, given.widened_forecast(observer), observer.exposure()) is :miss)
   claim result.name == observer.name and identical(result.track, given.track(observer))
 
-  // A miss lost no frame during the predicted event, if its exposure is given. The middle of a lost
+  // A miss has no gap in the widened event.
+  claim if result.finding is :miss {
+    record.frame_time(given.widened_forecast(observer)) is some(pace)
+      and record.is_unbroken(given.widened_forecast(observer), pace)
+  }
+
+  // A miss lost no frame during the widened event, if its exposure is given. The middle of a lost
   // one would be a whole exposure from every other.
   claim if result.finding is :miss and observer.exposure() is some(exposure) {
-    record.is_unbroken(given.forecast(observer), exposure)
-      and record.watched_all(given.forecast(observer), exposure)
+    record.is_unbroken(given.widened_forecast(observer), exposure)
+      and record.watched_all(given.widened_forecast(observer), exposure)
   }
 
   // Its times are the ones that were found in the record.
   claim if result.finding is :chord(_, blink) {
-    sighting.judge(record, given.forecast(observer), observer.exposure()) is :blink(found)
-      and identical(blink, found)
+    judge(given, observer, record) is :blink(found) and identical(blink, found)
   }
 
   // A chord is on its observer's track, and its ends passed over them as the star went and came.
@@ -71,7 +88,7 @@ pub fn observe(given: Event, observer: Observer, record: Record) -> Observation 
   }
 
   track = given.track(observer)
-  finding: Finding = match sighting.judge(record, given.forecast(observer), observer.exposure()) {
+  finding: Finding = match judge(given, observer, record) {
     :blink(blink) => {
       front = place(given, observer, blink.disappearance)
       back = place(given, observer, blink.reappearance)
@@ -82,6 +99,13 @@ pub fn observe(given: Event, observer: Observer, record: Record) -> Observation 
   }
 
   Observation { name: observer.name, track, finding }
+}
+
+// Giving a clock's uncertainty never makes a miss of a record that isn't one without it.
+pub proof fn clock_makes_no_miss(given: Event, observer: Observer, record: Record) {
+  claim if observe(given, observer, record).finding is :miss {
+    observe(given, Observer { ..observer, clock_uncertainty_s: 0.0 }, record).finding is :miss
+  }
 }
 
 pub fn chords_in(observations: [Observation]) -> List<Chord> {

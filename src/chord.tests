@@ -162,3 +162,36 @@ test "a chord's uncertainties are honest if only some of its exposures are repea
     coverage(500, 2.0, (from, to, seed) => in_tenths(exposure_s, [(from, to)], seed), exposure_s)
   for share in shares { expect share >= 2.0 / 3.0 }
 }
+
+// Before it's widened, the predicted event is from 17 to 23 s.
+fn finding_by_clock(record: Record, clock_uncertainty_s: F64) -> Finding {
+  given = event_toward(90)
+  observe(given, Observer { ..given.observers[0], clock_uncertainty_s }, record).finding
+}
+
+test "a gap spoils a miss within three clock uncertainties of the predicted event" {
+  (lost, is_miss) = each((15.3, true), (15.5, false), (24.5, false), (24.7, true))
+  record = without(Camera { end: 30.0 }.film([]), lost - 0.05, lost + 0.05)
+  expect (finding_by_clock(record, 0.5) is :miss) == is_miss
+}
+
+test "a record that lies wholly inside its widened event still gives its chord" {
+  record = Camera { start: 13.0, end: 27.0 }.film([(19.0, 21.5)])
+  :chord(line, _) = finding_by_clock(record, each(60.0, 3600.0)) else panic("no chord")
+  expect line.length().is_near(20.0, 0.2) and line.length_sigma() < 0.1
+}
+
+test "slower frames in the widened event don't hide a gap in the plain one" {
+  fast = Camera { start: 0.0, end: 40.0, frame_time: 0.05 }.film([])
+  record = losing(fast, i => i == 401 or (i % 2 == 1 and not (340 <= i <= 460)))
+  expect finding_by_clock(record, each(0.0, 3.0)) is :doubt(:gap(_))
+}
+
+test "steadier light in the widened event doesn't make a miss of a noisy record" (seed: u32) {
+  var record = Camera { start: -60.0, end: 100.0, noise: 2.0 }.film([], seed)
+  for i in 700..900 {
+    record.frames[i].brightness += [0.0, -45.0, 0.0, 45.0][i % 4]
+  }
+
+  expect finding_by_clock(record, each(0.0, 1.0, 3.0)) is :doubt(:too_noisy)
+}

@@ -9,6 +9,7 @@ type KmPerSecond = F64 where -1e6 <= it <= 1e6, "must be within a million km/s o
 type Seconds = F64 where 0.0 <= it <= 1e6, "must be from 0 to a million seconds"
 type Exposure = F64 where 0.0 < it <= 1e6, "must be above 0 and at most a million seconds"
 type ClockCorrection = F64 where -86400.0 <= it <= 86400.0, "must be from -86,400 to 86,400 seconds"
+type ClockUncertainty = F64 where 0.0 <= it <= 3600.0, "must be from 0 to 3,600 seconds"
 type Magnitudes = F64 where 0.0 < it <= 100.0, "must be above 0 and at most 100"
 type Name = Text where not it.is_blank(), "can't be blank"
 
@@ -27,8 +28,9 @@ pub data Observer {
   east_km: Kilometers,
   north_km: Kilometers,
   record: Text,
-  exposure_s: Exposure? = none,               // the length of one exposure during the event
-  clock_correction_s: ClockCorrection = 0.0,  // what to add to every time in the record
+  exposure_s: Exposure? = none,                 // the length of one exposure during the event
+  clock_correction_s: ClockCorrection = 0.0,    // what to add to every time in the record
+  clock_uncertainty_s: ClockUncertainty = 0.0,  // the standard deviation of the error that's left
 }
 
 Observer is Json { null_is_none = false }
@@ -231,6 +233,7 @@ fn Prediction.around(self, passing_time: F64) -> (Duration, Duration) {
   (from_seconds(passing_time - margin), from_seconds(passing_time + margin))
 }
 
+// Returns what an observer would expect if their clock were certain.
 pub fn Event.forecast(self, observer: Observer) -> Forecast {
   claim @prediction.spans(@passing_time(observer), result.start, result.end)
   claim (result.duration.float_seconds() - @prediction.duration_s).abs() <= 1e-6
@@ -242,4 +245,17 @@ pub fn Event.forecast(self, observer: Observer) -> Forecast {
     duration: from_seconds(@prediction.duration_s),
     depth: 1.0 - F64.pow(10.0, -0.4 * @prediction.magnitude_drop),
   }
+}
+
+// An uncertain clock widens the predicted event by three times its uncertainty at each end.
+pub fn Event.widened_forecast(self, observer: Observer) -> Forecast {
+  spec plain = @forecast(observer)
+  spec gain = result.end - plain.end
+  claim plain.start - result.start == gain and gain >= 0s
+  claim (gain.float_seconds() - 3.0 * observer.clock_uncertainty_s).abs() <= 1e-6
+  claim result.duration == plain.duration and identical(result.depth, plain.depth)
+
+  forecast = @forecast(observer)
+  margin = from_seconds(3.0 * observer.clock_uncertainty_s)
+  Forecast { ..forecast, start: forecast.start - margin, end: forecast.end + margin }
 }

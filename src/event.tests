@@ -90,3 +90,19 @@ test "any other correction is a mistake, which is named" {
   _ = parse(with_field("clock_correction_s", value)) catch e { message = e.message }
   expect message.contains("clock_correction_s")
 }
+
+test "an uncertain clock widens its observer's event alone" {
+  (value, margin) = each(("0", 0s), ("0.5", 1.5s), ("3600", 3h))
+  event = parse(with_field("clock_uncertainty_s", value))
+  (ash, birch) = (event.observers[0], event.observers[1])
+  expect event.widened_forecast(ash)
+    == Forecast { ..event.forecast(ash), start: 5s - margin, end: 15s + margin }
+  expect event.widened_forecast(birch) == event.forecast(birch)
+}
+
+test "any other uncertainty of a clock is a mistake, which is named" {
+  value = each("-0.1", "3600.001", "1e999", "null", "true", "[1]", `"1"`, `"NaN"`)
+  var message = ""
+  _ = parse(with_field("clock_uncertainty_s", value)) catch e { message = e.message }
+  expect message.contains("clock_uncertainty_s")
+}

@@ -46,21 +46,27 @@ data Station {
   record: Record,
   exposure_s: F64? = none,
   correction_s: F64? = none,
+  uncertainty_s: F64? = none,
 }
 
 const at_zero = `{ "time": "0", "uncertainty_s": 1, "duration_s": 4, "magnitude_drop": 2.5 }`
 const at_100 = `{ "time": "100", "uncertainty_s": 0.5, "duration_s": 5, "magnitude_drop": 2.5 }`
 
+fn optional_field(name: Str, value: F64?) -> Text {
+  value.map(number => ", \"{name}\": {number}") else ""
+}
+
 fn run_night(stations: [Station], prediction: Str = at_zero) -> CommandResult {
   var observers = List<Text>()
   for i, station in stations {
-    exposure = station.exposure_s.map(length => ", \"exposure_s\": {length}") else ""
-    correction = station.correction_s.map(lag => ", \"clock_correction_s\": {lag}") else ""
+    options = optional_field("exposure_s", station.exposure_s)
+      + optional_field("clock_correction_s", station.correction_s)
+      + optional_field("clock_uncertainty_s", station.uncertainty_s)
     observers.push(
       `{"name": "`
         + station.name
         + `", "east_km": 0, `
-        + "\"north_km\": {station.north_km}, \"record\": \"{i}.csv\"{exposure}{correction}}"
+        + "\"north_km\": {station.north_km}, \"record\": \"{i}.csv\"{options}}"
     )
     rows = station.record.frames.map(frame => "{frame.time.float_seconds()},{frame.brightness}\n")
     write_file("night/{i}.csv", "time,brightness\n{rows.join("")}")
@@ -413,5 +419,46 @@ test "a corrected clock gives the report of a right one" with scenarios {
     stations[at].set_clock_ahead(error)
     stations[at].correction_s = -error.float_seconds()
     expect run_night(stations, at_100) == right
+  })
+}
+
+test "the widened event decides what's a gap, and what's a chord" with scenarios {
+  scenarios.run(main, autostart: false, () => {
+    camera = Camera { ..around_100, start: 92.0, end: 108.0 }
+    ash = Station {
+      name: "Ash",
+      north_km: 30.0,
+      record: rippled(camera.film([])),
+      uncertainty_s: 0.5,
+    }
+
+    stations = [
+      ash,
+      Station { ..ash, name: "Birch", north_km: 20.0, record: without(ash.record, 104.25, 104.35) },
+      Station { ..ash, name: "Cedar", north_km: 10.0, record: without(ash.record, 104.65, 104.75) },
+      Station { ..ash, name: "Dogwood", north_km: 0.0, record: without(ash.record, 104.05, 109.0) },
+      Station {
+        name: "Elm",
+        north_km: -4.0,
+        record: rippled(camera.film([(103.63, 105.58)])),
+        uncertainty_s: 1.0,
+      },
+    ]
+    expected = """
+      Observer  Track (km)  Saw
+      Ash            30.00  miss
+      Birch          20.00  not used: a gap from 104.200 to 104.400
+      Cedar          10.00  miss
+      Dogwood         0.00  not used: a gap from 104.000 to 104.500
+      Elm            -4.00  103.630 ± 0.001 to 105.581 ± 0.001, a chord of 19.5111 ± 0.0095 km
+      """
+    expect run_night(stations, at_100).stdout.cut_text("\n\n").0 == expected
+  })
+}
+
+test "a clock's uncertainty below 0 exits with 2" with scenarios {
+  scenarios.run(main, autostart: false, () => {
+    ran = run_night([Station { ..saw_at_100("Ash", 0.0, []), uncertainty_s: -0.1 }], at_100)
+    expect ran.exit_code == 2 and ran.stdout == "" and ran.stderr.contains("clock_uncertainty_s")
   })
 }
