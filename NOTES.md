@@ -79,6 +79,8 @@ None.
 - The minimum size is the length of the chord that's longest after twice its uncertainty is taken off.
 - An observer's track is measured from the plane's origin, toward the left of the shadow's motion.
   The roughness is the scatter of the chords' ends about the outline, beyond their timing and clocks.
+- In measuring the roughness, each clock counts as three times as uncertain as it's said to be. So an
+  unlucky slide isn't roughness, but one that's far beyond its clock's uncertainty is.
 - In the advice on clocks, the greatest chord length is that of any chord, firm or not. Chords share one
   track if they're within a millimeter.
 - Records are told apart by their names. A link to another observer's record is allowed, as a copy is.

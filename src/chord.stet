@@ -11,7 +11,8 @@ import ./sighting { Blink, Doubt, Sighting }
 // `sigma` is the uncertainty of x that comes from the timing.
 pub data End { x: F64, sigma: F64 }
 
-pub data Chord { track: F64, front: End, back: End }
+// `clock_sigma` is the uncertainty of x that comes from the clock, and that both ends share.
+pub data Chord { track: F64, front: End, back: End, clock_sigma: F64 = 0.0 }
 
 pub type Finding = chord(Chord, Blink) | miss | doubt(Doubt)
 
@@ -92,7 +93,8 @@ pub fn observe(given: Event, observer: Observer, record: Record) -> Observation 
     :blink(blink) => {
       front = place(given, observer, blink.disappearance)
       back = place(given, observer, blink.reappearance)
-      :chord(Chord { track, front, back }, blink)
+      clock_sigma = given.velocity.speed() * observer.clock_uncertainty_s
+      :chord(Chord { track, front, back, clock_sigma }, blink)
     }
     :miss => :miss
     :doubt(doubt) => :doubt(doubt)

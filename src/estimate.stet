@@ -7,6 +7,7 @@ import random
 import sorted
 import ./fit { Fit, max_roughness }
 import ./outline { Outline }
+import ./pair { Point }
 
 const repeat_count = 200
 const roughness_steps = 1000
@@ -37,11 +38,15 @@ fn likely_roughnesses(fitted: Fit) -> List<F64> {
   })
 }
 
+fn made_up_x(point: Point, outline: Outline, roughness: F64, edit rng: random.Rng) -> F64 {
+  outline.x_at(point.track, point.side) + point.variance(outline, roughness).sqrt() * rng.normal()
+}
+
 fn repeat(fitted: Fit, roughness: F64, edit rng: random.Rng) -> Outline {
   var problem = copy fitted.problem
-  for edit point in problem.points {
-    error = point.variance(fitted.outline, roughness).sqrt() * rng.normal()
-    point.x = fitted.outline.x_at(point.track, point.side) + error
+  for edit pair in problem.pairs {
+    pair.front.x = made_up_x(pair.front, fitted.outline, roughness, edit rng)
+    pair.back.x = made_up_x(pair.back, fitted.outline, roughness, edit rng)
   }
 
   problem.solve()

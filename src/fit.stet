@@ -2,9 +2,13 @@
 //
 // Once an outline's top and bottom are chosen, the rest of it is a linear fit. So the search is
 // over those two alone, and each is kept between the outermost chord and the nearest miss.
+//
+// An uncertain clock lets a chord slide along its track. That takes weight from its middle, and
+// none from its length, so the fit stays linear.
 import math
 import ./chord { Chord }
-import ./outline { Outline, Side }
+import ./outline { Outline }
+import ./pair { Pair }
 
 const search_steps = 26
 const reweighting_passes = 4
@@ -12,15 +16,16 @@ const reweighting_passes = 4
 // The search goes this many times the chords' extent past them. A fit that gets there has no bound.
 const reach = 10.0
 
-// A bump moves the end of a slanting chord farther, but on a curved limb not without limit.
-const min_squareness = 0.25
-
 // An outline is refused if the chords' ends scatter about it by more than this share of its radius.
 pub const max_roughness = 0.15
 
-pub table Shape | parameter_count: Int {
-  circle        | 3
-  ellipse       | 5
+// A slide of up to this many times a clock's uncertainty is put down to the clock.
+const clock_reach = 3.0
+
+// The middles of an outline's chords lie on a line, which it takes `anchor_count` of them to fix.
+pub table Shape | parameter_count: Int | anchor_count: Int {
+  circle        | 3                    | 1
+  ellipse       | 5                    | 2
 }
 
 // The tracks of the nearest misses on either side of the chords, or infinity where there's none.
@@ -30,16 +35,15 @@ pub spec fn Room.holds(self, outline: Outline) -> Bool {
   not (outline.bottom < @floor or outline.top > @ceiling)
 }
 
-// One end of a chord. `weight` allows for its timing, and for the bumps on a real asteroid.
-pub data Point { track: F64, side: Side, x: F64, timing_sigma: F64, weight: F64 }
-
 // What's fitted, and how far the outline's top and bottom may go.
-pub data Problem { shape: Shape, points: List<Point>, lowest: F64, highest: F64, limits: Room }
+pub data Problem { shape: Shape, pairs: List<Pair>, lowest: F64, highest: F64, limits: Room }
+
+pub fn Problem.can_slide(self) -> Bool { @pairs.any(pair => pair.can_slide()) }
 
 pub data Fit {
   problem: Problem,
   outline: Outline,
-  roughness: F64,  // the scatter about the outline that the timing doesn't explain, in km
+  roughness: F64,  // the scatter about the outline that the timing and clocks don't explain, in km
   is_bounded: Bool,
 }
 
@@ -69,6 +73,45 @@ fn minimize(near: F64, far: F64, cost: fn(F64) -> F64) -> F64 {
 
 fn place_at(near: F64, far: F64, step: F64) -> F64 { near + (far - near) * step * step }
 
+// Weighted sums, for fitting x = center_x + half_width c + lean s.
+type Sums {
+  total: F64 = 0.0,
+  c: F64 = 0.0,
+  s: F64 = 0.0,
+  x: F64 = 0.0,
+  cc: F64 = 0.0,
+  cs: F64 = 0.0,
+  ss: F64 = 0.0,
+  cx: F64 = 0.0,
+  sx: F64 = 0.0,
+}
+
+fn Sums.add_place(edit self, weight: F64, c: F64, s: F64, x: F64) {
+  @total += weight
+  @c += weight * c
+  @s += weight * s
+  @x += weight * x
+  @cc += weight * c * c
+  @cs += weight * c * s
+  @ss += weight * s * s
+  @cx += weight * c * x
+  @sx += weight * s * x
+}
+
+// A length is half_width c, whatever the center and the lean.
+fn Sums.add_length(edit self, weight: F64, c: F64, length: F64) {
+  @cc += weight * c * c
+  @cx += weight * c * length
+}
+
+// Returns the x and s to measure the others from, which keeps the sums accurate. Sliding chords may
+// weigh less than the rounding of one that can't slide, unless that one is at the origin.
+fn Problem.origin(self, circle: Outline) -> (F64, F64) {
+  if not @can_slide() { return (@pairs[0].front.x, 0.0) }
+  firmest = @pairs.max_by(pair => pair.middle_weight()) else panic("there are chords")
+  (firmest.front.x, circle.phase(firmest.front.track, :front).1)
+}
+
 // Returns the best outline that has this top and bottom.
 fn Problem.outline_between(self, top: F64, bottom: F64) -> Outline {
   claim identical(result.top, top) and identical(result.bottom, bottom)
@@ -76,47 +119,42 @@ fn Problem.outline_between(self, top: F64, bottom: F64) -> Outline {
 
   circle = Outline { top, bottom, center_x: 0.0, half_width: (top - bottom) / 2.0, lean: 0.0 }
 
-  // These are weighted sums for x = center_x + half_width c + lean s. Measuring x from one of the
-  // points keeps them accurate.
-  origin = @points[0].x
-  var total = 0.0, sum_c = 0.0, sum_s = 0.0, sum_x = 0.0
-  var sum_cc = 0.0, sum_cs = 0.0, sum_ss = 0.0, sum_cx = 0.0, sum_sx = 0.0
-  for point in @points {
-    (c, s) = circle.phase(point.track, point.side)
-    x = point.x - origin
-    total += point.weight
-    sum_c += point.weight * c
-    sum_s += point.weight * s
-    sum_x += point.weight * x
-    sum_cc += point.weight * c * c
-    sum_cs += point.weight * c * s
-    sum_ss += point.weight * s * s
-    sum_cx += point.weight * c * x
-    sum_sx += point.weight * s * x
+  (origin_x, origin_s) = @origin(circle)
+  var sums = Sums {}
+  for pair in @pairs {
+    Pair { front, back, .. } = pair
+    (c, sine) = circle.phase(front.track, :front)
+    s = sine - origin_s
+    if pair.can_slide() {
+      middle = pair.middle_of(front.x - origin_x, back.x - origin_x)
+      sums.add_place(pair.middle_weight(), pair.middle_of(c, -c), s, middle)
+      sums.add_length(pair.length_weight(), 2.0 * c, front.x - back.x)
+    } else {
+      sums.add_place(front.weight, c, s, front.x - origin_x)
+      sums.add_place(back.weight, -c, s, back.x - origin_x)
+    }
   }
 
   (half_width, lean) = match @shape {
     :circle => (circle.half_width, 0.0)
     :ellipse => {
-      cc = sum_cc - sum_c * sum_c / total
-      cs = sum_cs - sum_c * sum_s / total
-      ss = sum_ss - sum_s * sum_s / total
-      cx = sum_cx - sum_c * sum_x / total
-      sx = sum_sx - sum_s * sum_x / total
+      cc = sums.cc - sums.c * sums.c / sums.total
+      cs = sums.cs - sums.c * sums.s / sums.total
+      ss = sums.ss - sums.s * sums.s / sums.total
+      cx = sums.cx - sums.c * sums.x / sums.total
+      sx = sums.sx - sums.s * sums.x / sums.total
       determinant = cc * ss - cs * cs
       ((cx * ss - sx * cs) / determinant, (sx * cc - cx * cs) / determinant)
     }
   }
 
-  center_x = origin + (sum_x - half_width * sum_c - lean * sum_s) / total
-  Outline { top, bottom, center_x, half_width, lean }
+  offset = (sums.x - half_width * sums.c - lean * sums.s) / sums.total - lean * origin_s
+  Outline { top, bottom, center_x: origin_x + offset, half_width, lean }
 }
-
-fn Point.residual(self, outline: Outline) -> F64 { @x - outline.x_at(@track, @side) }
 
 fn Problem.misfit(self, top: F64, bottom: F64) -> F64 {
   outline = @outline_between(top, bottom)
-  math.sum_of(@points, point => point.weight * point.residual(outline).powi(2))
+  math.sum_of(@pairs, pair => pair.chi_square(outline))
 }
 
 fn Problem.best_bottom(self, top: F64) -> F64 {
@@ -134,35 +172,58 @@ pub fn Problem.solve(self) -> Outline {
   @outline_between(min(top, @limits.ceiling), max(@best_bottom(top), @limits.floor))
 }
 
-// Returns the variance of the point's x, on an outline whose bumps have this standard deviation.
-pub fn Point.variance(self, outline: Outline, roughness: F64) -> F64 {
-  squareness = max(outline.squareness(@track, @side), min_squareness)
-  @timing_sigma.powi(2) + (roughness / squareness).powi(2)
+fn Problem.reweighted(self, outline: Outline, roughness: F64) -> List<Pair> {
+  @pairs.map(pair => pair.reweighted(outline, roughness))
 }
 
-fn Problem.degrees_of_freedom(self) -> Int { @points.size - @shape.parameter_count }
+fn Problem.degrees_of_freedom(self) -> Int { 2 * @pairs.size - @shape.parameter_count }
+
+// The firmest chords fix the line of the middles, so only the others' middles could have shown any
+// roughness. Returns the looseness of each of those.
+fn Shape.spare_looseness(self, pairs: [Pair]) -> List<F64> {
+  pairs.map(pair => pair.looseness()).sorted_by(each_one => each_one)[@anchor_count..]
+}
 
 // Returns minus the log of a roughness's likelihood. The fit has used up some of the residuals.
 pub fn Problem.misfit_of_roughness(self, outline: Outline, roughness: F64) -> F64 {
-  free_share = F64(@degrees_of_freedom()) / F64(@points.size)
-  math.sum_of(@points, point => {
-    variance = point.variance(outline, roughness)
-    (point.residual(outline).powi(2) / variance + free_share * variance.ln()) / 2.0
+  pairs = @reweighted(outline, roughness)
+  free_share = F64(@degrees_of_freedom()) / F64(2 * pairs.size)
+  ends = math.sum_of(pairs, pair => {
+    pair.chi_square(outline) - free_share * (pair.front.weight * pair.back.weight).ln()
+  })
+
+  clocks = math.sum_of(@shape.spare_looseness(pairs), looseness => (1.0 + looseness).ln())
+  (ends + clocks) / 2.0
+}
+
+// Returns the chi-square, with each clock taken to be as uncertain as its reach. Otherwise clocks
+// that happened to err by a little more than stated would make a smooth asteroid very rough.
+fn lenient_chi_square(pairs: [Pair], outline: Outline) -> F64 {
+  math.sum_of(pairs, pair => {
+    Pair { ..pair, clock_sigma: clock_reach * pair.clock_sigma }.chi_square(outline)
   })
 }
 
-// Returns the roughness that brings the chi-square down to the degrees of freedom, by bisection.
+// That should come to the degrees of freedom, less what the leniency takes from the middles. It may
+// always come to 1, as it does for one slide at a clock's reach.
+fn Problem.expected_chi_square(self, pairs: [Pair]) -> F64 {
+  forgiven = math.sum_of(@shape.spare_looseness(pairs), looseness => {
+    1.0 - (1.0 + looseness) / (1.0 + clock_reach.powi(2) * looseness)
+  })
+
+  max(F64(@degrees_of_freedom()) - forgiven, 1.0)
+}
+
+// Returns the roughness that brings the chi-square down to what's expected, by bisection.
 fn Problem.roughness_of(self, outline: Outline) -> F64 {
-  chi_square = F64(@degrees_of_freedom())
-  squares = math.sum_of(@points, point => point.residual(outline).powi(2))
-  var low = 0.0, high = (squares / chi_square).sqrt()
+  points = @pairs.flat_map(pair => [pair.front, pair.back])
+  squares = math.sum_of(points, point => point.residual(outline).powi(2))
+  var low = 0.0, high = (squares / @expected_chi_square(@reweighted(outline, 0.0))).sqrt()
   for _ in 0..search_steps {
     middle = (low + high) / 2.0
-    reached = math.sum_of(@points, point => {
-      point.residual(outline).powi(2) / point.variance(outline, middle)
-    })
-
-    if reached > chi_square { low = middle } else { high = middle }
+    pairs = @reweighted(outline, middle)
+    is_rougher = lenient_chi_square(pairs, outline) > @expected_chi_square(pairs)
+    if is_rougher { low = middle } else { high = middle }
   }
 
   low
@@ -175,15 +236,10 @@ pub fn best(shape: Shape, chords: [Chord], room: Room) -> Fit {
   claim if shape is :circle { result.is_circle() }
 
   var lowest = F64.infinity(), highest = -F64.infinity(), longest = 0.0
-  var points = List<Point>()
   for line in chords {
     lowest = min(lowest, line.track)
     highest = max(highest, line.track)
     longest = max(longest, line.length())
-    for (side, end) in [(Side.front, line.front), (Side.back, line.back)] {
-      weight = 1.0 / end.sigma.powi(2)
-      points.push(Point { track: line.track, side, x: end.x, timing_sigma: end.sigma, weight })
-    }
   }
 
   margin = reach * max(longest, highest - lowest)
@@ -193,11 +249,11 @@ pub fn best(shape: Shape, chords: [Chord], room: Room) -> Fit {
   }
 
   // The roughness sets the weights, and the weighted fit sets the roughness, so they take turns.
-  var problem = Problem { shape, points, lowest, highest, limits }
+  var problem = Problem { shape, pairs: chords.map(line => Pair(line)), lowest, highest, limits }
   var outline = problem.solve(), roughness = 0.0
   for _ in 0..reweighting_passes {
     roughness = problem.roughness_of(outline)
-    for edit point in problem.points { point.weight = 1.0 / point.variance(outline, roughness) }
+    problem.pairs = problem.reweighted(outline, roughness)
     outline = problem.solve()
   }
 

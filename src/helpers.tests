@@ -123,6 +123,23 @@ fn Asteroid.swollen(self, height: F64, line: Chord) -> Chord {
   larger.chord(line.track) else line
 }
 
+// Returns the chord as a clock would show it that puts it `error` km ahead, and is said to be
+// uncertain by `clock_sigma` km.
+pub fn mistimed(line: Chord, error: F64, clock_sigma: F64 = 0.0) -> Chord {
+  Chord {
+    track: line.track,
+    front: End { ..line.front, x: line.front.x + error },
+    back: End { ..line.back, x: line.back.x + error },
+    clock_sigma,
+  }
+}
+
+// Each chord's clock errs by chance, with the deviation that it states.
+pub fn with_clocks(chords: [Chord], sigmas: [F64], seed: Int) -> List<Chord> {
+  var rng = random.new(-1 - seed)
+  List.filled_by(chords.size, i => mistimed(chords[i], sigmas[i] * rng.normal(), sigmas[i]))
+}
+
 // Only the report's table reads a blink's times, so these are placeholders.
 pub fn saw_chord(line: Chord, name: Str = "Ash") -> Observation {
   edge = Edge { time: 0s, sigma: 0.01 }
