@@ -76,6 +76,7 @@ None.
   place of an ellipse.
 - The uncertainties allow for every roughness up to 15% of the radius that the chords don't rule out.
   So three chords that lie exactly on an ellipse still leave its size uncertain by a few percent.
+- In the uncertainties, each clock counts as a tenth more uncertain than it's said to be.
 - The minimum size is the length of the chord that's longest after twice its uncertainty is taken off.
 - An observer's track is measured from the plane's origin, toward the left of the shadow's motion.
   The roughness is the scatter of the chords' ends about the outline, beyond their timing and clocks.

@@ -5,12 +5,18 @@
 import math { pi }
 import random
 import sorted
-import ./fit { Fit, max_roughness }
+import ./fit { Fit, Problem, max_roughness }
 import ./outline { Outline }
 import ./pair { Point }
 
 const repeat_count = 200
 const roughness_steps = 1000
+
+// Where the clocks are all of the error, an exact uncertainty would only just cover the truth two
+// times in three, and chance in the repeats could leave it short. So each repeat is tried with this
+// many sets of clocks, which err by a little more than stated.
+const clock_draws = 3
+const clock_widening = 1.1
 
 // The truth is within `sigma` of `value` two times in three, or a little more often.
 pub data Measure { value: F64, sigma: F64 }
@@ -42,23 +48,41 @@ fn made_up_x(point: Point, outline: Outline, roughness: F64, edit rng: random.Rn
   outline.x_at(point.track, point.side) + point.variance(outline, roughness).sqrt() * rng.normal()
 }
 
-fn repeat(fitted: Fit, roughness: F64, edit rng: random.Rng) -> Outline {
+fn repeat(fitted: Fit, roughness: F64, edit rng: random.Rng) -> Problem {
   var problem = copy fitted.problem
   for edit pair in problem.pairs {
     pair.front.x = made_up_x(pair.front, fitted.outline, roughness, edit rng)
     pair.back.x = made_up_x(pair.back, fitted.outline, roughness, edit rng)
   }
 
-  problem.solve()
+  problem
 }
 
-// The seed is fixed, so the same records always give the same report.
+fn with_clock_errors(take problem: Problem, edit rng: random.Rng) -> Problem {
+  for edit pair in problem.pairs {
+    error = clock_widening * pair.clock_sigma * rng.normal()
+    pair.front.x += error
+    pair.back.x += error
+  }
+
+  problem
+}
+
+// The seeds are fixed, so the same records always give the same report. The clocks have their own,
+// so that a good clock leaves the repeats almost as they'd be without it.
 pub fn Estimate.new(take fitted: Fit) -> Estimate {
   claim identical(result.fit, fitted)
 
-  var rng = random.new(1)
+  draws = if fitted.problem.can_slide() { clock_draws } else { 1 }
+  var rng = random.new(1), clock_rng = random.new(2)
   var repeats = List<Outline>()
-  for roughness in likely_roughnesses(fitted) { repeats.push(repeat(fitted, roughness, edit rng)) }
+  for roughness in likely_roughnesses(fitted) {
+    problem = repeat(fitted, roughness, edit rng)
+    for _ in 0..draws {
+      repeats.push(with_clock_errors(problem, edit clock_rng).solve())
+    }
+  }
+
   Estimate { fit: fitted, repeats }
 }
 

@@ -1,5 +1,5 @@
 import ./fit { Room }
-import ./helpers { Asteroid }
+import ./helpers { Asteroid, mistimed, with_clocks }
 
 fn Measure.covers(self, truth: F64) -> Bool { (@value - truth).abs() <= @sigma }
 
@@ -28,12 +28,14 @@ fn is_honest(counts: [Int], most: Int = 85) -> Bool {
 }
 
 // Returns how often, out of 100 nights, each of the two axes, the angle, the mean diameter and the
-// center's x and y is within its uncertainty.
-fn coverage(tracks: [F64], roughness: F64, room: Room) -> List<Int> {
+// center's x and y is within its uncertainty. `clocks` has each chord's clock_sigma.
+fn coverage(tracks: [F64], roughness: F64, room: Room, clocks: List<F64>? = none) -> List<Int> {
   truth = Asteroid {}
   var counts: List<Int> = [0, 0, 0, 0, 0, 0]
   for seed in 100..200 {
-    estimate = Estimate(fit.best(:ellipse, truth.rough_chords(tracks, 0.3, roughness, seed), room))
+    var chords = truth.rough_chords(tracks, 0.3, roughness, seed)
+    if clocks is some(sigmas) { chords = with_clocks(chords, sigmas, seed) }
+    estimate = Estimate(fit.best(:ellipse, chords, room))
     if estimate.measure(outline => outline.axes().long).covers(truth.long) { counts[0] += 1 }
     if estimate.measure(outline => outline.axes().short).covers(truth.short) { counts[1] += 1 }
     if estimate.angle().covers(truth.angle) { counts[2] += 1 }
@@ -69,4 +71,28 @@ test "the uncertainties of a circle from two chords are neither too small nor to
   }
 
   expect is_honest(counts)
+}
+
+const five_tracks = [-16.0, -8.0, -1.0, 6.0, 12.0]
+
+test "the uncertainties allow for clocks that err as stated, whether one does or all do" {
+  set_time_limit(120s)
+  clocks: List<F64> =
+    each([0.0, 600.0, 0.0, 0.0, 0.0], [3.0, 3.0, 3.0, 3.0, 3.0], [9.0, 1.0, 0.0, 20.0, 4.0])
+  expect is_honest(coverage(five_tracks, 1.0, Room {}, clocks), most: 97)
+}
+
+test "a circle's center is about as uncertain as the mean of its clocks" {
+  chords = Asteroid { long: 40.0, short: 40.0 }.chords([-15.0, -6.0, 3.0, 11.0], 0.01)
+  estimate = Estimate(fit.best(:circle, with_clocks(chords, [6.0; 4], 1), Room {}))
+  expect 3.0 < estimate.measure(outline => outline.center_x).sigma < 3.6
+}
+
+test "clocks that are good to a millisecond change almost nothing" {
+  chords = Asteroid {}.rough_chords(five_tracks, 0.1, each(0.0, 1.0), each(0..5))
+  certain = Estimate(fit.best(:ellipse, chords, Room {})).long_axis()
+  loosened = chords.map(line => mistimed(line, 0.0, 0.01))
+  long = Estimate(fit.best(:ellipse, loosened, Room {})).long_axis()
+  expect long.value.is_near(certain.value, 0.02 * certain.sigma)
+  expect long.sigma.is_near(certain.sigma, 0.05 * certain.sigma)
 }
