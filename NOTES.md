@@ -77,6 +77,10 @@ None.
 - The uncertainties allow for every roughness up to 15% of the radius that the chords don't rule out.
   So three chords that lie exactly on an ellipse still leave its size uncertain by a few percent.
 - In the uncertainties, each clock counts as a tenth more uncertain than it's said to be.
+- If nearly all of the clocks are very uncertain, they may slant and stretch an ellipse by chance. That's
+  where they could shift its edge along the path, against its center, by a quarter of the long axis that
+  it would have with no slant. Each uncertainty then takes in every lesser slant, either way. That often
+  makes the long axis too uncertain, and a circle is tried.
 - The minimum size is the length of the chord that's longest after twice its uncertainty is taken off.
 - An observer's track is measured from the plane's origin, toward the left of the shadow's motion.
   The roughness is the scatter of the chords' ends about the outline, beyond their timing and clocks.

@@ -1,7 +1,7 @@
 import math { tau }
 import random
 import ./chord { End }
-import ./helpers { Asteroid, saw_chord, saw_miss }
+import ./helpers { Asteroid, mistimed, saw_chord, saw_miss, with_clocks }
 
 const round = Asteroid { long: 40.0, short: 40.0 }
 const motion = Velocity { east: 12.0, north: 5.0 }
@@ -190,4 +190,30 @@ test "any number of chords on a narrow strip of a round asteroid give no ellipse
   chords = round.rough_chords(tracks, 0.05, 0.5 + 0.5 * rng.float(), seed)
   misses = [round.y - 21.0, round.y + 21.0]
   expect night(chords, misses.first_items(rng.below(3))) is not :ellipse(_)
+}
+
+test "the ellipses that very uncertain clocks let through aren't overconfident" {
+  set_time_limit(480s)
+  truth = Asteroid {}
+  var estimates = List<Estimate>()
+  for seed in 0..100 {
+    chords = truth.rough_chords([-16.0, -8.0, -1.0, 6.0, 12.0], 0.05, 0.0, seed)
+    result = night(with_clocks(chords, [20.0; 5], seed))
+    if result is :ellipse(accepted) { estimates.push(accepted.estimate) }
+  }
+
+  expect estimates.size >= 30
+  for covered in [
+    estimates.count(estimate => estimate.long_axis().sigmas_from(truth.long) <= 1.0),
+    estimates.count(estimate => estimate.angle().sigmas_from(truth.angle) <= 1.0),
+  ] {
+    expect 3 * covered >= 2 * estimates.size
+  }
+}
+
+test "very uncertain clocks whose errors happen to line up don't give a long, thin ellipse" {
+  (clock_sigma, slope) = (each(40.0, 600.0, 36000.0), each(-0.12, 0.12, 0.18))
+  chords = Asteroid {}.chords([-16.0, -8.0, -1.0, 6.0, 12.0])
+  slanted = chords.map(line => mistimed(line, slope * line.track * clock_sigma, clock_sigma))
+  expect night(slanted) is :circle(_, :undetermined)
 }

@@ -18,10 +18,16 @@ const roughness_steps = 1000
 const clock_draws = 3
 const clock_widening = 1.1
 
+// The clocks leave an ellipse's lean open if they make it uncertain by more than this share of the
+// long axis that it would have with no lean.
+const open_lean = 0.25
+const lean_steps = 10
+
 // The truth is within `sigma` of `value` two times in three, or a little more often.
 pub data Measure { value: F64, sigma: F64 }
 
-pub data Estimate { fit: Fit, repeats: List<Outline> }
+// Each uncertainty allows for the spread of the repeats, and for the farthest of any rivals.
+pub data Estimate { fit: Fit, repeats: List<Outline>, rivals: List<Outline> = [] }
 
 // Returns a roughness for each repeat. A few chords can lie on an outline by luck, so every
 // roughness that's acceptable is weighed by the likelihood of their residuals.
@@ -68,6 +74,24 @@ fn with_clock_errors(take problem: Problem, edit rng: random.Rng) -> Problem {
   problem
 }
 
+// Clocks that leave the lean open may stretch an ellipse by chance, and it's the stretched ones
+// that look certain enough to present. The repeats can't show that. So its rivals are the same
+// outline with any lesser lean, either way.
+fn rivals_of(fitted: Fit) -> List<Outline> {
+  if fitted.problem.shape is :circle { return [] }
+  outline = fitted.outline
+  (pivot, slope_sigma) = fitted.problem.swing_of_middles()
+  upright = outline.leaning(0.0, pivot)
+  if slope_sigma * outline.half_height() > open_lean * upright.axes().long {
+    List.filled_by(
+      2 * lean_steps,
+      i => outline.leaning(outline.lean * (F64(i) / F64(lean_steps) - 1.0), pivot),
+    )
+  } else {
+    []
+  }
+}
+
 // The seeds are fixed, so the same records always give the same report. The clocks have their own,
 // so that a good clock leaves the repeats almost as they'd be without it.
 pub fn Estimate.new(take fitted: Fit) -> Estimate {
@@ -83,7 +107,8 @@ pub fn Estimate.new(take fitted: Fit) -> Estimate {
     }
   }
 
-  Estimate { fit: fitted, repeats }
+  rivals = rivals_of(fitted)
+  Estimate { fit: fitted, repeats, rivals }
 }
 
 // Returns the wider side of the middle 68% of the errors, since a miss can cut the other one short.
@@ -93,9 +118,15 @@ fn spread(errors: [F64]) -> F64 {
   max(-ends[0], ends[1])
 }
 
+fn Estimate.uncertainty(self, error_of: fn(Outline) -> F64) -> F64 {
+  sigma = spread(@repeats.map(error_of))
+  farthest = @rivals.map(rival => error_of(rival).abs()).max() else return sigma
+  max(sigma, clock_widening * farthest)
+}
+
 pub fn Estimate.measure(self, quantity: fn(Outline) -> F64) -> Measure {
   value = quantity(@fit.outline)
-  Measure { value, sigma: spread(@repeats.map(outline => quantity(outline) - value)) }
+  Measure { value, sigma: @uncertainty(outline => quantity(outline) - value) }
 }
 
 pub fn Estimate.long_axis(self) -> Measure { @measure(outline => outline.axes().long) }
@@ -103,10 +134,10 @@ pub fn Estimate.long_axis(self) -> Measure { @measure(outline => outline.axes().
 // Returns the long axis's angle from x, in radians. Half a turn brings an axis back to itself.
 pub fn Estimate.angle(self) -> Measure {
   value = @fit.outline.axes().angle
-  errors = @repeats.map(outline => {
+  sigma = @uncertainty(outline => {
     turn = outline.axes().angle - value
     turn - pi * (turn / pi).round()
   })
 
-  Measure { value, sigma: spread(errors) }
+  Measure { value, sigma }
 }

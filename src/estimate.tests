@@ -76,7 +76,7 @@ test "the uncertainties of a circle from two chords are neither too small nor to
 const five_tracks = [-16.0, -8.0, -1.0, 6.0, 12.0]
 
 test "the uncertainties allow for clocks that err as stated, whether one does or all do" {
-  set_time_limit(120s)
+  set_time_limit(480s)
   clocks: List<F64> =
     each([0.0, 600.0, 0.0, 0.0, 0.0], [3.0, 3.0, 3.0, 3.0, 3.0], [9.0, 1.0, 0.0, 20.0, 4.0])
   expect is_honest(coverage(five_tracks, 1.0, Room {}, clocks), most: 97)

@@ -172,6 +172,19 @@ pub fn Problem.solve(self) -> Outline {
   @outline_between(min(top, @limits.ceiling), max(@best_bottom(top), @limits.floor))
 }
 
+// Returns the track about which the line of the chords' middles swings, and the uncertainty that
+// the clocks alone give its slope.
+pub fn Problem.swing_of_middles(self) -> (F64, F64) {
+  total = math.sum_of(@pairs, pair => pair.middle_weight())
+  pivot = math.sum_of(@pairs, pair => pair.middle_weight() * pair.front.track) / total
+  inertia = math.sum_of(@pairs, pair => pair.middle_weight() * (pair.front.track - pivot).powi(2))
+  squares = math.sum_of(@pairs, pair => {
+    (pair.middle_weight() * (pair.front.track - pivot) * pair.clock_sigma).powi(2)
+  })
+
+  (pivot, squares.sqrt() / inertia)
+}
+
 fn Problem.reweighted(self, outline: Outline, roughness: F64) -> List<Pair> {
   @pairs.map(pair => pair.reweighted(outline, roughness))
 }

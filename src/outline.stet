@@ -76,3 +76,10 @@ pub fn Outline.transposed(self) -> Outline {
     lean: @lean * @half_height() / half_extent,
   }
 }
+
+// Returns the ellipse whose chords are as long as this one's, but which has another lean. The chord
+// on the track `pivot` stays where it is.
+pub fn Outline.leaning(self, lean: F64, pivot: F64) -> Outline {
+  (_, sine) = @phase(pivot, :front)
+  Outline { ..self, lean, center_x: @center_x + (@lean - lean) * sine }
+}
