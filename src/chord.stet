@@ -22,6 +22,28 @@ pub fn Chord.length(self) -> F64 { @front.x - @back.x }
 
 pub fn Chord.length_sigma(self) -> F64 { @front.sigma.hypot(@back.sigma) }
 
+pub fn Chord.can_slide(self) -> Bool { @clock_sigma > 0.0 }
+
+// Says that `moved` is this chord, on its own track and with its own length, and in its own place
+// if its clock is certain. Rounding is only bounded within ten million km of the origin.
+pub spec fn Chord.may_slide_to(self, moved: Chord) -> Bool {
+  is_near = @front.x.abs() <= 1e7 and @back.x.abs() <= 1e7 and moved.front.x.abs() <= 1e7
+  identical(moved.track, @track)
+    and (not is_near or (moved.length() - @length()).abs() <= 1e-6)
+    and (@clock_sigma != 0.0 or identical(moved, self))
+}
+
+pub fn Chord.slid(self, distance: F64) -> Chord {
+  claim @may_slide_to(result)
+
+  if not @can_slide() { return self }
+  Chord {
+    ..self,
+    front: End { ..@front, x: @front.x + distance },
+    back: End { ..@back, x: @back.x + distance },
+  }
+}
+
 // Says that the place (x, track) in the shadow was over the observer at the edge's time. Rounding
 // is only bounded if the shadow had moved no more than ten million km by then.
 pub spec fn was_over(given: Event, observer: Observer, x: F64, track: F64, edge: Edge) -> Bool {
@@ -86,6 +108,11 @@ pub fn observe(given: Event, observer: Observer, record: Record) -> Observation 
     identical(line.track, given.track(observer))
       and was_over(given, observer, line.front.x, line.track, blink.disappearance)
       and was_over(given, observer, line.back.x, line.track, blink.reappearance)
+  }
+
+  // Only an observer who gives an uncertainty has a chord that can slide.
+  claim if result.finding is :chord(line, _) and observer.clock_uncertainty_s == 0.0 {
+    line.clock_sigma == 0.0
   }
 
   track = given.track(observer)

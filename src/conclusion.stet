@@ -3,7 +3,7 @@ import ./chord { Chord, Observation, chords_in }
 import ./estimate { Estimate, Measure }
 import ./event { Velocity }
 import ./figure { Figure }
-import ./fit { Room, Shape, max_roughness }
+import ./fit { Fit, Room, Shape, max_roughness }
 import ./outline { Outline }
 
 // Tracks that are closer than this share of the longest chord say no more about shape than one
@@ -34,11 +34,30 @@ pub type Conclusion =
   | circle(Accepted, Obstacle)
   | ellipse(Accepted)
 
-pub fn Conclusion.outline(self) -> Outline? {
+pub fn Conclusion.fitted(self) -> read Fit? {
   match self {
     :no_chord | :minimum(_, _) => none
-    :circle(accepted, _) | :ellipse(accepted) => accepted.estimate.fit.outline
+    :circle(accepted, _) | :ellipse(accepted) => accepted.estimate.fit
   }
+}
+
+pub fn Conclusion.outline(self) -> Outline? { @fitted()?.outline }
+
+// Returns an observation with its chord where the fit slid it to.
+pub fn Conclusion.place(self, seen: Observation) -> Observation {
+  claim result.name == seen.name and identical(result.track, seen.track)
+  claim if seen.finding is :chord(line, _) {
+    result.finding is :chord(moved, _) and line.may_slide_to(moved)
+  } else {
+    identical(result, seen)
+  }
+
+  // With no outline, nothing slides.
+  claim if self is :no_chord | :minimum(_, _) { identical(result, seen) }
+
+  :chord(line, blink) = seen.finding else return seen
+  fitted = @fitted() else return seen
+  Observation { ..seen, finding: :chord(line.slid(fitted.slide_of(line)), blink) }
 }
 
 fn count_distinct(tracks: [F64], spacing: F64) -> Int {

@@ -49,6 +49,11 @@ pub data Fit {
 
 pub spec fn Fit.is_circle(self) -> Bool { @problem.shape is :circle and @outline.is_round() }
 
+// Returns how far ahead of its timed place a chord fits best, in km.
+pub fn Fit.slide_of(self, line: Chord) -> F64 {
+  Pair(line).reweighted(@outline, @roughness).slide(@outline)
+}
+
 // Returns the place from `near` to `far` where the cost is least, by golden-section search. The
 // cost changes fastest close to `near`, so the steps are finer there. If it falls all the way, the
 // answer is exactly `far`.

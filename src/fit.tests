@@ -127,3 +127,10 @@ test "no nudge to the outline suits sliding chords better" (seed: u32) {
     }
   }
 }
+
+test "a clock that's as uncertain as its chord's timing takes half of the error" {
+  var chords = Asteroid {}.chords(five_tracks, 0.001)
+  chords[2] = mistimed(Asteroid {}.chords([-1.0], F64.sqrt(2.0))[0], 1.0, 1.0)
+  fitted = best(:ellipse, chords, Room {})
+  expect fitted.slide_of(chords[2]).is_near(-0.5, 0.001) and fitted.slide_of(chords[0]) == 0.0
+}

@@ -462,3 +462,61 @@ test "a clock's uncertainty below 0 exits with 2" with scenarios {
     expect ran.exit_code == 2 and ran.stdout == "" and ran.stderr.contains("clock_uncertainty_s")
   })
 }
+
+// Cedar's clock is a second fast.
+fn cedar_is_late(uncertainty_s: F64? = none) -> List<Station> {
+  var stations = five_chords_and_a_miss()
+  stations[2].set_clock_ahead(1s)
+  stations[2].uncertainty_s = uncertainty_s
+  stations
+}
+
+// Returns the table of observers, the summary and the drawing.
+fn parts_of(stations: [Station]) -> (Text, Text, Text) {
+  ran = run_night(stations, at_100)
+  (observers, some(rest)) = ran.stdout.cut_text("\n\n") else panic("there's no summary")
+  (summary, some(picture)) = rest.cut_text("\n\n") else panic("there's no drawing")
+  (observers, summary, picture)
+}
+
+test "an uncertain clock's chord slides in the fit and the drawing, but not in the table"
+    with scenarios {
+  scenarios.run(main, autostart: false, () => {
+    (observers, summary, picture) = parts_of(cedar_is_late(each(2.0, 60.0, 3600.0)))
+    expect observers == parts_of(cedar_is_late()).0
+    expect picture == parts_of(five_chords_and_a_miss()).2
+    expect summary.ends_with("\nCedar's chord fits best 1.000 s earlier.")
+    for (label, truth) in [("Long axis", 50.0), ("Short axis", 30.0)] {
+      axis = numbers_after(label, summary) else panic("there's no ellipse")
+      expect axis[0].is_near(truth, 0.2) and axis[1] < 0.2
+    }
+  })
+}
+
+test "with no outline, nothing slides" with scenarios {
+  scenarios.run(main, autostart: false, () => {
+    among = saw_at_100("Gum", 5.0, [])
+    (_, summary, picture) = parts_of(cedar_is_late(2.0) + [among])
+    (_, certain_summary, certain_picture) = parts_of(cedar_is_late() + [among])
+    expect summary.lines() == certain_summary.lines()[..3] and picture == certain_picture
+    expect parts_of(cedar_is_late(each(0.0, 0.001))) == parts_of(cedar_is_late())
+  })
+}
+
+test "each chord that may slide gets a line, in the table's order" with scenarios {
+  scenarios.run(main, autostart: false, () => {
+    var stations = cedar_is_late(2.0)
+    stations[0].uncertainty_s = 1e-300
+    stations[1].uncertainty_s = 0.0
+    stations[4].set_clock_ahead(-250ms)
+    stations[4].uncertainty_s = 0.3
+    stations[5].uncertainty_s = 0.1
+
+    // The ripple moves an edge by up to a millisecond.
+    expect parts_of(stations.reversed()).1.lines()[7..].join("\n") == """
+      Ash's chord fits best 0.000 s later.
+      Cedar's chord fits best 1.000 s earlier.
+      Elm's chord fits best 0.249 s later.
+      """
+  })
+}

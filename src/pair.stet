@@ -66,3 +66,9 @@ pub fn Pair.chi_square(self, outline: Outline) -> F64 {
 
   @length_weight() * (front - back).powi(2) + @middle_weight() * @middle_of(front, back).powi(2)
 }
+
+// Returns how far ahead the chord fits best. That's the clock's share of its middle's residual.
+pub fn Pair.slide(self, outline: Outline) -> F64 {
+  middle = @middle_of(@front.residual(outline), @back.residual(outline))
+  -middle * @looseness() / (1.0 + @looseness())
+}

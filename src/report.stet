@@ -6,8 +6,9 @@ import ./conclusion { Accepted, Conclusion, Obstacle }
 import ./drawing { Drawing }
 import ./edge { Edge }
 import ./epoch { Epoch }
-import ./event { Event }
+import ./event { Event, Velocity }
 import ./figure { Figure, within_turn }
+import ./fit { Fit }
 import ./outline { Outline }
 import ./printed { Printed, places_for }
 import ./sighting { Doubt }
@@ -46,11 +47,15 @@ fn describe_finding(finding: Finding, epoch: Epoch) -> Text {
   }
 }
 
-// Lists the observers from the left of the shadow's path to its right.
+// Observers are listed from the left of the shadow's path to its right.
+fn in_table_order(observations: [Observation]) -> List<Observation> {
+  observations.sorted_by(seen => -seen.track)
+}
+
 fn observer_table(given: Event, observations: [Observation]) -> Text {
   places = places_for(given.velocity.speed() * given.prediction.duration_s, 4)
   var rows: List<List<Text>> = [["Observer", "Track (km)", "Saw"]]
-  for seen in observations.sorted_by(each_one => -each_one.track) {
+  for seen in in_table_order(observations) {
     rows.push([seen.name, seen.track.to_fixed(places), describe_finding(seen.finding, given.epoch)])
   }
 
@@ -99,6 +104,24 @@ fn limiting_misses(outline: Outline, observations: [Observation]) -> Text {
   text
 }
 
+// Puts a distance along a track as a time. What's farther ahead in the shadow passes earlier.
+fn earlier_or_later(ahead: F64, velocity: Velocity) -> Text {
+  seconds = (ahead.abs() / velocity.speed()).to_fixed(3)
+  if ahead > 0.0 and seconds != "0.000" { "{seconds} s earlier" } else { "{seconds} s later" }
+}
+
+fn describe_slides(fitted: Fit, observations: [Observation], velocity: Velocity) -> Text {
+  var text = ""
+  for seen in in_table_order(observations) {
+    if seen.finding is :chord(line, _) and line.can_slide() {
+      name = printf.replace_control_chars(seen.name)
+      text.add("{name}'s chord fits best {earlier_or_later(fitted.slide_of(line), velocity)}.\n")
+    }
+  }
+
+  text
+}
+
 fn explain(obstacle: Obstacle) -> Text {
   match obstacle {
     :too_few_tracks => "too few chords lie on separate tracks"
@@ -124,8 +147,10 @@ fn describe_conclusion(given: Event, observations: [Observation], result: Conclu
     :ellipse(accepted) => "{evidence}: an ellipse.\n" + size_table(given, accepted)
   }
 
-  if result.outline() is some(outline) {
-    summary + limiting_misses(outline, observations)
+  if result.fitted() is some(fitted) {
+    summary
+      + limiting_misses(fitted.outline, observations)
+      + describe_slides(fitted, observations, given.velocity)
   } else {
     summary
   }
@@ -148,7 +173,8 @@ fn caption(given: Event, picture: Drawing) -> Text {
 pub fn write(given: Event, observations: [Observation], result: Conclusion) -> Text {
   var text = observer_table(given, observations)
   text.add("\n{describe_conclusion(given, observations, result)}")
-  if drawing.draw(observations, result.outline()) is some(picture) {
+  placed = observations.map(seen => result.place(seen))
+  if drawing.draw(placed, result.outline()) is some(picture) {
     text.add("\n{picture.text}\n\n{caption(given, picture)}\n")
   }
 

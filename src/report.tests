@@ -16,3 +16,15 @@ test "a record that isn't used is listed with the reason" {
     expect describe_finding(:doubt(doubt), predicted) == "not used: {reason}"
   }
 }
+
+test "a slide that rounds to nothing is later" {
+  (ahead, expected) = each(
+    (10.0, "1.000 s earlier"),
+    (-2.5, "0.250 s later"),
+    (0.006, "0.001 s earlier"),
+    (0.004, "0.000 s later"),
+    (-0.004, "0.000 s later"),
+    (-0.0, "0.000 s later"),
+  )
+  expect earlier_or_later(ahead, Velocity { east: -6.0, north: 8.0 }) == expected
+}
