@@ -520,3 +520,32 @@ test "each chord that may slide gets a line, in the table's order" with scenario
       """
   })
 }
+
+test "the clock to check is named, though there's no outline" with scenarios {
+  scenarios.run(main, autostart: false, () => {
+    (exit_code, summary) = summary_of(cedar_is_late(), at_100)
+    expect exit_code == 1 and summary.starts_with("From 5 chords and 1 miss: only a minimum size.")
+    expect summary.lines()[3..]
+      == ["Check Cedar's clock: its chord is 1.000 s later than the others suggest."]
+  })
+}
+
+test "one bad clock among four is named only if no other chord is out of line" with scenarios {
+  scenarios.run(main, autostart: false, () => {
+    var stations = five_chords_and_a_miss()
+    for at in [1, 3] { stations[at].set_clock_ahead(-400ms) }
+    [ash, birch, cedar, dogwood, elm, _] = stations else panic("there are six")
+
+    (exit_code, summary) =
+      summary_of([ash, cedar, dogwood, Station { ..elm, uncertainty_s: 0.001 }], at_100)
+    expect exit_code == 0
+    expect summary.lines()[7..] == [
+      "Elm's chord fits best 0.000 s later.",
+      "Check Dogwood's clock: its chord is 0.400 s earlier than the others suggest.",
+    ]
+
+    farther = saw_at_100("Dogwood", -8.0, [(98.502, 101.964)])
+    unnamed = run_night([ash, birch, farther, elm], at_100)
+    expect unnamed.exit_code == 0 and not unnamed.stdout.contains("Check")
+  })
+}

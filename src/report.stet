@@ -1,6 +1,7 @@
 // The words and numbers that the command prints.
 import printf
 import unicode
+import ./advice
 import ./chord { Finding, Observation }
 import ./conclusion { Accepted, Conclusion, Obstacle }
 import ./drawing { Drawing }
@@ -122,6 +123,13 @@ fn describe_slides(fitted: Fit, observations: [Observation], velocity: Velocity)
   text
 }
 
+fn clock_advice(observations: [Observation], velocity: Velocity) -> Text {
+  suspect = advice.suspect(observations) else return ""
+  name = printf.replace_control_chars(suspect.name)
+  offset = earlier_or_later(suspect.ahead, velocity)
+  "Check {name}'s clock: its chord is {offset} than the others suggest.\n"
+}
+
 fn explain(obstacle: Obstacle) -> Text {
   match obstacle {
     :too_few_tracks => "too few chords lie on separate tracks"
@@ -173,6 +181,7 @@ fn caption(given: Event, picture: Drawing) -> Text {
 pub fn write(given: Event, observations: [Observation], result: Conclusion) -> Text {
   var text = observer_table(given, observations)
   text.add("\n{describe_conclusion(given, observations, result)}")
+  text.add(clock_advice(observations, given.velocity))
   placed = observations.map(seen => result.place(seen))
   if drawing.draw(placed, result.outline()) is some(picture) {
     text.add("\n{picture.text}\n\n{caption(given, picture)}\n")
