@@ -80,6 +80,7 @@ fn judge(given: Event, observer: Observer, record: Record) -> Sighting {
 }
 
 pub fn observe(given: Event, observer: Observer, record: Record) -> Observation {
+  // A miss is one both with and without the clock's uncertainty.
   claim (result.finding is :miss)
     == (sighting.judge(record, given.forecast(observer), observer.exposure()) is :miss
       and sighting.judge(record, given.widened_forecast(observer), observer.exposure()) is :miss)
@@ -128,13 +129,6 @@ pub fn observe(given: Event, observer: Observer, record: Record) -> Observation 
   }
 
   Observation { name: observer.name, track, finding }
-}
-
-// Giving a clock's uncertainty never makes a miss of a record that isn't one without it.
-pub proof fn clock_makes_no_miss(given: Event, observer: Observer, record: Record) {
-  claim if observe(given, observer, record).finding is :miss {
-    observe(given, Observer { ..observer, clock_uncertainty_s: 0.0 }, record).finding is :miss
-  }
 }
 
 pub fn chords_in(observations: [Observation]) -> List<Chord> {

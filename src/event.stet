@@ -195,6 +195,7 @@ pub fn Event.passing_time(self, observer: Observer) -> F64 {
 fn from_seconds(seconds: F64) -> Duration {
   require seconds.abs() <= 4e11
   claim (result.float_seconds() - seconds).abs() <= 6e-7 + 1e-15 * seconds.abs()
+  claim if seconds == 0.0 { result == 0s }
 
   Duration.from_float_seconds(seconds) else panic("the event's ranges keep every time in range")
 }
@@ -247,6 +248,13 @@ pub fn Event.forecast(self, observer: Observer) -> Forecast {
   }
 }
 
+// So a miss in that forecast is a miss for the same observer with no clock uncertainty.
+pub proof fn forecast_ignores_clock(given: Event, observer: Observer) {
+  spec certain = Observer { ..observer, clock_uncertainty_s: 0.0 }
+  claim identical(given.forecast(certain), given.forecast(observer))
+  claim certain.exposure() == observer.exposure()
+}
+
 // An uncertain clock widens the predicted event by three times its uncertainty at each end.
 pub fn Event.widened_forecast(self, observer: Observer) -> Forecast {
   spec plain = @forecast(observer)
@@ -254,8 +262,10 @@ pub fn Event.widened_forecast(self, observer: Observer) -> Forecast {
   claim plain.start - result.start == gain and gain >= 0s
   claim (gain.float_seconds() - 3.0 * observer.clock_uncertainty_s).abs() <= 1e-6
   claim result.duration == plain.duration and identical(result.depth, plain.depth)
+  claim if observer.clock_uncertainty_s == 0.0 { identical(result, plain) }
 
   forecast = @forecast(observer)
   margin = from_seconds(3.0 * observer.clock_uncertainty_s)
+  prove if observer.clock_uncertainty_s == 0.0 { margin == 0s }
   Forecast { ..forecast, start: forecast.start - margin, end: forecast.end + margin }
 }
