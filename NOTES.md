@@ -1,7 +1,8 @@
 # Notes
 
 ## Open questions about the spec
-None.
+- Should the advice skip a chord whose others *nearly* share one track? Here only tracks within a
+  millimeter are one. So three chords a few meters apart give a wild line, and a good fourth may be named.
 
 ## Rules that must always hold
 1. If my record has a gap during the predicted event, I'm never counted as a miss.

@@ -88,10 +88,36 @@ The one argument is a folder that holds `event.json` and the records.
   miss. If a camera does either, pauses between exposures or slows down for the event, its chord's times
   will look far more certain than they are.
 
+## Clocks
+An observer may give two more numbers. Each is 0 if it's left out, and 0 changes nothing.
+
+- `clock_correction_s`, from -86,400 to 86,400, is a known error. It's added to every time in their
+  record, and the report is as if the record had been written so. A clock that's 18 s fast needs -18.
+- `clock_uncertainty_s`, from 0 to 3,600, is the standard deviation of the error that's left, which is the
+  same throughout the record and independent of other clocks. Their predicted event is wider by three
+  times it at each end, for every rule, so a miss needs a longer record.
+
+An uncertain clock lets its chord slide along its track in the fit, weighed against that uncertainty. A
+millisecond changes almost nothing, and with a minute the chord still gives its length. The outline's
+uncertainties allow for the clocks. The table of observers and the minimum size are unslid, with the
+timing's uncertainties alone. With an outline, each such chord is drawn where it slid to, and gets a line:
+
+    Cedar's chord fits best 1.000 s earlier.
+
+**Which clock to check.** The middles of an ellipse's chords lie on a straight line. A chord is *firm* if
+its middle's uncertainty, from timing and clock together, is under a fiftieth of the greatest chord length.
+With four or more, each is compared, unslid, with the least-squares line through the other firm chords'
+middles, unless those share one track. It's *out of line* if it's off by more than a fifteenth of the
+greatest chord length, and more than five times as far as any of those others. If exactly one is, the
+summary ends with this advice, which changes no fit or exit code. Its limits are below.
+
+    Check Cedar's clock: its chord is 1.000 s later than the others suggest.
+
 ## What's proved
 - **Places and times.** An observer's track, and the time at which the shadow's center should pass
   them, lead back to where they stood, to a millimeter. Their predicted event is that time, plus or
   minus half the duration and the uncertainty, to about a microsecond (or 14 digits, if it's years off).
+  It's then widened at each end by three times their clock's uncertainty, to a microsecond.
 - **Chords.** A chord is on its observer's track. Its ends were over that observer at the times found
   for the blink, unless the shadow had moved ten million km by then. Finding those times is only tested.
 - **Gaps.** A record is never a miss unless it spans the predicted event, with no blank frame in it and
@@ -110,6 +136,11 @@ The one argument is a folder that holds `event.json` and the records.
 - **Wrong clocks.** All of a miss's record was searched for a blink, however far from the predicted
   event. That the search sees a blink which is there is only tested. It can overlook one that lasts
   three times as long as the predicted event, and leaves little of the record.
+- **Uncertain clocks.** A record is a miss only if it's one both in the widened event, and without the
+  clock's uncertainty. So it has no gap in the widened event. Correcting its times is only tested.
+- **Slides.** A slid chord keeps its track, and its length to a millimeter, within ten million km of the
+  origin. It isn't moved if its clock has no uncertainty, or if there's no outline. That's of the chords
+  as they're placed for the drawing. How the fit weighs a slide, and how far it goes, are only tested.
 - **Misses.** The conclusion that's reported is drawn from every observer, each on their own track. No
   confirmed miss lies between the two edges of a fit that's accepted.
 - **Own records.** There's no report if two observers give the same `record`.
@@ -133,9 +164,10 @@ It's proved that an outline is refused unless it passes these checks.
 - That a clean record with no blink does give a miss.
 - That good chords do give an outline, that it's the best fit, and that the printed numbers and the
   drawing describe it.
-- The uncertainties. They take the bumps at the chords' ends to be independent, and the clocks,
-  positions and velocity to be exact. This is how often the truth was within one of them in simulations,
-  with bumps of up to 1 km on an asteroid of about 40 km:
+- The advice on which clock to check.
+- The uncertainties. They take the bumps at the chords' ends to be independent, the clocks to err as
+  stated, and the positions and velocity to be exact. This is how often the truth was within one of them
+  in simulations, with bumps of up to 1 km on an asteroid of about 40 km:
 
   | What's measured | Within one uncertainty |
   |-|-|
@@ -143,15 +175,22 @@ It's proved that an outline is refused unless it passes these checks.
   | An ellipse, from chords spread across an elongated asteroid | 65% to 100%, and beyond three at most 2% |
   | The same on a round asteroid, apart from the angle | 57% to 100%, the least for the short axis |
   | A circle, from bunched chords on a round asteroid | 70% to 99% |
+  | An ellipse of an elongated asteroid, if one, some or all clocks err by 0.05 to 60 s at 10 km/s | about 70% to 100% |
+  | A circle, from two chords on a round asteroid, with such clocks | 70% to 100% |
 
 ## Limits
 - **An ellipse's uncertainties are too small if three or four chords cover only the middle or one side**
   of a rough asteroid, though they aren't bunched. With bumps of 1 km the truth was within one as seldom
   as 24% of the time, and almost never if three chords all crossed one tip.
-- For the angle of a nearly round outline, the truth is within the uncertainty about half the time.
-- A circle's uncertainties hold only if the asteroid is round.
+- For the angle of a nearly round outline, the truth is within the uncertainty about half the time. For
+  its short axis, that's as seldom as 56% of the time.
+- A circle's uncertainties hold only if the asteroid is round. If all of the clocks, or all but one, are
+  uncertain by about half as long as the blinks last, a circle is often all that the chords give.
 - In a noisy blink of two frames that's much shallower than predicted, the ends were within their
   uncertainties as seldom as 64% of the time, and the length 53%.
 - A quick cloud, black frames or a burst of noise can pass for a chord.
 - Such a burst can hide a very brief blink.
 - A blink of under a fifth of the predicted depth can be a miss.
+- **The advice on clocks can mislead.** A real bump or a wrong position looks the same as a bad clock. Two
+  bad clocks, or one among few chords, may go unnamed. A good chord may be named if the others are close
+  together and far from it.

@@ -61,3 +61,11 @@ awk 'BEGIN {
 }' | awk -v folder=large -f "$tests/night.awk"
 expect_exit 0 "$PROGRAM" large
 expect_truth 0.5 1
+
+# The same campaign, with every clock uncertain, and the fast camera's off by 0.3 s.
+sed -e 's/"record"/"clock_uncertainty_s": 0.2, &/' -e 's/"Fast",/& "clock_correction_s": 0.3,/' \
+  large/event.json > uncertain.json
+mv uncertain.json large/event.json
+expect_exit 0 "$PROGRAM" large
+expect_truth 0.6 1
+expect_text out "Fast's chord fits best 0."
