@@ -70,6 +70,7 @@ fn check_records(observers: [Observer]) {
 
   var owners = Map<Text, Text>()
   for at, observer in observers {
+    // The map holds just the records of the observers who are done.
     invariant every done in observers[..at] { owners.has(done.record) }
     invariant every file, _ in owners {
       any done in observers[..at] { done.record == file }
