@@ -1,14 +1,15 @@
 # Notes
 
 ## Open questions about the spec
-- Should the advice skip a chord whose others *nearly* share one track? Here only tracks within a
-  millimeter are one. So three chords a few meters apart give a wild line, and a good fourth may be named.
+- May an outline cross a miss that's set aside? SPEC.md says that none ever crosses a confirmed miss, and
+  setting one aside doesn't change how it's judged. So here it takes no part in the fit, but an outline
+  that crosses it is refused. To see that outline, you still have to delete the observer.
 
 ## Rules that must always hold
 1. If my record has a gap during the predicted event, I'm never counted as a miss.
 2. If my record was too slow or too noisy to show the blink, I'm never counted as a miss.
 3. An outline that crosses a confirmed miss is never presented as an acceptable fit. That goes for the
-   one that I draw from the printed axes, angle and center, too.
+   one that I draw from the printed axes, angle and center, too, and for a miss that's set aside.
 4. Fewer than three chords never give an ellipse: only a circle or a minimum size.
 5. Noise is never reported as a chord, and a clear blink is never reported as a miss.
 6. The uncertainties are honest: the truth is within one of them two times in three, or more. The
@@ -23,6 +24,9 @@
     my clock's uncertainty.
 12. If the clocks err as stated, even all of them, the truth is within one of the outline's uncertainties
     two times in three or more. The exceptions are under "Limits" in README.md.
+13. Setting me aside never changes anyone's track, times or chord length in the table.
+14. If my chord is set aside, the exit code and all that follows the table are as if I'd been deleted, so
+    long as another observer remains.
 
 ## Other rules that a user would notice
 - Chords and dips are sought near the predicted event: as far on each side as the event is long, or
@@ -87,7 +91,10 @@
   The roughness is the scatter of the chords' ends about the outline, beyond their timing and clocks.
 - In measuring the roughness, each clock counts as three times as uncertain as it's said to be. So an
   unlucky slide isn't roughness, but one that's far beyond its clock's uncertainty is.
-- In the advice on clocks, the greatest chord length is that of any chord, firm or not. Chords share one
-  track if they're within a millimeter.
+- In the advice on clocks, the greatest chord length is that of any chord that isn't set aside, firm or not.
+- A miss that's set aside doesn't hold an outline back, or keep chords from being bunched. If it rules out
+  the outline, the report gives the minimum size, and names, counts and draws that miss. Of several, that's
+  the first in the event, with any among the chords ahead of the rest. Otherwise it isn't counted or drawn,
+  though the printed digits are still rounded clear of it.
 - Records are told apart by their names. A link to another observer's record is allowed, as a copy is.
 - The same input always gives the same report.
