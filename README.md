@@ -107,9 +107,11 @@ timing's uncertainties alone. With an outline, each such chord is drawn where it
 **Which clock to check.** The middles of an ellipse's chords lie on a straight line. A chord is *firm* if
 its middle's uncertainty, from timing and clock together, is under a fiftieth of the greatest chord length.
 With four or more, each is compared, unslid, with the least-squares line through the other firm chords'
-middles, unless those share one track. It's *out of line* if it's off by more than a fifteenth of the
-greatest chord length, and more than five times as far as any of those others. If exactly one is, the
-summary ends with this advice, which changes no fit or exit code. Its limits are below.
+middles. It's *out of line* if it's off by more than a fifteenth of the greatest chord length, and more
+than five times as far as any of those others. But it's *skipped* if their tracks span less than a tenth of
+that length: it's then never out of line, and still counts as firm when they're compared. If exactly one
+chord is out of line, the summary ends with this advice, which changes no fit or exit code. Its limits are
+below.
 
     Check Cedar's clock: its chord is 1.000 s later than the others suggest.
 
@@ -192,5 +194,6 @@ It's proved that an outline is refused unless it passes these checks.
 - Such a burst can hide a very brief blink.
 - A blink of under a fifth of the predicted depth can be a miss.
 - **The advice on clocks can mislead.** A real bump or a wrong position looks the same as a bad clock. Two
-  bad clocks, or one among few chords, may go unnamed. A good chord may be named if the others are close
-  together and far from it.
+  bad clocks, or one among few chords, may go unnamed. A good chord may still be named if it's far from
+  the others, and their tracks span little more than a tenth of the greatest chord length. A skipped chord
+  is never named, however bad its clock, and it can tilt the line so that a good chord is named instead.

@@ -12,8 +12,8 @@ const min_firm_chords = 4
 const distance_divisor = 15.0
 const scatter_factor = 5.0
 
-// Tracks are known to a millimeter, so rounding can't split one in two.
-const track_tolerance = 1e-6
+// It's skipped if the others' tracks span less than a tenth of that length, as their line is wild.
+const span_divisor = 10.0
 
 // `ahead` is how far the observer's chord is ahead of where the others suggest, in km.
 pub data Suspect { name: Text, ahead: F64 }
@@ -27,9 +27,14 @@ fn is_firm(line: Chord, longest: F64) -> Bool {
   (line.length_sigma() / 2.0).hypot(line.clock_sigma) < longest / firm_divisor
 }
 
-// Fits x to the track by least squares. Returns none if the middles all share one track.
-fn Line.through(middles: [Middle]) -> Line? {
-  if middles.all(middle => middle.track.is_near(middles[0].track, track_tolerance)) { return none }
+fn span_of(middles: [Middle]) -> F64 {
+  tracks = middles.map(middle => middle.track)
+  (some(lowest), some(highest)) = (tracks.min(), tracks.max()) else panic("there are other chords")
+  highest - lowest
+}
+
+// Fits x to the track by least squares. The middles can't all be on one track.
+fn Line.through(middles: [Middle]) -> Line {
   track = math.sum_of(middles, middle => middle.track) / F64(middles.size)
   x = math.sum_of(middles, middle => middle.x) / F64(middles.size)
   products = math.sum_of(middles, middle => (middle.track - track) * (middle.x - x))
@@ -40,7 +45,9 @@ fn Line.through(middles: [Middle]) -> Line? {
 fn Middle.ahead_of(self, line: Line) -> F64 { @x - line.x - line.slope * (@track - line.track) }
 
 fn Middle.out_of_line(self, others: [Middle], longest: F64) -> Suspect? {
-  line = try Line.through(others)
+  if span_of(others) < longest / span_divisor { return none }
+
+  line = Line.through(others)
   ahead = @ahead_of(line)
   is_out = ahead.abs() > longest / distance_divisor
     and others.all(other => ahead.abs() > scatter_factor * other.ahead_of(line).abs())

@@ -57,6 +57,27 @@ test "a chord isn't compared with others that share one track" {
   expect advise(chords_at([(9.0, 7.0), (1.0, 0.0), (1.0, 0.0), (1.0 + rounding, 3.0)]))?.name == "3"
 }
 
+test "a chord is skipped if the others span less than a tenth of the greatest length" {
+  (span, is_named) = each((0.1, false), (2.99, false), (3.0, true))
+  chords = chords_at([(20.0, 5.0), (span / 2.0, 0.0), (span, 0.0), (0.0, 0.0)])
+  expect advise(chords) == if is_named { Suspect { name: "0", ahead: 5.0 } } else { none }
+}
+
+test "a chord that isn't firm adds nothing to the span, but its length counts" {
+  var loose = mistimed(chords_at([(-9.0, 0.0)])[0], 0.0, 20.0)
+  expect advise(chords_at([(20.0, 5.0), (0.0, 0.0), (1.0, 0.0), (2.0, 0.0)]) + [loose]) is none
+
+  wider = chords_at([(20.0, 5.0), (0.0, 0.0), (1.5, 0.0), (3.0, 0.0)])
+  expect advise(wider + [loose])?.name == "0"
+  loose.front.x += 1.0
+  expect advise(wider + [loose]) is none
+}
+
+test "a skipped chord is never out of line, and still counts when the others are compared" {
+  chords = chords_at([(20.0, 0.0), (0.0, 0.0), (0.5, 0.0), (1.0, 4.0)])
+  expect advise(chords) == Suspect { name: "3", ahead: 4.0 }
+}
+
 test "nobody is named if two chords are out of line" {
   expect advise(chords_at([(8.0, 4.0), (8.0, 0.0), (-8.0, 0.0), (-8.0, 0.0)])) is none
 }

@@ -549,3 +549,17 @@ test "one bad clock among four is named only if no other chord is out of line" w
     expect unnamed.exit_code == 0 and not unnamed.stdout.contains("Check")
   })
 }
+
+test "three observers within 100 m don't get a good chord 20 km away named" with scenarios {
+  scenarios.run(main, autostart: false, () => {
+    stations = [
+      saw_at_100("Ash", 10.05, [(97.879, 101.541)]),
+      saw_at_100("Birch", 10.0, [(97.867, 101.533)]),
+      saw_at_100("Cedar", 9.95, [(97.855, 101.526)]),
+      saw_at_100("Dogwood", -10.0, [(98.1, 101.3)]),
+    ]
+    (exit_code, summary) = summary_of(stations, at_100)
+    expect exit_code == 0 and summary.starts_with("From 4 chords and 0 misses: a circle.")
+    expect not summary.contains("Check")
+  })
+}
