@@ -16,7 +16,7 @@ pub data Chord { track: F64, front: End, back: End, clock_sigma: F64 = 0.0 }
 
 pub type Finding = chord(Chord, Blink) | miss | doubt(Doubt)
 
-pub data Observation { name: Text, track: F64, finding: Finding }
+pub data Observation { name: Text, track: F64, finding: Finding, is_set_aside: Bool = false }
 
 pub fn Chord.length(self) -> F64 { @front.x - @back.x }
 
@@ -128,7 +128,11 @@ pub fn observe(given: Event, observer: Observer, record: Record) -> Observation 
     :doubt(doubt) => :doubt(doubt)
   }
 
-  Observation { name: observer.name, track, finding }
+  Observation { name: observer.name, track, finding, is_set_aside: observer.set_aside }
+}
+
+pub fn not_set_aside(observations: [Observation]) -> List<Observation> {
+  observations.filter(seen => not seen.is_set_aside)
 }
 
 pub fn chords_in(observations: [Observation]) -> List<Chord> {

@@ -1,5 +1,5 @@
 // Decides what the observations justify: an ellipse, a circle, a minimum size or nothing.
-import ./chord { Chord, Observation, chords_in }
+import ./chord { Chord, Observation, chords_in, not_set_aside }
 import ./estimate { Estimate, Measure }
 import ./event { Velocity }
 import ./figure { Figure }
@@ -42,6 +42,9 @@ pub fn Conclusion.fitted(self) -> read Fit? {
 }
 
 pub fn Conclusion.outline(self) -> Outline? { @fitted()?.outline }
+
+// Says whether an observation is part of the evidence that's counted and drawn.
+pub fn is_evidence(seen: Observation) -> Bool { not seen.is_set_aside or seen.finding is :miss }
 
 // Returns an observation with its chord where the fit slid it to.
 pub fn Conclusion.place(self, seen: Observation) -> Observation {
@@ -244,16 +247,18 @@ pub fn conclude(observations: [Observation], velocity: Velocity) -> Conclusion {
   }
 
   // Fewer than three chords give only a circle or a minimum size, and one gives no outline.
-  spec chord_count = observations.count(seen => seen.finding is :chord(_, _))
+  spec chord_count = not_set_aside(observations).count(seen => seen.finding is :chord(_, _))
   claim if result is :ellipse(_) { chord_count >= 3 }
   claim if result is :circle(accepted, _) { chord_count >= 2 and accepted.is_circle() }
   claim (result is :no_chord) == (chord_count == 0)
 
   // Bunched chords, however many, never give an ellipse.
-  claim if result is :ellipse(_) { not are_bunched(chords_in(observations), observations) }
+  claim if result is :ellipse(_) {
+    not are_bunched(chords_in(not_set_aside(observations)), observations)
+  }
 
   // A chord that's long only by a doubtful timing isn't the best evidence of size.
-  chords = chords_in(observations)
+  chords = chords_in(not_set_aside(observations))
   longest = chords.max_by(line => line.length() - 2.0 * line.length_sigma()) else return :no_chord
   fit_outline(chords, longest, observations, velocity) catch obstacle {
     :minimum(longest, obstacle)

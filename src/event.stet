@@ -31,6 +31,7 @@ pub data Observer {
   exposure_s: Exposure? = none,                 // the length of one exposure during the event
   clock_correction_s: ClockCorrection = 0.0,    // what to add to every time in the record
   clock_uncertainty_s: ClockUncertainty = 0.0,  // the standard deviation of the error that's left
+  set_aside: Bool = false,                      // whether they're listed, but left out of the fit
 }
 
 Observer is Json { null_is_none = false }

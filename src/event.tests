@@ -106,3 +106,26 @@ test "any other uncertainty of a clock is a mistake, which is named" {
   _ = parse(with_field("clock_uncertainty_s", value)) catch e { message = e.message }
   expect message.contains("clock_uncertainty_s")
 }
+
+test "an observer may be set aside, and false is the same as leaving it out" {
+  event = parse(with_field("set_aside", "true"))
+  expect event.observers.map(observer => observer.set_aside) == [true, false]
+  expect parse(with_field("set_aside", "false")) == parse(valid)
+}
+
+test "any other value of set_aside is a mistake, which is named" {
+  value = each("null", "0", "1", "[true]", `{}`, `"yes"`, `"true"`)
+  var message = ""
+  _ = parse(with_field("set_aside", value)) catch e { message = e.message }
+  expect message.contains("set_aside")
+}
+
+test "an observer who's set aside still needs their own name and record" {
+  (right, wrong, message) = each(
+    (`"Birch"`, `"Ash"`, "two observers are named Ash"),
+    (`birch.csv`, `ash.csv`, "Ash and Birch both give the record ash.csv"),
+  )
+  var found = ""
+  _ = parse(with_field("set_aside", "true").replace(right, wrong)) catch e { found = e.message }
+  expect found == message
+}

@@ -21,6 +21,7 @@ spec fn lists_every_observer(given: Event, observations: [Observation]) -> Bool 
   observations.size == given.observers.size and every i, observer in given.observers {
     observations[i].name == observer.name
       and identical(observations[i].track, given.track(observer))
+      and observations[i].is_set_aside == observer.set_aside
   }
 }
 

@@ -47,6 +47,7 @@ data Station {
   exposure_s: F64? = none,
   correction_s: F64? = none,
   uncertainty_s: F64? = none,
+  is_set_aside: Bool = false,
 }
 
 const at_zero = `{ "time": "0", "uncertainty_s": 1, "duration_s": 4, "magnitude_drop": 2.5 }`
@@ -62,6 +63,7 @@ fn run_night(stations: [Station], prediction: Str = at_zero) -> CommandResult {
     options = optional_field("exposure_s", station.exposure_s)
       + optional_field("clock_correction_s", station.correction_s)
       + optional_field("clock_uncertainty_s", station.uncertainty_s)
+      + (if station.is_set_aside { `, "set_aside": true` } else { "" })
     observers.push(
       `{"name": "`
         + station.name
@@ -561,5 +563,90 @@ test "three observers within 100 m don't get a good chord 20 km away named" with
     (exit_code, summary) = summary_of(stations, at_100)
     expect exit_code == 0 and summary.starts_with("From 4 chords and 0 misses: a circle.")
     expect not summary.contains("Check")
+  })
+}
+
+fn Station.set_aside(self) -> Station { Station { ..self, is_set_aside: true } }
+
+// Checks that setting one observer aside only marks their row in the table, and that the rest is as
+// if they'd been deleted. Returns the exit code, and what follows the table.
+fn check_as_if_deleted(stations: [Station], at: Int) -> (Int, Text) {
+  (before, after) = (stations[..at], stations[at + 1..])
+  ran = run_night(before + [stations[at].set_aside()] + after, at_100)
+  (observers, some(rest)) = ran.stdout.cut_text("\n\n") else panic("there's no summary")
+
+  marked = parts_of(stations).0.lines().map(row => {
+    if row.starts_with(stations[at].name) { "{row} (set aside)" } else { "{row}" }
+  })
+
+  expect observers == marked.join("\n")
+
+  deleted = run_night(before + after, at_100)
+  expect ran.exit_code == deleted.exit_code and deleted.stdout.cut_text("\n\n").1 == rest
+  (ran.exit_code, rest)
+}
+
+test "setting a bad clock's chord aside gives the others' ellipse, with no advice" with scenarios {
+  scenarios.run(main, autostart: false, () => {
+    (exit_code, rest) = check_as_if_deleted(cedar_is_late(), 2)
+    expect exit_code == 0 and rest.starts_with("From 4 chords and 1 miss: an ellipse.")
+    expect not rest.contains("Cedar")
+  })
+}
+
+test "a chord that's set aside is timed by its corrected clock, and doesn't slide" with scenarios {
+  scenarios.run(main, autostart: false, () => {
+    birch = saw_at_100("Birch", 2.0, [(98.7, 102.7)])
+    stations = [
+      saw_at_100("Ash", 14.0, [(98.1, 101.3)]),
+      Station { ..birch, correction_s: -1.0, uncertainty_s: 0.2 },
+      saw_at_100("Cedar", -14.0, [(98.5, 100.9)]),
+    ]
+    (exit_code, rest) = check_as_if_deleted(stations, 1)
+    expect exit_code == 0 and rest.starts_with("From 2 chords and 0 misses: a circle.")
+    expect not rest.contains("Birch")
+  })
+}
+
+test "a chord that's set aside isn't the minimum size, and an unused record is marked too"
+    with scenarios {
+  scenarios.run(main, autostart: false, () => {
+    [ash, birch, ..] = five_chords_and_a_miss() else panic("there are six")
+    record = without(rippled(around_100.film([])), 99.95, 100.15)
+    cedar = Station { name: "Cedar", north_km: -25.0, record, is_set_aside: true }
+    (exit_code, rest) = check_as_if_deleted([ash, birch, cedar], 1)
+    expect exit_code == 1 and rest.starts_with("From 1 chord and 0 misses: only a minimum size.")
+    expect rest.contains("\nMinimum size  26.2")
+    expect parts_of([ash, cedar]).0.ends_with("not used: a gap from 99.900 to 100.200 (set aside)")
+  })
+}
+
+test "with everyone set aside, there's no size" with scenarios {
+  scenarios.run(main, autostart: false, () => {
+    ash = saw_at_100("Ash", 10.0, [(97.41, 101.138)])
+    stdout = "{parts_of([ash]).0} (set aside)\n\nFrom 0 chords and 0 misses: no size.\n"
+    expect run_night([ash.set_aside()], at_100) == CommandResult { exit_code: 1, stdout }
+  })
+}
+
+test "setting one of two bad clocks aside lets the other be named" with scenarios {
+  scenarios.run(main, autostart: false, () => {
+    var stations = cedar_is_late()[..5] + [saw_at_100("Gum", -8.0, [(98.502, 101.964)])]
+    stations[1].set_clock_ahead(-1s)
+    expect not run_night(stations, at_100).stdout.contains("Check")
+
+    (exit_code, rest) = check_as_if_deleted(stations, 1)
+    expect exit_code == 1 and rest.starts_with("From 5 chords and 0 misses: only a minimum size.")
+    expect rest.contains("Check Cedar's clock: its chord is 1.000 s later than the others suggest.")
+  })
+}
+
+test "a bad record that's set aside still exits with 2" with scenarios {
+  scenarios.run(main, autostart: false, () => {
+    var birch = saw_at_100("Birch", 10.0, []).set_aside()
+    birch.record.frames.reverse()
+    stderr = "shadow: night/1.csv: line 3: the time must be later than the one before it\n"
+    expect run_night([saw_at_100("Ash", 16.0, [(97.644, 100.265)]), birch], at_100)
+      == CommandResult { exit_code: 2, stderr }
   })
 }

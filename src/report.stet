@@ -57,7 +57,9 @@ fn observer_table(given: Event, observations: [Observation]) -> Text {
   places = places_for(given.velocity.speed() * given.prediction.duration_s, 4)
   var rows: List<List<Text>> = [["Observer", "Track (km)", "Saw"]]
   for seen in in_table_order(observations) {
-    rows.push([seen.name, seen.track.to_fixed(places), describe_finding(seen.finding, given.epoch)])
+    var saw = describe_finding(seen.finding, given.epoch)
+    if seen.is_set_aside { saw.add(" (set aside)") }
+    rows.push([seen.name, seen.track.to_fixed(places), saw])
   }
 
   unicode.format_table(rows, [:left, :right])
@@ -180,9 +182,10 @@ fn caption(given: Event, picture: Drawing) -> Text {
 
 pub fn write(given: Event, observations: [Observation], result: Conclusion) -> Text {
   var text = observer_table(given, observations)
-  text.add("\n{describe_conclusion(given, observations, result)}")
-  text.add(clock_advice(observations, given.velocity))
-  placed = observations.map(seen => result.place(seen))
+  evidence = observations.filter(seen => conclusion.is_evidence(seen))
+  text.add("\n{describe_conclusion(given, evidence, result)}")
+  text.add(clock_advice(evidence, given.velocity))
+  placed = evidence.map(seen => result.place(seen))
   if drawing.draw(placed, result.outline()) is some(picture) {
     text.add("\n{picture.text}\n\n{caption(given, picture)}\n")
   }
