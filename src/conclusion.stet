@@ -19,7 +19,13 @@ const room_divisor = 2.0
 const max_uncertainty = 0.5
 
 // Why there's no ellipse, or no outline at all.
-pub type Obstacle = too_few_tracks | miss_among_chords(Text) | bunched | too_rough | undetermined
+pub type Obstacle =
+  | too_few_tracks
+  | miss_among_chords(Text)
+  | crossed_miss(Text)  // one that's set aside, and so didn't hold the fit back
+  | bunched
+  | too_rough
+  | undetermined
 
 // An acceptable fit, and the digits that describe it in the report.
 pub data Accepted { estimate: Estimate, figure: Figure }
@@ -43,8 +49,17 @@ pub fn Conclusion.fitted(self) -> read Fit? {
 
 pub fn Conclusion.outline(self) -> Outline? { @fitted()?.outline }
 
-// Says whether an observation is part of the evidence that's counted and drawn.
-pub fn is_evidence(seen: Observation) -> Bool { not seen.is_set_aside or seen.finding is :miss }
+// Returns the observations to count and draw. Of those that are set aside, that's only a miss which
+// ruled out the outline.
+pub fn Conclusion.evidence(self, observations: [Observation]) -> List<Observation> {
+  observations.filter(seen => not seen.is_set_aside or @is_limited_by(seen))
+}
+
+fn Conclusion.is_limited_by(self, seen: Observation) -> Bool {
+  seen.finding is :miss
+    and self is :minimum(_, :miss_among_chords(name) | :crossed_miss(name))
+    and name == seen.name
+}
 
 // Returns an observation with its chord where the fit slid it to.
 pub fn Conclusion.place(self, seen: Observation) -> Observation {
@@ -224,8 +239,37 @@ fn fit_outline(
   }
 }
 
+// A miss that's set aside took no part in the fit, but it's still confirmed. So the outline is
+// refused if it crosses one, and its digits are rounded clear of them all.
+fn Accepted.clear_of_misses(
+  take self,
+  observations: [Observation],
+  velocity: Velocity,
+) -> Accepted {
+  Fit { problem, outline, .. } = @estimate.fit
+  room = room_around(problem.lowest, problem.highest, observations)
+  crossed = observations.first_where(seen => seen.finding is :miss and outline.crosses(seen.track))
+  if crossed is some(miss) { fail Obstacle.crossed_miss(miss.name) }
+
+  rounded = figure.round(@estimate, room, velocity) else fail Obstacle.undetermined
+  Accepted { ..self, figure: rounded }
+}
+
+fn checked_outline(
+  chords: [Chord],
+  longest: Chord,
+  observations: [Observation],
+  velocity: Velocity,
+) -> Conclusion {
+  match fit_outline(chords, longest, not_set_aside(observations), velocity) {
+    :circle(accepted, why) => :circle(accepted.clear_of_misses(observations, velocity), why)
+    :ellipse(accepted) => :ellipse(accepted.clear_of_misses(observations, velocity))
+    :no_chord | :minimum(_, _) => panic("fit_outline fails if there's no outline")
+  }
+}
+
 pub fn conclude(observations: [Observation], velocity: Velocity) -> Conclusion {
-  // An outline that crosses a confirmed miss is never presented.
+  // An outline that crosses a confirmed miss is never presented, even if the miss is set aside.
   claim if result is :circle(accepted, _) | :ellipse(accepted) {
     every seen in observations {
       if seen.finding is :miss {
@@ -247,20 +291,19 @@ pub fn conclude(observations: [Observation], velocity: Velocity) -> Conclusion {
   }
 
   // Fewer than three chords give only a circle or a minimum size, and one gives no outline.
-  spec chord_count = not_set_aside(observations).count(seen => seen.finding is :chord(_, _))
+  spec used = not_set_aside(observations)
+  spec chord_count = used.count(seen => seen.finding is :chord(_, _))
   claim if result is :ellipse(_) { chord_count >= 3 }
   claim if result is :circle(accepted, _) { chord_count >= 2 and accepted.is_circle() }
   claim (result is :no_chord) == (chord_count == 0)
 
   // Bunched chords, however many, never give an ellipse.
-  claim if result is :ellipse(_) {
-    not are_bunched(chords_in(not_set_aside(observations)), observations)
-  }
+  claim if result is :ellipse(_) { not are_bunched(chords_in(used), used) }
 
   // A chord that's long only by a doubtful timing isn't the best evidence of size.
   chords = chords_in(not_set_aside(observations))
   longest = chords.max_by(line => line.length() - 2.0 * line.length_sigma()) else return :no_chord
-  fit_outline(chords, longest, observations, velocity) catch obstacle {
+  checked_outline(chords, longest, observations, velocity) catch obstacle {
     :minimum(longest, obstacle)
   }
 }

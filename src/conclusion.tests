@@ -217,3 +217,49 @@ test "very uncertain clocks whose errors happen to line up don't give a long, th
   slanted = chords.map(line => mistimed(line, slope * line.track * clock_sigma, clock_sigma))
   expect night(slanted) is :circle(_, :undetermined)
 }
+
+// Cedar's miss is the one that's set aside.
+fn with_miss_set_aside(chords: [Chord], track: F64, misses: [F64] = []) -> Conclusion {
+  var observations = chords.map(line => saw_chord(line))
+  observations.push(Observation { ..saw_miss(track, "Cedar"), is_set_aside: true })
+  conclude(observations + misses.map(other => saw_miss(other)), motion)
+}
+
+// The asteroid reaches from -22 to 18.
+test "a miss that's set aside rules out an outline that crosses it, and leaves any other alone" {
+  chords = round.chords([0.0, -10.0, 10.0].first_items(each(2, 3)))
+  for track in [-10.0, -5.0] {
+    expect with_miss_set_aside(chords, track) == :minimum(chords[0], :miss_among_chords("Cedar"))
+  }
+
+  for track in [-21.9, 17.9] {
+    expect with_miss_set_aside(chords, track) == :minimum(chords[0], :crossed_miss("Cedar"))
+  }
+
+  for track in [-22.3, 18.3] { expect with_miss_set_aside(chords, track) == night(chords) }
+}
+
+test "a miss that's set aside doesn't keep chords from being bunched" {
+  expect with_miss_set_aside(thin_chords(10.0), 8.0, [-12.0]) is :minimum(_, :bunched)
+}
+
+test "a miss that's set aside isn't blamed if there's no outline without it" {
+  expect with_miss_set_aside(round.chords([0.0]), 0.0) is :minimum(_, :too_few_tracks)
+  chords = round.chords([-10.0, 0.0, 10.0])
+  expect with_miss_set_aside(chords, 5.0, [6.0]) == night(chords, [6.0])
+}
+
+test "an outline may rest against a miss on the same track as one that's set aside" {
+  chords = round.chords([-10.0, 10.0])
+  expect with_miss_set_aside(chords, 17.0, [17.0]) == night(chords, [17.0])
+}
+
+test "the digits are rounded clear of a miss that's set aside" {
+  chords = Asteroid { long: 39.97, short: 39.97 }.chords([-10.0, 10.0], 1.0)
+  :circle(plain, _) = night(chords) else panic("no circle")
+  room = Room { ceiling: plain.estimate.fit.outline.top }
+  expect not plain.figure.fits_in(room, motion)
+
+  :circle(cleared, _) = with_miss_set_aside(chords, room.ceiling) else panic("it was refused")
+  expect cleared.estimate == plain.estimate and cleared.figure.fits_in(room, motion)
+}

@@ -650,3 +650,30 @@ test "a bad record that's set aside still exits with 2" with scenarios {
       == CommandResult { exit_code: 2, stderr }
   })
 }
+
+test "a miss that's set aside, and clear of the outline, isn't counted or drawn" with scenarios {
+  scenarios.run(main, autostart: false, () => {
+    (exit_code, rest) = check_as_if_deleted(five_chords_and_a_miss(), 5)
+    expect exit_code == 0 and rest.starts_with("From 5 chords and 0 misses: an ellipse.")
+  })
+}
+
+test "a miss that's set aside is named, counted and drawn if it rules out the outline"
+    with scenarios {
+  scenarios.run(main, autostart: false, () => {
+    (track, reason) =
+      each((5.0, "Cedar's miss lies among the chords"), (15.0, "the best fit crosses Cedar's miss"))
+    stations = [watched("Ash", -14.0), watched("Birch", 0.0), watched("Dogwood", 11.0)]
+    ran = run_night(
+      stations + [watched("Fir", -25.0).set_aside(), saw("Cedar", track, []).set_aside()]
+    )
+    expected = """
+      From 3 chords and 1 miss: only a minimum size.
+      There's no acceptable outline, because {reason}.
+      Minimum size  41.902 ± 0.072 km
+      """
+    expect ran.exit_code == 1 and ran.stdout.split_text("\n\n").get(1) == expected
+    expect ran.stdout.count("  miss (set aside)\n") == 2
+    expect ran.stdout.contains("Cedar (miss)") and not ran.stdout.contains("Fir (miss)")
+  })
+}

@@ -136,6 +136,7 @@ fn explain(obstacle: Obstacle) -> Text {
   match obstacle {
     :too_few_tracks => "too few chords lie on separate tracks"
     :miss_among_chords(name) => "{printf.replace_control_chars(name)}'s miss lies among the chords"
+    :crossed_miss(name) => "the best fit crosses {printf.replace_control_chars(name)}'s miss"
     :bunched => "the chords' tracks are too close together"
     :too_rough => "the chords' ends are too far from the best one that crosses no miss"
     :undetermined => "the chords leave its size too uncertain"
@@ -182,7 +183,7 @@ fn caption(given: Event, picture: Drawing) -> Text {
 
 pub fn write(given: Event, observations: [Observation], result: Conclusion) -> Text {
   var text = observer_table(given, observations)
-  evidence = observations.filter(seen => conclusion.is_evidence(seen))
+  evidence = result.evidence(observations)
   text.add("\n{describe_conclusion(given, evidence, result)}")
   text.add(clock_advice(evidence, given.velocity))
   placed = evidence.map(seen => result.place(seen))
