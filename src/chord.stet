@@ -85,6 +85,7 @@ pub fn observe(given: Event, observer: Observer, record: Record) -> Observation 
     == (sighting.judge(record, given.forecast(observer), observer.exposure()) is :miss
       and sighting.judge(record, given.widened_forecast(observer), observer.exposure()) is :miss)
   claim result.name == observer.name and identical(result.track, given.track(observer))
+  claim result.is_set_aside == observer.set_aside
 
   // A miss has no gap in the widened event.
   claim if result.finding is :miss {
@@ -131,7 +132,26 @@ pub fn observe(given: Event, observer: Observer, record: Record) -> Observation 
   Observation { name: observer.name, track, finding, is_set_aside: observer.set_aside }
 }
 
+// Setting an observer aside, or any of the others, doesn't change their track or what they saw.
+pub proof fn finding_ignores_set_aside(
+  given: Event,
+  observers: List<Observer>,
+  observer: Observer,
+  set_aside: Bool,
+  record: Record,
+) {
+  spec night = Event { ..given, observers }
+  spec changed = Observer { ..observer, set_aside }
+  claim if observe(given, observer, record) returns plain
+      and observe(night, changed, record) returns seen {
+    identical(seen.track, plain.track) and identical(seen.finding, plain.finding)
+  }
+}
+
 pub fn not_set_aside(observations: [Observation]) -> List<Observation> {
+  claim every seen in result { not seen.is_set_aside }
+  claim result.size == observations.count(seen => not seen.is_set_aside)
+
   observations.filter(seen => not seen.is_set_aside)
 }
 

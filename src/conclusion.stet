@@ -241,14 +241,10 @@ fn fit_outline(
 
 // A miss that's set aside took no part in the fit, but it's still confirmed. So the outline is
 // refused if it crosses one, and its digits are rounded clear of them all.
-fn Accepted.clear_of_misses(
-  take self,
-  observations: [Observation],
-  velocity: Velocity,
-) -> Accepted {
+fn Accepted.clear_of(take self, misses: [Observation], velocity: Velocity) -> Accepted {
   Fit { problem, outline, .. } = @estimate.fit
-  room = room_around(problem.lowest, problem.highest, observations)
-  crossed = observations.first_where(seen => seen.finding is :miss and outline.crosses(seen.track))
+  room = room_around(problem.lowest, problem.highest, misses)
+  crossed = misses.first_where(seen => outline.crosses(seen.track))
   if crossed is some(miss) { fail Obstacle.crossed_miss(miss.name) }
 
   rounded = figure.round(@estimate, room, velocity) else fail Obstacle.undetermined
@@ -258,12 +254,13 @@ fn Accepted.clear_of_misses(
 fn checked_outline(
   chords: [Chord],
   longest: Chord,
-  observations: [Observation],
+  used: [Observation],
+  misses: [Observation],
   velocity: Velocity,
 ) -> Conclusion {
-  match fit_outline(chords, longest, not_set_aside(observations), velocity) {
-    :circle(accepted, why) => :circle(accepted.clear_of_misses(observations, velocity), why)
-    :ellipse(accepted) => :ellipse(accepted.clear_of_misses(observations, velocity))
+  match fit_outline(chords, longest, used, velocity) {
+    :circle(accepted, obstacle) => :circle(accepted.clear_of(misses, velocity), obstacle)
+    :ellipse(accepted) => :ellipse(accepted.clear_of(misses, velocity))
     :no_chord | :minimum(_, _) => panic("fit_outline fails if there's no outline")
   }
 }
@@ -291,19 +288,51 @@ pub fn conclude(observations: [Observation], velocity: Velocity) -> Conclusion {
   }
 
   // Fewer than three chords give only a circle or a minimum size, and one gives no outline.
-  spec used = not_set_aside(observations)
-  spec chord_count = used.count(seen => seen.finding is :chord(_, _))
+  spec counted = not_set_aside(observations)
+  spec chord_count = counted.count(seen => seen.finding is :chord(_, _))
   claim if result is :ellipse(_) { chord_count >= 3 }
   claim if result is :circle(accepted, _) { chord_count >= 2 and accepted.is_circle() }
   claim (result is :no_chord) == (chord_count == 0)
 
   // Bunched chords, however many, never give an ellipse.
-  claim if result is :ellipse(_) { not are_bunched(chords_in(used), used) }
+  claim if result is :ellipse(_) { not are_bunched(chords_in(counted), counted) }
+
+  used = not_set_aside(observations)
+  misses = observations.filter(seen => seen.finding is :miss)
 
   // A chord that's long only by a doubtful timing isn't the best evidence of size.
-  chords = chords_in(not_set_aside(observations))
+  chords = chords_in(used)
   longest = chords.max_by(line => line.length() - 2.0 * line.length_sigma()) else return :no_chord
-  checked_outline(chords, longest, observations, velocity) catch obstacle {
+  checked_outline(chords, longest, used, misses, velocity) catch obstacle {
     :minimum(longest, obstacle)
   }
+}
+
+// A chord that's set aside gives the conclusion and the evidence that deleting it would.
+pub proof fn set_aside_is_as_deleted(observations: [Observation], at: Size, velocity: Velocity) {
+  require at < observations.size
+  require observations[at].is_set_aside, observations[at].finding is not :miss
+
+  spec rest = observations[..at] + observations[at + 1..]
+  spec concluded = conclude(observations, velocity)
+  claim identical(conclude(rest, velocity), concluded)
+  claim identical(concluded.evidence(rest), concluded.evidence(observations))
+
+  prove identical(observations, observations[..at] + [observations[at]] + observations[at + 1..])
+  prove identical(not_set_aside(rest), not_set_aside(observations))
+  prove identical(
+    rest.filter(seen => seen.finding is :miss),
+    observations.filter(seen => seen.finding is :miss),
+  )
+}
+
+// Whoever is set aside has no effect on a fit, though their miss may get it refused.
+pub proof fn fit_ignores_set_aside(observations: [Observation], velocity: Velocity) {
+  spec used = not_set_aside(observations)
+  claim if conclude(observations, velocity) is :circle(found, _) | :ellipse(found)
+      and conclude(used, velocity) is :circle(without, _) | :ellipse(without) {
+    identical(found.estimate, without.estimate)
+  }
+
+  prove identical(not_set_aside(used), used)
 }
