@@ -115,6 +115,18 @@ below.
 
     Check Cedar's clock: its chord is 1.000 s later than the others suggest.
 
+## Setting an observer aside
+To see the outline without someone, give them `"set_aside": true`. `false` is the same as leaving it out,
+and any other value is bad input. Their record is still read and judged, and their row in the table ends
+with `(set aside)`, but they take no part in the fit. Any number may be set aside.
+
+- If they saw a chord, the exit code and all that follows the table are as if they'd been deleted. With no
+  chord left, there's no size.
+- **A miss that's set aside is still confirmed, so no outline may cross it.** The fit is made without it,
+  and it can't keep chords from being bunched. If that fit crosses it, you get only a minimum size, and the
+  report names, counts and draws the miss. Otherwise it isn't counted or drawn. To see an outline across a
+  miss, you have to delete the observer.
+
 ## What's proved
 - **Places and times.** An observer's track, and the time at which the shadow's center should pass
   them, lead back to where they stood, to a millimeter. Their predicted event is that time, plus or
@@ -143,12 +155,16 @@ below.
 - **Slides.** A slid chord keeps its track, and its length to a millimeter, within ten million km of the
   origin. It isn't moved if its clock has no uncertainty, or if there's no outline. That's of the chords
   as they're placed for the drawing. How the fit weighs a slide, and how far it goes, are only tested.
-- **Misses.** The conclusion that's reported is drawn from every observer, each on their own track. No
-  confirmed miss lies between the two edges of a fit that's accepted.
+- **Misses.** The conclusion that's reported is given every observer, each on their own track, and set aside
+  just if they say so. No confirmed miss, set aside or not, lies between the two edges of an accepted fit.
+- **Setting aside.** It changes nobody's track, or what their record showed. A chord that's set aside gives
+  the same conclusion as deleting it, and the same observers to count and draw. If there's an outline both
+  with observers set aside and with them all deleted, it's the same fit. Writing the table, the summary,
+  the advice and the drawing from those, and the exit code, are only tested.
 - **Own records.** There's no report if two observers give the same `record`.
 - **Few chords.** An ellipse has at least three chords. Two give no more than a true circle, and one no
-  outline.
-- **Bunched chords.** They never give an ellipse.
+  outline. Chords that are set aside don't count.
+- **Bunched chords.** They never give an ellipse, whatever the observers who are set aside saw.
 
 ## What's checked on every run
 It's proved that an outline is refused unless it passes these checks.

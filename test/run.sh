@@ -69,3 +69,18 @@ mv uncertain.json large/event.json
 expect_exit 0 "$PROGRAM" large
 expect_truth 0.6 1
 expect_text out "Fast's chord fits best 0."
+
+# The same again, with half of the observers set aside, and the fast camera too. S15's miss is the
+# nearest on its side, and the fit crosses it unless it's there to hold that back.
+sed -e 's/"S[0-9]*[13579]",/& "set_aside": true,/' -e 's/"Fast",/& "set_aside": true,/' \
+  large/event.json > aside.json
+cp aside.json large/event.json
+expect_exit 1 "$PROGRAM" large
+expect_text out "because the best fit crosses S15's miss."
+
+sed '/"S15"/s/true/false/' aside.json > large/event.json
+expect_exit 0 "$PROGRAM" large
+expect_truth 0.8 1.5
+expect_text out "The outline rests against S15's miss"
+[ "$(grep -c ' (set aside)$' out)" = 100 ] || { echo "expected 100 rows to be set aside"; exit 1; }
+[ "$(grep -c Fast out)" = 1 ] || { echo "expected Fast in the table alone"; exit 1; }
