@@ -128,6 +128,9 @@ with `(set aside)`, but they take no part in the fit. Any number may be set asid
   miss, you have to delete the observer.
 
 ## What's proved
+These rules cover the work between reading the files and writing the report. Both of those are only
+tested, as is the exit code.
+
 - **Places and times.** An observer's track, and the time at which the shadow's center should pass
   them, lead back to where they stood, to a millimeter. Their predicted event is that time, plus or
   minus half the duration and the uncertainty, to about a microsecond (or 14 digits, if it's years off).
@@ -135,8 +138,8 @@ with `(set aside)`, but they take no part in the fit. Any number may be set asid
 - **Chords.** A chord is on its observer's track. Its ends were over that observer at the times found
   for the blink, unless the shadow had moved ten million km by then. Finding those times is only tested.
 - **Gaps.** A record is never a miss unless it spans the predicted event, with no blank frame in it and
-  no two frames more than one and a half of its usual intervals apart. That interval is no longer than
-  the median of those it's picked from. Collecting those is only tested.
+  no two neighboring frames more than one and a half of its usual intervals apart. Working out the usual
+  interval is only tested.
 - **Lost frames.** If the exposure is given, no two neighboring frames of a miss are more than one and a
   half exposures apart during the predicted event, so there's no room for a lost one. Giving it never
   makes a miss of a record that isn't one without it.
@@ -144,24 +147,26 @@ with `(set aside)`, but they take no part in the fit. Any number may be set asid
   neither a chord nor a miss. A miss's given exposure is under a fifth of the predicted duration.
 - **Slow records.** In a miss, every moment of the event is within a tenth of the predicted duration of
   a frame, and at least 20 frames are outside the event.
-- **Noisy records.** In a miss, a blink of a fifth of the predicted duration would have been eight
-  standard errors deep. That's by the measured brightness and noise, and the depth that the magnitude
-  drop gives. Working out those three is only tested.
+- **Noisy records.** In a miss, a blink of a fifth of the predicted duration would have been at least
+  eight standard errors deep. That's by the measured brightness and noise, and the depth that the
+  magnitude drop gives. Working out those three is only tested.
 - **Wrong clocks.** All of a miss's record was searched for a blink, however far from the predicted
-  event. That the search sees a blink which is there is only tested. It can overlook one that lasts
-  three times as long as the predicted event, and leaves little of the record.
+  event. It isn't proved that the search sees a blink that's there, even during the event. It can overlook
+  several brief ones, or one that's three times as long as the event and leaves little of the record.
 - **Uncertain clocks.** A record is a miss only if it's one both in the widened event, and without the
   clock's uncertainty. So it has no gap in the widened event. Correcting its times is only tested.
-- **Slides.** A slid chord keeps its track, and its length to a millimeter, within ten million km of the
-  origin. It isn't moved if its clock has no uncertainty, or if there's no outline. That's of the chords
-  as they're placed for the drawing. How the fit weighs a slide, and how far it goes, are only tested.
-- **Misses.** The conclusion that's reported is given every observer, each on their own track, and set aside
-  just if they say so. No confirmed miss, set aside or not, lies between the two edges of an accepted fit.
-- **Setting aside.** It changes nobody's track, or what their record showed. A chord that's set aside gives
-  the same conclusion as deleting it, and the same observers to count and draw. If there's an outline both
-  with observers set aside and with them all deleted, it's the same fit. Writing the table, the summary,
-  the advice and the drawing from those, and the exit code, are only tested.
-- **Own records.** There's no report if two observers give the same `record`.
+- **Slides.** A chord that's slid for the drawing keeps its track, and its length to a millimeter, within
+  ten million km of the origin. It isn't moved if its clock has no uncertainty, or if there's no outline.
+  How the fit weighs a slide, and how far it goes, are only tested.
+- **Misses.** No accepted outline crosses a confirmed miss, even one that's set aside. Every observer in
+  the event is taken into account, each on their own track.
+- **Setting aside.** Just the observers who ask are set aside, and that changes nobody's track, times or
+  chord length, or whether they're a miss. Setting a chord aside gives the same outline or minimum size as
+  deleting it, and the same observers to count and draw. Setting a miss aside gives the same outline as
+  deleting it, before rounding, if both give one. That such a miss costs you the outline only when it's in
+  the way is only tested.
+- **Own records.** There's no report if two observers give the same file name as their `record`. A copy
+  or a link under another name isn't noticed.
 - **Few chords.** An ellipse has at least three chords. Two give no more than a true circle, and one no
   outline. Chords that are set aside don't count.
 - **Bunched chords.** They never give an ellipse, whatever the observers who are set aside saw.
@@ -182,7 +187,7 @@ It's proved that an outline is refused unless it passes these checks.
 - That a clean record with no blink does give a miss.
 - That good chords do give an outline, that it's the best fit, and that the printed numbers and the
   drawing describe it.
-- The advice on which clock to check.
+- Which chord gives the minimum size, and the advice on which clock to check.
 - The uncertainties. They take the bumps at the chords' ends to be independent, the clocks to err as
   stated, and the positions and velocity to be exact. This is how often the truth was within one of them
   in simulations, with bumps of up to 1 km on an asteroid of about 40 km:
