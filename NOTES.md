@@ -1,9 +1,7 @@
 # Notes
 
 ## Open questions about the spec
-- May an outline cross a miss that's set aside? SPEC.md says that none ever crosses a confirmed miss, and
-  setting one aside doesn't change how it's judged. So here it takes no part in the fit, but an outline
-  that crosses it is refused. To see that outline, you still have to delete the observer.
+None.
 
 ## Rules that must always hold
 1. If my record has a gap during the predicted event, I'm never counted as a miss.
