@@ -1,6 +1,7 @@
 // These tests run the real main on a simulated machine.
 import server/scenarios { CommandResult, read_file, run_command, write_file }
 import ./helpers { Asteroid, Camera, losing, repeating, without }
+import ./record { Frame }
 
 test "an event that can't be read exits with 2" with scenarios {
   scenarios.run(main, autostart: false, files: [("bad/event.json", "[]")], () => {
@@ -675,5 +676,50 @@ test "a miss that's set aside is named, counted and drawn if it rules out the ou
     expect ran.exit_code == 1 and ran.stdout.split_text("\n\n").get(1) == expected
     expect ran.stdout.count("  miss (set aside)\n") == 2
     expect ran.stdout.contains("Cedar (miss)") and not ran.stdout.contains("Fir (miss)")
+  })
+}
+
+// The predicted event is from 96.5 to 103.5 s.
+const loose_100 = `{ "time": "100", "uncertainty_s": 1.5, "duration_s": 4, "magnitude_drop": 2.5 }`
+
+// Makes a frame for each tenth of a second. The limits, and the argument of `light`, are in tenths.
+fn in_tenths(first: Int, last: Int, light: fn(Int) -> F64) -> Record {
+  frames = List.filled_by(last - first + 1, i => {
+    Frame { time: 100ms * (first + i), brightness: light(first + i) }
+  })
+
+  Record { frames }
+}
+
+// Returns what the table says of a lone observer.
+fn Station.verdict(self) -> Text {
+  row = run_night([self], loose_100).stdout.lines()[1].split_text("  ").last()
+  row else panic("the row has columns")
+}
+
+fn alone(record: Record) -> Station { Station { name: "Ash", north_km: 0.0, record } }
+
+fn three_blinks() -> Record {
+  in_tenths(950, 1050, at => if 980 <= at < 1022 and at % 20 < 2 { 100.0 } else { 1000.0 })
+}
+
+test "three clear blinks in a short record aren't a miss" with scenarios {
+  scenarios.run(main, autostart: false, () => {
+    station = Station { ..alone(three_blinks()), exposure_s: each(none, 0.1) }
+    expect station.verdict() == "not used: the star vanishes more than once"
+  })
+}
+
+test "three clear blinks don't squeeze the outline" with scenarios {
+  scenarios.run(main, autostart: false, () => {
+    stations = [
+      Station { ..alone(three_blinks()), north_km: 13.0 },
+      saw_at_100("Birch", 7.0, [(98.098, 101.703)]),
+      saw_at_100("Cedar", -2.0, [(97.928, 101.872)]),
+      saw_at_100("Dogwood", -11.0, [(98.616, 101.184)]),
+    ]
+    (exit_code, summary) = summary_of(stations, loose_100)
+    expect exit_code == 0 and summary.starts_with("From 3 chords and 0 misses: an ellipse.")
+    expect numbers_after("Short axis", summary) is some(axis) and axis[0].is_near(30.0, 0.1)
   })
 }
