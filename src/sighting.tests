@@ -1,3 +1,5 @@
+import math { tau }
+import random
 import ./helpers { Camera, losing, seconds, without }
 
 const forecast = Forecast { start: -3s, end: 3s, duration: 4s, depth: 0.9 }
@@ -406,4 +408,64 @@ test "a clock that's rounded to the millisecond leaves an edge well timed" {
   for edit frame in record.frames { frame.time = (frame.time + 500us).round_down(1ms) }
   :blink(blink) = judge(record, forecast, 33333us) else panic("no blink")
   expect blink.disappearance.sigmas_from(-1.01) < 2.0 and blink.disappearance.sigma < 0.005
+}
+
+fn between(edit rng: random.Rng, low: F64, high: F64) -> F64 { low + (high - low) * rng.float() }
+
+// Returns `count` blinks of one length, which begin `period` apart.
+fn train(start: F64, count: Int, length: F64, period: F64) -> List<(F64, F64)> {
+  List.filled_by(count, i => (start + F64(i) * period, start + F64(i) * period + length))
+}
+
+// Returns two or more blinks that fill the predicted event, with longer returns between them.
+fn drawn_blinks(edit rng: random.Rng, length: F64) -> List<(F64, F64)> {
+  most = (5.8 / (2.0 * length + 0.2)).to_int_clamped(2, 20)
+  count = 2 + rng.below(most - 1)
+  train(between(edit rng, -3.0, -2.9), count, length, 5.8 / F64(count))
+}
+
+test "any number of clear blinks are called that, however short the record" (seed: u32) {
+  var rng = random.new(seed)
+  reach = each(4.5, 10.0)
+  camera = Camera { start: -reach, end: reach, noise: each(0.0, 3.0) }
+  expect sight(camera, drawn_blinks(edit rng, each(0.21, 0.5)), seed) is :doubt(:twice)
+}
+
+test "any number of dips or dark frames spoil a miss" (seed: u32) {
+  var rng = random.new(seed)
+  (length, depth) = each((0.1, 0.9), (0.2, 0.3), (0.5, 0.3), (0.2, 0.55))
+  camera = Camera { start: -5.0, end: 5.0, noise: each(0.0, 1.5), depth }
+  expect sight(camera, drawn_blinks(edit rng, length), seed) is :doubt(_)
+}
+
+test "blinks that go on all through a record aren't a miss, however much of it they fill" {
+  (dark, bright) = (each(0.2, 0.3, 0.6, 2.0), each(0.2, 0.3, 0.6, 2.0))
+  (depth, noise) = each((0.9, 0.0), (0.9, 1.0), (0.24, 1.5))
+  record = Camera { noise, depth }.film(train(-9.05, 50, dark, dark + bright))
+  expect judge(record, Forecast { ..forecast, depth }) is not :miss
+}
+
+// Dims and clears the sky smoothly, over 12 to 40 s, by up to `amplitude` either way.
+fn under_haze(take record: Record, amplitude: F64, edit rng: random.Rng) -> Record {
+  (period, phase) = (between(edit rng, 12.0, 40.0), rng.float())
+  under_sky(record, time => 1.0 + amplitude * (tau * (time / period + phase)).cos())
+}
+
+test "brief blinks under haze aren't a miss" (seed: u32) {
+  var rng = random.new(seed)
+  camera = Camera { start: -6.0, end: 6.0, noise: 1.0, depth: 0.55 }
+  record = camera.film(drawn_blinks(edit rng, 0.2).first_items(each(1, 3)), seed)
+  expect judge(under_haze(record, 0.15, edit rng), forecast) is not :miss
+}
+
+test "many clear blinks aren't a miss, whatever the clock's error" {
+  blinks = train(each(-34.95, 15.05, 28.05), each(4, 8), 0.2, 1.0)
+  record = Camera { start: -40.0, end: 40.0, noise: each(0.0, 3.0) }.film(blinks)
+  expect judge(record, forecast) is :doubt(:unpredicted(_))
+}
+
+test "a good record with no blink is a miss 99 times in 100" {
+  (reach, noise) = each((5.0, 3.0), (5.0, 10.0), (10.0, 20.0))
+  camera = Camera { start: -reach, end: reach, noise }
+  expect List.filled_by(200, seed => sight(camera, [], seed)).count(seen => seen is :miss) >= 198
 }
