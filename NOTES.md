@@ -9,7 +9,8 @@ None.
 3. An outline that crosses a confirmed miss is never presented as an acceptable fit. That goes for the
    one that I draw from the printed axes, angle and center, too, and for a miss that's set aside.
 4. Fewer than three chords never give an ellipse: only a circle or a minimum size.
-5. Noise is never reported as a chord, and a clear blink is never reported as a miss.
+5. Noise is never reported as a chord, and a clear blink is never reported as a miss. If my record shows
+   clear blinks during the predicted event, however many, I'm never a miss.
 6. The uncertainties are honest: the truth is within one of them two times in three, or more. The
    exceptions are under "Limits" in README.md.
 7. Bunched chords never give an ellipse, however many there are.
@@ -45,6 +46,9 @@ None.
 - Near the predicted event, a second blink spoils a chord. With no chord, a single dark frame, a
   dip of a fifth of the predicted depth, or a blink outside the event spoils a miss. Two blinks count as
   one if the return between them is shorter than either.
+- Several blinks or dips are each weighed against the light between them. Dips count so only if over twice
+  as many frames are dimmed as are brightened alike, since a burst of noise does both. If the light keeps to
+  two distinct levels, about half of the predicted depth or more apart, the star vanishes more than once.
 - A record isn't a miss if the star clearly brightens during or near the event, by half of the predicted
   depth or more. That could hide a blink, or be the only part of the record that's outside one.
 - A miss needs 20 frames outside the predicted event, to measure the star's usual brightness, and ten

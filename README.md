@@ -152,7 +152,7 @@ tested, as is the exit code.
   magnitude drop gives. Working out those three is only tested.
 - **Wrong clocks.** All of a miss's record was searched for a blink, however far from the predicted
   event. It isn't proved that the search sees a blink that's there, even during the event. It can overlook
-  several brief ones, or one that's three times as long as the event and leaves little of the record.
+  one that's three times as long as the event and leaves little of the record.
 - **Uncertain clocks.** A record is a miss only if it's one both in the widened event, and without the
   clock's uncertainty. So it has no gap in the widened event. Correcting its times is only tested.
 - **Slides.** A chord that's slid for the drawing keeps its track, and its length to a millimeter, within
@@ -184,7 +184,7 @@ It's proved that an outline is refused unless it passes these checks.
   and the report.
 - Telling a blink from noise, and timing it. Heavy noise that frames share gave a false chord in up to
   2 records in 1,000, and in 1% to 9% of those that held only five to ten separate exposures.
-- That a clean record with no blink does give a miss.
+- That a clean record with no blink does give a miss, and that one with several blinks or dips doesn't.
 - That good chords do give an outline, that it's the best fit, and that the printed numbers and the
   drawing describe it.
 - Which chord gives the minimum size, and the advice on which clock to check.
@@ -213,6 +213,8 @@ It's proved that an outline is refused unless it passes these checks.
   uncertainties as seldom as 64% of the time, and the length 53%.
 - A quick cloud, black frames or a burst of noise can pass for a chord.
 - Such a burst can hide a very brief blink.
+- Brief blinks can be a miss if each is only five or six standard errors deep. So can blinks that go on all
+  through a record, if they blur into noise or the star shows in under a twentieth of the frames.
 - A blink of under a fifth of the predicted depth can be a miss.
 - **The advice on clocks can mislead.** A real bump or a wrong position looks the same as a bad clock. Two
   bad clocks, or one among few chords, may go unnamed. A good chord may still be named if it's far from

@@ -15,6 +15,15 @@ const min_noise = 0.001
 // A star that's fainter than this wasn't seen at all. It keeps ratios of brightness finite.
 const min_level = 1e-30
 
+// A dip is a loss of this part of the predicted depth.
+pub const shallow_divisor = 5.0
+
+// This share of the frames is below the level plus the noise.
+const within_noise = 0.84
+
+// A frame may be in a dip if it's this many times the noise below the level.
+const dip_frame_significance = 3.0
+
 // The star's usual brightness, and the standard deviation of one frame.
 pub data Light { level: F64, noise: F64, frame_count: Int }
 
@@ -48,6 +57,17 @@ pub fn measure(frames: [Frame]) -> Light? {
   Light { level, noise, frame_count: frames.size }
 }
 
+// Several dips would pass for noise, and hide each other. So this leaves out the frames that are
+// too dark for the scatter above the level, which dips hardly change, and are half a dip deep.
+pub fn measure_between_dips(frames: [Frame], depth: F64) -> Light? {
+  if frames.size < min_steady_frames { return none }
+  levels = sorted.quantiles(frames.map(frame => frame.brightness), [0.5, within_noise])
+    else panic("there are frames, and none is NaN")
+  (level, scatter) = (levels[0], levels[1] - levels[0])
+  floor = level - max(level * depth / shallow_divisor / 2.0, dip_frame_significance * scatter)
+  measure(frames.filter(frame => frame.brightness >= floor))
+}
+
 // Returns the run of frames that falls farthest below the threshold in total (Kadane's algorithm).
 // That's the likeliest place for a step whose halfway level is the threshold.
 pub fn darkest_run(frames: [Frame], threshold: F64) -> (Int, Int) {
@@ -67,12 +87,14 @@ pub fn darkest_run(frames: [Frame], threshold: F64) -> (Int, Int) {
   best
 }
 
+// The frames on either side of a run may be partly dark, and that isn't noise.
+fn steady_around(frames: [Frame], start: Int, end: Int) -> List<Frame> {
+  frames[..max(start - 1, 0)] + frames[min(end + 1, frames.size)..]
+}
+
 fn fade_below(frames: [Frame], threshold: F64) -> Fade? {
   (start, end) = darkest_run(frames, threshold)
-
-  // The frames on either side may be partly dark, and that isn't noise.
-  steady = frames[..max(start - 1, 0)] + frames[min(end + 1, frames.size)..]
-  Fade { start, end, light: try measure(steady) }
+  Fade { start, end, light: try measure(steady_around(frames, start, end)) }
 }
 
 // Looks for a loss of more than `share` of the light, from a first guess at its usual level.
@@ -103,4 +125,16 @@ fn Light.sure_significance_of(self, run: [Frame]) -> F64 {
 // Says whether the star clearly vanished in a dark run. One frame could be a fault of the camera.
 pub fn Light.is_blink(self, dark: [Frame]) -> Bool {
   dark.size >= 2 and @sure_significance_of(dark) >= blink_significance
+}
+
+fn Light.sees_blink_in(self, frames: [Frame], depth: F64) -> Bool {
+  (start, end) = darkest_run(frames, @level * (1.0 - depth / 2.0))
+  @is_blink(frames[start..end])
+}
+
+// Says whether this fade and another are both clear blinks, against the light between the blinks.
+pub fn Fade.is_one_of_several(self, frames: [Frame], depth: F64) -> Bool {
+  light = measure_between_dips(steady_around(frames, @start, @end), depth) else return false
+  light.is_blink(frames[@start..@end])
+    and (light.sees_blink_in(frames[..@start], depth) or light.sees_blink_in(frames[@end..], depth))
 }

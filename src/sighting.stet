@@ -1,7 +1,8 @@
 // Decides what one observer saw: a blink, a confirmed miss, or nothing that can be relied on.
 import ./edge { Edge, Step }
 import ./event { Forecast }
-import ./fade { Fade, Light, min_steady_frames }
+import ./fade { Fade, Light, min_steady_frames, shallow_divisor }
+import ./masked
 import ./record { Frame, FrameTime, Gap, Record, all_is_watched }
 import ./stray
 import ./sweep { Sweep }
@@ -17,9 +18,8 @@ const miss_significance = 8.0
 const blink_steps = 2.0
 const miss_steps = 2.5
 
-// A miss has to rule out a blink of this part of the predicted duration, or of the predicted depth.
+// A miss has to rule out a blink of this part of the predicted duration.
 const brief_divisor = 5
-const shallow_divisor = 5.0
 
 // The search goes at least this many frames past each end of the predicted event.
 const min_margin_frames = 50
@@ -99,15 +99,18 @@ fn Search.judge_blink(self, exposure: FrameTime) -> Sighting? {
 
   sound = @without_strays()
   frames = sound.frames
-  Fade { start, end, light: sound_light } = try sound.find_fade(@forecast.depth / 2.0)
+  found = try sound.find_fade(@forecast.depth / 2.0)
+  Fade { start, end, light: sound_light } = found
   dark = frames[start..end]
-  if sound_light.significance_of(dark) < dip_significance { return none }
+  has_others = found.is_one_of_several(frames, @forecast.depth)
+  if not has_others and sound_light.significance_of(dark) < dip_significance { return none }
 
   first = dark[0].time
   last = dark[dark.size - 1].time
-  if not sound_light.is_blink(dark) { return :doubt(:dip(first)) }
+  if not has_others and not sound_light.is_blink(dark) { return :doubt(:dip(first)) }
   if last < @forecast.start or first > @forecast.end { return :doubt(:unpredicted(first)) }
   if start == 0 or end == frames.size { return :doubt(:cut_short) }
+  if has_others { return :doubt(:twice) }
 
   // Stray frames still count as noise, since a camera that gives many may give two in a row.
   (before, after) = (frames[start - 1].time, frames[end].time)
@@ -207,7 +210,9 @@ fn Search.doubt_miss(self, record: Record) -> Doubt? {
     if light.level * @forecast.depth < miss_steps * noise.step { return :too_noisy }
   }
 
-  :unpredicted(try @sweep(light).find_blink(record.frames))
+  if @sweep(light).find_blink(record.frames) is some(time) { return :unpredicted(time) }
+  if masked.has_two_levels(@frames, @forecast.depth) { return :twice }
+  :dip(try masked.find_brief_dip(@frames, light, @forecast.depth))
 }
 
 // Unless the exposure is given, the camera is taken to expose for the whole of its usual interval.

@@ -41,7 +41,8 @@ fn Sweep.blink_in(self, stretch: [Frame]) -> Duration? {
 
   found = try fade.find(frames, level, @depth / 2.0)
   dark = frames[found.start..found.end]
-  if found.light.is_blink(dark) { dark[0].time } else { none }
+  is_clear = found.light.is_blink(dark) or found.is_one_of_several(frames, @depth)
+  if is_clear { dark[0].time } else { none }
 }
 
 fn has_dark_pair(frames: [Frame], threshold: F64) -> Bool {
