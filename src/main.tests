@@ -723,3 +723,11 @@ test "three clear blinks don't squeeze the outline" with scenarios {
     expect numbers_after("Short axis", summary) is some(axis) and axis[0].is_near(30.0, 0.1)
   })
 }
+
+test "a second blink isn't passed over if the star goes darker than predicted" with scenarios {
+  scenarios.run(main, autostart: false, () => {
+    record =
+      in_tenths(920, 1080, at => if 980 <= at < 1000 or 1012 <= at < 1022 { 0.0 } else { 1000.0 })
+    expect alone(record).verdict() == "not used: the star vanishes more than once"
+  })
+}
