@@ -469,3 +469,30 @@ test "a good record with no blink is a miss 99 times in 100" {
   camera = Camera { start: -reach, end: reach, noise }
   expect List.filled_by(200, seed => sight(camera, [], seed)).count(seen => seen is :miss) >= 198
 }
+
+test "two blinks are one only if the return is shorter than either, whatever was predicted" (
+  seed: u32,
+) {
+  var rng = random.new(seed)
+  (first, second) = (between(edit rng, 0.5, 2.0), between(edit rng, 0.5, 2.0))
+  is_brief = each(false, true)
+  shorter = min(first, second)
+  pause = if is_brief {
+    between(edit rng, 0.1, shorter - 0.3)
+  } else {
+    between(edit rng, shorter + 0.3, 3.0)
+  }
+
+  end = -3.0 + first + pause + second
+  camera = Camera { noise: each(0.0, 2.0), depth: 1.0 }
+  record = camera.film([(-3.0, -3.0 + first), (end - second, end)], seed)
+
+  seen = judge(record, Forecast { ..forecast, depth: each(0.24, 0.6, 0.9) })
+  if is_brief {
+    :blink(blink) = seen else panic("no blink")
+    expect blink.disappearance.time.float_seconds().is_near(-3.0, 0.02)
+    expect blink.reappearance.time.float_seconds().is_near(end, 0.02)
+  } else {
+    expect seen is :doubt(:twice)
+  }
+}
