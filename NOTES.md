@@ -45,7 +45,7 @@ None.
 - A blink of two frames is timed by the predicted depth. Its uncertainty allows for any other.
 - Near the predicted event, a second blink spoils a chord. With no chord, a single dark frame, a
   dip of a fifth of the predicted depth, or a blink outside the event spoils a miss. Two blinks count as
-  one if the return between them is shorter than either.
+  one if the return between them is shorter than either, even if the star goes darker than predicted.
 - Several blinks or dips are each weighed against the light between them. Dips count so only if over twice
   as many frames are dimmed as are brightened alike, since a burst of noise does both. If the light keeps to
   two distinct levels, about half of the predicted depth or more apart, the star vanishes more than once.

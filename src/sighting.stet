@@ -87,6 +87,24 @@ fn has_fade(frames: [Frame], light: Light, threshold: F64) -> Bool {
   end - start >= 2 and light.significance_of(frames[start..end]) >= dip_significance
 }
 
+// Says whether these frames, which run outward from a blink, show the star return and fade again.
+fn fades_again(outward: [Frame], light: Light, threshold: F64) -> Bool {
+  (start, end) = fade.darkest_run(outward, threshold)
+  if start == 0 or not has_fade(outward, light, threshold) { return false }
+  between = Light { ..light, level: fade.mean_brightness(outward[..start]), frame_count: start }
+  between.significance_of(outward[start..end]) >= dip_significance
+}
+
+// A run bridges a return that's shorter than the blinks on either side, but only if its threshold
+// is halfway down them. So this looks inside one, in case the star went darker than predicted.
+fn holds_two_blinks(dark: [Frame], light: Light, threshold: F64) -> Bool {
+  rough_halfway = (light.level + fade.mean_brightness(dark)) / 2.0
+  dark_level = fade.median_brightness(dark.filter(frame => frame.brightness <= rough_halfway))
+  (start, end) = fade.darkest_run(dark, (light.level + dark_level) / 2.0)
+  fades_again(dark[..start].reversed(), light, threshold)
+    or fades_again(dark[end..], light, threshold)
+}
+
 fn Search.without_strays(self) -> Search {
   if @frames.size < min_steady_frames { return self }
   min_size = fade.median_brightness(@frames) * @forecast.depth / shallow_divisor
@@ -118,7 +136,9 @@ fn Search.judge_blink(self, exposure: FrameTime) -> Sighting? {
   if not light.is_blink(dark) { return :doubt(:dip(first)) }
 
   threshold = light.level * (1.0 - @forecast.depth / 2.0)
-  if has_fade(frames[..start], light, threshold) or has_fade(frames[end..], light, threshold) {
+  if has_fade(frames[..start], light, threshold)
+      or has_fade(frames[end..], light, threshold)
+      or holds_two_blinks(dark, light, threshold) {
     return :doubt(:twice)
   }
 
