@@ -731,3 +731,10 @@ test "a second blink isn't passed over if the star goes darker than predicted" w
     expect alone(record).verdict() == "not used: the star vanishes more than once"
   })
 }
+
+test "a plain dip that fills most of a short record isn't a miss" with scenarios {
+  scenarios.run(main, autostart: false, () => {
+    record = in_tenths(960, 1060, at => if 1000 <= at < 1055 { 700.0 } else { 1000.0 })
+    expect alone(record).verdict() == "not used: a dip at 100.000, too brief or shallow to time"
+  })
+}
