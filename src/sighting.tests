@@ -496,3 +496,32 @@ test "two blinks are one only if the return is shorter than either, whatever was
     expect seen is :doubt(:twice)
   }
 }
+
+test "a plain dip is reported where it begins, even if it fills three quarters of the record" (
+  seed: u32,
+) {
+  var rng = random.new(seed)
+  length = between(edit rng, 2.0, 7.5)
+  start = between(edit rng, -4.5, 4.5 - length)
+  predicted = each(0.24, 0.9)
+  depth = predicted * between(edit rng, 0.25, 0.4)
+  camera = Camera { start: -5.0, end: 5.0, noise: predicted * each(0.0, 1.5), depth }
+  record = camera.film([(start, start + length)], seed)
+  :doubt(:dip(time)) = judge(record, Forecast { ..forecast, depth: predicted }) else panic("no dip")
+  expect time.float_seconds().is_near(start, 0.25)
+}
+
+test "a dip that leaves too little light to measure, or runs past an end of the record, isn't a miss" (
+  seed: u32,
+) {
+  var rng = random.new(seed)
+  (depth, change) = (between(edit rng, 0.23, 0.4), between(edit rng, -3.0, 3.0))
+  camera = Camera { start: -5.0, end: 5.0, noise: each(0.0, 2.0), depth }
+  expect sight(camera, [each((-9.0, change), (change, 9.0), (change / 10.0 - 4.3, 4.4))], seed)
+    is :doubt(_)
+}
+
+test "a slow drift in the sky isn't a dip" {
+  record = under_sky(Camera { noise: each(0.0, 1.0) }.film([]), time => 1.0 + 0.015 * time)
+  expect judge(record, forecast) is :miss
+}
