@@ -49,6 +49,8 @@ None.
 - Several blinks or dips are each weighed against the light between them. Dips count so only if over twice
   as many frames are dimmed as are brightened alike, since a burst of noise does both. If the light keeps to
   two distinct levels, about half of the predicted depth or more apart, the star vanishes more than once.
+- A dip that fills a third of the search or more is weighed against the rest of it, if that's five frames
+  or more and the light falls or rises within ten frames or so. A slow drift isn't such a dip.
 - A record isn't a miss if the star clearly brightens during or near the event, by half of the predicted
   depth or more. That could hide a blink, or be the only part of the record that's outside one.
 - A miss needs 20 frames outside the predicted event, to measure the star's usual brightness, and ten

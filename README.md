@@ -215,7 +215,8 @@ It's proved that an outline is refused unless it passes these checks.
 - Such a burst can hide a very brief blink.
 - Brief blinks can be a miss if each is only five or six standard errors deep. So can blinks that go on all
   through a record, if they blur into noise or the star shows in under a twentieth of the frames.
-- A blink of under a fifth of the predicted depth can be a miss.
+- A blink of under a fifth of the predicted depth can be a miss. So can a dip of under half of it, if it
+  fills most of a short record and either sets in slowly or leaves under five bright frames.
 - **The advice on clocks can mislead.** A real bump or a wrong position looks the same as a bad clock. Two
   bad clocks, or one among few chords, may go unnamed. A good chord may still be named if it's far from
   the others, and their tracks span little more than a tenth of the greatest chord length. A skipped chord

@@ -4,7 +4,8 @@ import sorted
 import ./fade { Light, min_steady_frames, shallow_divisor }
 import ./record { Frame }
 
-// Noise measures a little low without its darkest frames, so a dip then needs more standard errors.
+// The noise measures a little low in frames that were picked for it, so a dip then needs this many
+// standard errors.
 const masked_significance = 5.5
 
 // Flashes in more than this share of the frames aren't cosmic rays.
@@ -13,6 +14,16 @@ const max_flash_share = 0.05
 // Two levels are distinct if they're this many times the scatter about them apart. The two halves
 // of normal noise are 2.6 times theirs apart.
 const distinct_levels = 4.0
+
+// A long dip fills at least this part of the frames, and leaves this many of them bright.
+const long_divisor = 3
+const min_bright_frames = 5
+
+// A sudden change is half done in this many frames.
+const sudden_frames = 10
+
+// A plain dip is too shallow for a blink, and the star is brighter both before and after it.
+pub data LongDip { time: Duration, is_plain: Bool }
 
 // Returns the time of a loss of more than `share` of the light, against the light between the dips.
 fn find_among_dips(frames: [Frame], depth: F64, share: F64) -> Duration? {
@@ -65,4 +76,41 @@ pub fn has_two_levels(frames: [Frame], depth: F64) -> Bool {
   (high, low) = (fade.mean_brightness(bright), fade.mean_brightness(dark))
   scatter = ((squares_about(bright, high) + squares_about(dark, low)) / F64(frames.size)).sqrt()
   high - low >= max(high * depth / 2.5, distinct_levels * scatter)
+}
+
+// Returns how far the light falls from the few frames before this one to the few from it on.
+fn fall_at(frames: [Frame], at: Int) -> F64 {
+  if at == 0 or at == frames.size { return 0.0 }
+  fade.mean_brightness(frames[..at].last_items(sudden_frames))
+    - fade.mean_brightness(frames[at..].first_items(sudden_frames))
+}
+
+// Returns the run that's darkest below the threshold and the other frames, if it's a long one.
+fn part_at(frames: [Frame], threshold: F64) -> (Int, Int, List<Frame>)? {
+  (start, end) = fade.darkest_run(frames, threshold)
+  others = frames[..start] + frames[end..]
+  if long_divisor * (end - start) < frames.size or others.size < min_bright_frames { return none }
+  (start, end, others)
+}
+
+// A dip that fills much of the frames passes for the star's usual light. So this needs no guess at
+// that: the mean lies between the two levels, and the noise is measured in the dip.
+pub fn find_long_dip(frames: [Frame], depth: F64) -> LongDip? {
+  (first, last, rest) = try part_at(frames, fade.mean_brightness(frames))
+  halfway = (fade.median_brightness(rest) + fade.median_brightness(frames[first..last])) / 2.0
+  (start, end, bright) = try part_at(frames, halfway)
+
+  dim = try fade.measure(frames[start..end])
+  usual = fade.median_brightness(bright)
+  loss = usual - dim.level
+  mean_loss = fade.mean_brightness(bright) - fade.mean_brightness(frames[start..end])
+  if loss < usual * depth / shallow_divisor { return none }
+  if dim.significance(mean_loss, bright.size) < masked_significance { return none }
+
+  // Without a sudden fall or rise, it's only a drift in the sky.
+  if max(fall_at(frames, start), -fall_at(frames, end)) < loss / 2.0 { return none }
+  LongDip {
+    time: frames[start].time,
+    is_plain: start > 0 and end < frames.size and loss < usual * depth / 2.0,
+  }
 }

@@ -217,6 +217,10 @@ fn Search.doubt_miss(self, record: Record) -> Doubt? {
 
   if @frames.count(frame => @is_outside_event(frame)) < min_steady_frames { return :unmeasured }
 
+  // A plain dip is the best reason. One that's deep or cut short may as well be called a rise.
+  long_dip = masked.find_long_dip(@without_strays().frames, @forecast.depth)
+  if long_dip is some(found) and found.is_plain { return :dip(found.time) }
+
   // A blink needn't begin when a frame does, so it's only sure to hide one frame fewer than it
   // spans.
   hidden_frames = @forecast.duration / brief_divisor / @frame_time - 1
@@ -231,6 +235,7 @@ fn Search.doubt_miss(self, record: Record) -> Doubt? {
   }
 
   if @sweep(light).find_blink(record.frames) is some(time) { return :unpredicted(time) }
+  if long_dip is some(found) { return :dip(found.time) }
   if masked.has_two_levels(@frames, @forecast.depth) { return :twice }
   :dip(try masked.find_brief_dip(@frames, light, @forecast.depth))
 }
