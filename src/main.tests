@@ -738,3 +738,19 @@ test "a plain dip that fills most of a short record isn't a miss" with scenarios
     expect alone(record).verdict() == "not used: a dip at 100.000, too brief or shallow to time"
   })
 }
+
+// The rows from 99.6 to 103.4 s are missing, and the star returns among them.
+fn dim_after_gap(at: Int, dim: F64) -> F64 {
+  if 980 <= at < 1000 { 100.0 } else if 1035 <= at < 1038 { dim } else { 1000.0 }
+}
+
+test "dim frames beside a gap leave an edge in the gap's middle" with scenarios {
+  scenarios.run(main, autostart: false, () => {
+    dim = each(1000.0, 980.0, 900.0, 700.0)
+    returns = without(in_tenths(900, 1100, at => dim_after_gap(at, dim)), 99.55, 103.45)
+    expect alone(returns).verdict() == "97.950 ± 0.001 to 101.500 ± 1.327, a chord of 36 ± 13 km"
+
+    vanishes = without(in_tenths(900, 1100, at => dim_after_gap(2000 - at, dim)), 96.55, 100.45)
+    expect alone(vanishes).verdict() == "98.500 ± 1.327 to 102.050 ± 0.001, a chord of 36 ± 13 km"
+  })
+}
