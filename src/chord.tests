@@ -195,3 +195,55 @@ test "steadier light in the widened event doesn't make a miss of a noisy record"
 
   expect finding_by_clock(record, each(0.0, 1.0, 3.0)) is :doubt(:too_noisy)
 }
+
+// Multiplies the brightness of the frames from `time` on, going forward or back, by these factors.
+fn scaled(take record: Record, time: F64, direction: Int, factors: [F64]) -> Record {
+  at = record.frames.find_where(frame => frame.time >= seconds(time))
+    else panic("it's in the record")
+  for i, factor in factors { record.frames[at + direction * i].brightness *= factor }
+  record
+}
+
+test "a chord's uncertainties are honest, whatever the light does beside a gap that hides an edge" {
+  camera = Camera { start: 16.0, end: 25.0, noise: each(0.0, 0.5) }
+  is_dark_side = each(false, true)
+  losses: List<F64> =
+    each([0.03, 0.03, 0.03], [0.1, 0.075, 0.05, 0.025], [0.15, 0.03], [0.3, 0.3], [0.5, 0.5, 0.5])
+  is_return = each(false, true)
+
+  // The star vanishes or returns between 19 and 20 s. A loss on the dark side is a gain of light.
+  factors = losses.map(loss => if is_dark_side { 1.0 + 3.0 * losses[0] } else { 1.0 - loss })
+  (beside, direction) = if is_return == is_dark_side { (18.9, -1) } else { (20.1, 1) }
+  var within = 0
+  for seed in 0..100 {
+    truth = 18.95 + 1.1 * (F64(seed) + 0.5) / 100.0
+    whole = camera.film([if is_return { (17.3, truth) } else { (truth, 21.7) }], seed)
+    record = without(scaled(whole, beside, direction, factors), 18.95, 20.05)
+    :chord(line, _) = finding_in(record, none) else panic("no chord")
+    end = if is_return { line.back } else { line.front }
+    if end.x.is_near(160.0 - 8.0 * truth, end.sigma) { within += 1 }
+  }
+
+  expect within >= 67
+}
+
+test "a chord's uncertainties are honest if an edge is among dim frames beside a gap" {
+  camera = Camera { start: 15.0, end: 25.0, noise: each(0.0, 1.0) }
+  (gap_start, gap_end) = each((19.05, 20.95), (21.35, 22.5))
+  var within = 0
+  for seed in 0..100 {
+    truth = 20.95 + 0.1 * (F64(seed) + 0.5) / 100.0
+    dimmed = scaled(camera.film([(17.5, truth)], seed), 21.0, 1, [0.95; 4])
+    :chord(line, _) = finding_in(without(dimmed, gap_start, gap_end), none) else panic("no chord")
+    if line.back.x.is_near(160.0 - 8.0 * truth, line.back.sigma) { within += 1 }
+  }
+
+  expect within >= 67
+}
+
+test "one partly dark frame after a gap is still the edge itself" {
+  truth = each(20.97, 21.0, 21.03)
+  record = Camera { start: 15.0, end: 25.0, noise: each(0.0, 1.0) }.film([(17.5, truth)])
+  :chord(line, _) = finding_in(without(record, 19.05, 20.95), none) else panic("no chord")
+  expect line.back.x.is_near(160.0 - 8.0 * truth, 0.05) and line.back.sigma < 0.05
+}
