@@ -26,6 +26,8 @@ None.
 13. Setting me aside never changes anyone's track, times or chord length in the table.
 14. If my chord is set aside, the exit code and all that follows the table are as if I'd been deleted, so
     long as another observer remains.
+15. If I'm given a chord with dim frames beside a gap, its true ends are within their uncertainties two
+    times in three or more. The exceptions are under "Limits" in README.md.
 
 ## Other rules that a user would notice
 - Chords and dips are sought near the predicted event: as far on each side as the event is long, or
@@ -42,6 +44,10 @@ None.
   timed, as if it were a gap. It still counts as noise, so a wild one such as -9999 can spoil a chord.
 - A record with a gap still gives a chord. An edge that falls in the gap is put at its middle, give
   or take a third of its length.
+- One partly dark frame beside a gap may be the edge itself. If the next is dim too, by two fifths as much or
+  more, the edge is in the gap. Likewise on the dark side, for frames that are a little bright.
+- If the frames beside a gap are dim in some other way, or up to ten are nearer dark than bright, the edge
+  is put at the gap's middle, and its uncertainty reaches to the end of them.
 - A blink of two frames is timed by the predicted depth. Its uncertainty allows for any other.
 - Near the predicted event, a second blink spoils a chord. With no chord, a single dark frame, a
   dip of a fifth of the predicted depth, or a blink outside the event spoils a miss. Two blinks count as

@@ -195,6 +195,7 @@ It's proved that an outline is refused unless it passes these checks.
   | What's measured | Within one uncertainty |
   |-|-|
   | A chord's ends, given the exposure, with up to four frames in five lost | 69% to 100% |
+  | A chord's end in a gap, with two or more clearly dim frames beside it | about 68% to 100% |
   | An ellipse, from chords spread across an elongated asteroid | 65% to 100%, and beyond three at most 2% |
   | The same on a round asteroid, apart from the angle | 57% to 100%, the least for the short axis |
   | A circle, from bunched chords on a round asteroid | 70% to 99% |
@@ -211,6 +212,11 @@ It's proved that an outline is refused unless it passes these checks.
   uncertain by about half as long as the blinks last, a circle is often all that the chords give.
 - In a noisy blink of two frames that's much shallower than predicted, the ends were within their
   uncertainties as seldom as 64% of the time, and the length 53%.
+- **One dim frame beside a gap is taken for the edge,** unless the next is dim too by more than twice the
+  noise. If the star really came or went in the gap, that time is far off. If it did so in the first of
+  several dim frames, the edge may be put in the gap, one and a half uncertainties away.
+- Frames beside a gap that lose over half of the blink's depth pass for the blink, if there are more than
+  ten of them, or as many as its other dark frames.
 - A quick cloud, black frames or a burst of noise can pass for a chord.
 - Such a burst can hide a very brief blink.
 - Brief blinks can be a miss if each is only five or six standard errors deep. So can blinks that go on all

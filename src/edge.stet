@@ -29,6 +29,21 @@ const drift_per_excess = 12.0
 // A median's standard error is this many times a mean's.
 const median_error = 1.25
 
+// Whatever made a gap may also change the light beside it. That's judged from this many frames, and
+// looked for this many frames from the gap.
+const beside_frames = 3
+const near_frames = 10
+
+// These count standard errors, for a change that's likely and one that's clear.
+const likely_change = 2.0
+const clear_change = 2.5
+
+// Two frames have changed alike if the first is off by no more than this many times the second.
+const alike_ratio = 2.5
+
+// A frame isn't wholly dark if it has this share of the light that the star adds.
+const min_lit_share = 0.1
+
 // `sigma` is the uncertainty of the time, in seconds.
 pub data Edge { time: Duration, sigma: F64 }
 
@@ -76,14 +91,18 @@ fn Step.misfit(self, frame: Frame, hidden: F64) -> F64 {
   loss * (loss / 2.0 + (frame.brightness - @light.level) / @light.noise)
 }
 
+// The item at i is for a step that leaves just the first i frames dark.
+fn Step.misfits(self, frames: [Frame]) -> List<F64> {
+  var misfits: List<F64> = [0.0]
+  for i, frame in frames { misfits.push(misfits[i] + @misfit(frame, 1.0)) }
+  misfits
+}
+
 // The frames run outward from the middle of the blink, so they begin dark and end bright.
 fn Step.slices(self, frames: [Frame]) -> List<Slice> {
   exposure = @exposure.float_seconds()
   offsets = frames.map(frame => (frame.time - frames[0].time).abs().float_seconds())
-
-  // misfits[i] is for a step that leaves just the first i frames dark.
-  var misfits: List<F64> = [0.0]
-  for i, frame in frames { misfits.push(misfits[i] + @misfit(frame, 1.0)) }
+  misfits = @misfits(frames)
 
   // A step inside an exposure can only fit a little better than one at either end of it.
   gain = ((@light.level - @dark_level) / @light.noise).powi(2) / 8.0
@@ -141,7 +160,7 @@ fn Step.drift(self) -> F64 {
 
 // Widens the uncertainty by as far as a wrong depth could move the step. That moves both ends of a
 // chord outward together, so it's scaled up for their errors to add like independent ones.
-fn Step.locate(self, frames: [Frame]) -> (Duration, F64) {
+fn Step.locate_in_steady_light(self, frames: [Frame]) -> (Duration, F64) {
   (offset, sigma) = @locate_at_depth(frames)
   var shift = 0.0
   for dark_level in @dark_limits {
@@ -154,6 +173,85 @@ fn Step.locate(self, frames: [Frame]) -> (Duration, F64) {
 
   widened = sigma.hypot(F64.sqrt(2.0) * shift) * (1.0 + idle_widening * @idle_share())
   (offset, widened.hypot(@drift()))
+}
+
+fn follows_gap(frames: [Frame], at: Int, pace: FrameTime) -> Bool {
+  0 < at < frames.size and 2 * (frames[at].time - frames[at - 1].time).abs() > 3 * pace
+}
+
+// The frames run outward from a blink's last dark one. Returns how many after it can't show the
+// noise: the first may be partly dark, and after a gap more may be dim.
+pub fn count_unsteady(frames: [Frame], light: Light, pace: FrameTime) -> Int {
+  if not follows_gap(frames, 1, pace) { return 1 }
+  floor = light.level - likely_change * light.noise
+  max(frames[1..].find_where(frame => frame.brightness >= floor) else frames.size - 1, 1)
+}
+
+fn Step.follows_gap(self, frames: [Frame], at: Int) -> Bool {
+  follows_gap(frames, at, min(@frame_time, @exposure))
+}
+
+// Returns how far the first few frames are off `level` toward `other`, as a share of the way there.
+// That's 0 unless it's at least `significance` standard errors.
+fn Step.change(self, frames: [Frame], level: F64, other: F64, significance: F64) -> F64 {
+  noise = @light.noise / (other - level).abs()
+  for count in 1..=min(frames.size, beside_frames) {
+    share = (fade.mean_brightness(frames[..count]) - level) / (other - level)
+    if share * F64(count).sqrt() >= significance * noise { return share }
+  }
+
+  0.0
+}
+
+fn Step.dimming(self, frames: [Frame], significance: F64) -> F64 {
+  @change(frames, @light.level, @dark_level, significance)
+}
+
+// The frames run away from a gap. A sudden step leaves only one frame partly dark, so if the next
+// is off its level much as the first is, the first wasn't the step. This returns its brightness.
+fn Step.settled(self, frames: [Frame], level: F64, other: F64) -> F64 {
+  first = (frames[0].brightness - level) / (other - level)
+  next = @change(frames[1..], level, other, likely_change)
+  if 0.0 < first <= alike_ratio * next { level } else { frames[0].brightness }
+}
+
+// Says whether the star is partly back from the frame at `at` up to the step, and in two or more.
+fn Step.is_half_lit(self, frames: [Frame], at: Int, dark_count: Int) -> Bool {
+  lit = frames[at..max(dark_count - 1, at + 1)]
+  gain = fade.median_brightness(lit) - @dark_level
+  gain >= min_lit_share * (@light.level - @dark_level)
+    and @light.significance(gain, lit.size) >= clear_change
+    and @dimming(frames[at..at + 1], clear_change) > 0.0
+    and @dimming(frames[at + 1..], clear_change) > 0.0
+}
+
+// Allows for frames beside a gap that are neither dark nor bright, though the step isn't in them.
+fn Step.locate(self, outward: [Frame]) -> (Duration, F64) {
+  dark_count = @misfits(outward).find_min_by(misfit => misfit) else panic("it begins with 0")
+  var frames = copy outward
+  if @follows_gap(frames, dark_count) {
+    (dark, bright) = (outward[..dark_count].reversed(), outward[dark_count..])
+    frames[dark_count - 1].brightness = @settled(dark, @dark_level, @light.level)
+    frames[dark_count].brightness = @settled(bright, @light.level, @dark_level)
+  }
+
+  (offset, sigma) = @locate_in_steady_light(frames)
+  exposure = @exposure.float_seconds()
+  nearby = List.filled_by(2 * near_frames + 1, i => dark_count - near_frames + i)
+  after_gaps = nearby.filter(at => @follows_gap(frames, at))
+  if after_gaps.is_empty() { return (offset, sigma) }
+
+  // The step may be in the gap, or where it seems to be, so the uncertainty takes in both.
+  if after_gaps.last_where(at => at <= dark_count) is some(at)
+      and @is_half_lit(frames, at, dark_count) {
+    gap = frames[at].time - frames[at - 1].time
+    middle = (frames[at].time - gap / 2 - frames[0].time).abs()
+    return (middle, (offset - middle).abs().float_seconds() + max(sigma, exposure))
+  }
+
+  // If the frames after the step are dim, so is the one that it's in.
+  dimming = @dimming(frames[min(dark_count + 1, frames.size)..], likely_change)
+  (offset, sigma.hypot(dimming * exposure))
 }
 
 // The last of the frames is in the middle of the blink.

@@ -130,8 +130,11 @@ fn Search.judge_blink(self, exposure: FrameTime) -> Sighting? {
   if start == 0 or end == frames.size { return :doubt(:cut_short) }
   if has_others { return :doubt(:twice) }
 
+  lead = start - edge.count_unsteady(frames[..start + 1].reversed(), sound_light, @frame_time)
+  trail = end + edge.count_unsteady(frames[end - 1..], sound_light, @frame_time)
+
   // Stray frames still count as noise, since a camera that gives many may give two in a row.
-  (before, after) = (frames[start - 1].time, frames[end].time)
+  (before, after) = (frames[lead].time, frames[trail - 1].time)
   light = try fade.measure(@frames.filter(frame => not (before <= frame.time <= after)))
   if not light.is_blink(dark) { return :doubt(:dip(first)) }
 
