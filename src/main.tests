@@ -1,4 +1,5 @@
 // These tests run the real main on a simulated machine.
+import math { tau }
 import server/scenarios { CommandResult, read_file, run_command, write_file }
 import ./helpers { Asteroid, Camera, losing, repeating, without }
 import ./record { Frame }
@@ -752,5 +753,18 @@ test "dim frames beside a gap leave an edge in the gap's middle" with scenarios 
 
     vanishes = without(in_tenths(900, 1100, at => dim_after_gap(2000 - at, dim)), 96.55, 100.45)
     expect alone(vanishes).verdict() == "98.500 ± 1.327 to 102.050 ± 0.001, a chord of 36 ± 13 km"
+  })
+}
+
+fn hazy_sky(at: Int) -> F64 { 1000.0 - 400.0 * (tau * F64(at - 1020) / 200.0).cos() }
+
+test "haze doesn't stretch a sharp blink, or pass for one" with scenarios {
+  scenarios.run(main, autostart: false, () => {
+    record = in_tenths(900, 1100, at => hazy_sky(at) * (if 990 <= at < 1010 { 0.1 } else { 1.0 }))
+    numbers = alone(record).verdict().replace(",", "").words().filter_map(word => word.to_float())
+    expect numbers[0].is_near(98.95, numbers[1]) and numbers[1] < 0.02
+    expect numbers[2].is_near(100.95, numbers[3]) and numbers[3] < 0.02
+
+    expect alone(in_tenths(900, 1100, at => hazy_sky(at))).verdict().starts_with("not used: ")
   })
 }
