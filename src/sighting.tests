@@ -525,3 +525,43 @@ test "a slow drift in the sky isn't a dip" {
   record = under_sky(Camera { noise: each(0.0, 1.0) }.film([]), time => 1.0 + 0.015 * time)
   expect judge(record, forecast) is :miss
 }
+
+test "under slow haze, most blinks give a chord, and its uncertainties are honest" {
+  (depth, amplitude, noise) =
+    each((0.9, 0.4, 0.0), (0.9, 0.4, 3.0), (0.9, 0.03, 1.0), (0.24, 0.1, 2.0), (0.24, 0.08, 4.0))
+  camera = Camera { start: -10.0, end: 10.0, noise, depth }
+  var errors = List<F64>(), rng = random.new(1)
+  for seed in 0..200 {
+    length = between(edit rng, 0.5, 3.0)
+    start = between(edit rng, -3.0, 3.0 - length)
+    record = under_haze(camera.film([(start, start + length)], seed), amplitude, edit rng)
+    match judge(record, Forecast { ..forecast, depth }) {
+      :blink(blink) => {
+        errors.push(blink.disappearance.sigmas_from(start))
+        errors.push(blink.reappearance.sigmas_from(start + length))
+      }
+      :doubt(_) => {}
+      :miss => panic("it's a miss")
+    }
+  }
+
+  expect errors.size >= 300
+  expect 3 * errors.count(error => error < 1.0) >= 2 * errors.size
+  expect 50 * errors.count(error => error > 3.0) <= errors.size
+}
+
+test "haze with no blink is never a chord" (seed: u32) {
+  var rng = random.new(seed)
+  (depth, amplitude) = each((0.9, 0.6), (0.24, 0.15))
+  record = under_haze(Camera { noise: each(0.0, 2.0) }.film([], seed), amplitude, edit rng)
+  expect judge(record, Forecast { ..forecast, depth }) is not :blink(_)
+}
+
+test "a good record under a steady sky always gives a chord, and it's timed as its noise allows" {
+  camera = Camera { noise: each(3.0, 15.0) }
+  sigmas = List.filled_by(200, seed => {
+    blink_in(camera.film([(-1.02, 1.03)], seed)).reappearance.sigma
+  })
+
+  expect math.sum(sigmas) / 200.0 < 1.25 * camera.frame_time * camera.noise / 90.0
+}
