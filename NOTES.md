@@ -26,8 +26,8 @@ None.
 13. Setting me aside never changes anyone's track, times or chord length in the table.
 14. If my chord is set aside, the exit code and all that follows the table are as if I'd been deleted, so
     long as another observer remains.
-15. If I'm given a chord with dim frames beside a gap, its true ends are within their uncertainties two
-    times in three or more. The exceptions are under "Limits" in README.md.
+15. If I'm given a chord under slow haze, or with dim frames beside a gap, its true ends are within their
+    uncertainties two times in three or more. The exceptions are under "Limits" in README.md.
 
 ## Other rules that a user would notice
 - Chords and dips are sought near the predicted event: as far on each side as the event is long, or
@@ -40,6 +40,11 @@ None.
 - Frames share their noise if the camera repeats each exposure, or the star twinkles slowly. Then a
   chord's fall and rise also have to average twice the largest step in the light around it, and a miss
   needs a predicted loss of two and a half times that step.
+- The sky is hazy if, away from the blink, the light just before a frame clearly foretells it better than the
+  overall level does. Slow twinkling counts. The blink is then the light's greatest sudden fall and rise, and
+  each is timed against the frames beside it, with an uncertainty that allows for the drift.
+- Under haze, that fall and rise have to average twice any other step in the light, and each be one and a half
+  times it. Otherwise the record is `not used: the sky changes too much to time the blink`.
 - A single frame that's far above or below both its neighbors is left out when a blink is found and
   timed, as if it were a gap. It still counts as noise, so a wild one such as -9999 can spoil a chord.
 - A record with a gap still gives a chord. An edge that falls in the gap is put at its middle, give

@@ -195,6 +195,7 @@ It's proved that an outline is refused unless it passes these checks.
   | What's measured | Within one uncertainty |
   |-|-|
   | A chord's ends, given the exposure, with up to four frames in five lost | 69% to 100% |
+  | A chord's ends under slow haze of up to 40% either way, with a period of 12 to 40 s | 71% to 100% |
   | A chord's end in a gap, with two or more clearly dim frames beside it | about 68% to 100% |
   | An ellipse, from chords spread across an elongated asteroid | 65% to 100%, and beyond three at most 2% |
   | The same on a round asteroid, apart from the angle | 57% to 100%, the least for the short axis |
@@ -212,6 +213,9 @@ It's proved that an outline is refused unless it passes these checks.
   uncertain by about half as long as the blinks last, a circle is often all that the chords give.
 - In a noisy blink of two frames that's much shallower than predicted, the ends were within their
   uncertainties as seldom as 64% of the time, and the length 53%.
+- Haze that takes half of the predicted depth often leaves a blink `not used`, and the reason may name the
+  haze as a second blink or a dip. A cloud of only a few seconds that's nearly lost in the noise can still
+  stretch a shallow blink: about 2 such edges in 100 were off by over three uncertainties.
 - **One dim frame beside a gap is taken for the edge,** unless the next is dim too by more than twice the
   noise. If the star really came or went in the gap, that time is far off. If it did so in the first of
   several dim frames, the edge may be put in the gap, one and a half uncertainties away.

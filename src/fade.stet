@@ -10,7 +10,7 @@ pub const min_steady_frames = 20
 const blink_significance = 6.0
 
 // No photometry is steadier than this share of the light. It gives a made-up record some noise.
-const min_noise = 0.001
+pub const min_noise = 0.001
 
 // A star that's fainter than this wasn't seen at all. It keeps ratios of brightness finite.
 const min_level = 1e-30

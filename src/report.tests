@@ -10,6 +10,7 @@ test "a record that isn't used is listed with the reason" {
     (:rise(1s), "the star brightens at 101.000, which could hide a blink"),
     (:twice, "the star vanishes more than once"),
     (:cut_short, "the star isn't seen both before and after the blink"),
+    (:hazy, "the sky changes too much to time the blink"),
   ]
   predicted = Epoch.at("100") else panic("100 is a time")
   for (doubt, reason) in cases {

@@ -2,6 +2,7 @@
 import ./edge { Edge, Step }
 import ./event { Forecast }
 import ./fade { Fade, Light, min_steady_frames, shallow_divisor }
+import ./haze
 import ./masked
 import ./record { Frame, FrameTime, Gap, Record, all_is_watched }
 import ./stray
@@ -41,6 +42,7 @@ pub type Doubt =
   | unpredicted(Duration)  // a blink that's wholly outside the predicted event
   | twice
   | cut_short  // the star is hidden at one end of the record
+  | hazy       // the blink can't be told from the changes in the sky
 
 pub type Sighting = blink(Blink) | miss | doubt(Doubt)
 
@@ -111,6 +113,18 @@ fn Search.without_strays(self) -> Search {
   Search { ..self, frames: stray.without_strays(@frames, min_size) }
 }
 
+fn Search.judge_hazy_blink(self, light: Light, exposure: FrameTime) -> Sighting {
+  claim result is not :miss
+
+  edges = haze.time_blink(@frames, light, @forecast.depth, @frame_time, exposure)
+  (disappearance, reappearance) = edges else return :doubt(:hazy)
+  if reappearance.time < @forecast.start or disappearance.time > @forecast.end {
+    return :doubt(:unpredicted(disappearance.time))
+  }
+
+  :blink(Blink { disappearance, reappearance })
+}
+
 // Returns none if the star never seemed to lose half of the predicted depth.
 fn Search.judge_blink(self, exposure: FrameTime) -> Sighting? {
   claim result is not some(:miss)
@@ -138,10 +152,12 @@ fn Search.judge_blink(self, exposure: FrameTime) -> Sighting? {
   light = try fade.measure(@frames.filter(frame => not (before <= frame.time <= after)))
   if not light.is_blink(dark) { return :doubt(:dip(first)) }
 
+  // Under haze, the dark run may be mostly haze, so it can't show a second blink or time the first.
+  is_hazy = haze.is_present(frames[..lead], frames[trail..], light)
   threshold = light.level * (1.0 - @forecast.depth / 2.0)
   if has_fade(frames[..start], light, threshold)
       or has_fade(frames[end..], light, threshold)
-      or holds_two_blinks(dark, light, threshold) {
+      or (not is_hazy and holds_two_blinks(dark, light, threshold)) {
     return :doubt(:twice)
   }
 
@@ -153,6 +169,7 @@ fn Search.judge_blink(self, exposure: FrameTime) -> Sighting? {
 
   step = Step(light, dark, @forecast.depth, @frame_time, exposure)
   if step.dark_level > threshold { return :doubt(:dip(first)) }
+  if is_hazy { return sound.judge_hazy_blink(light, exposure) }
 
   middle = (start + end) / 2
   :blink(Blink {

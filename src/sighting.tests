@@ -565,3 +565,9 @@ test "a good record under a steady sky always gives a chord, and it's timed as i
 
   expect math.sum(sigmas) / 200.0 < 1.25 * camera.frame_time * camera.noise / 90.0
 }
+
+test "a blink under haze isn't used if another step in the light rivals its own" {
+  record =
+    under_sky(Camera { noise: 1.0 }.film([(-2.9, -0.7), (0.7, 2.9)]), time => 1.0 + 0.02 * time)
+  expect judge(record, forecast) is :doubt(:hazy)
+}

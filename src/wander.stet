@@ -23,20 +23,27 @@ fn are_correlated(values: [F64]) -> Bool {
   products * count.sqrt() > sharing_significance * squares
 }
 
-fn largest_step(values: [F64], length: Int) -> F64 {
+// The item at i is the sum of the first i values.
+pub fn running_sums(values: [F64]) -> List<F64> {
   var sums: List<F64> = [0.0]
   for i, value in values { sums.push(sums[i] + value) }
-
-  var largest = 0.0
-  for i in length..sums.size - length {
-    (before, after) = (sums[i] - sums[i - length], sums[i + length] - sums[i])
-    largest = max(largest, (after - before).abs())
-  }
-
-  largest / F64(length)
+  sums
 }
 
-fn deviations(frames: [Frame], light: Light) -> List<F64> {
+// The item at i is how far the mean rises from the `length` values that begin there to the next.
+pub fn steps(values: [F64], length: Int) -> List<F64> {
+  sums = running_sums(values)
+  List.filled_by(max(sums.size - 2 * length, 0), i => {
+    (before, after) = (sums[i + length] - sums[i], sums[i + 2 * length] - sums[i + length])
+    (after - before) / F64(length)
+  })
+}
+
+fn largest_step(values: [F64], length: Int) -> F64 {
+  steps(values, length).map(step => step.abs()).max() else 0.0
+}
+
+pub fn deviations(frames: [Frame], light: Light) -> List<F64> {
   frames.map(frame => min(frame.brightness - light.level, max_flash * light.noise))
 }
 
