@@ -768,3 +768,30 @@ test "haze doesn't stretch a sharp blink, or pass for one" with scenarios {
     expect alone(in_tenths(900, 1100, at => hazy_sky(at))).verdict().starts_with("not used: ")
   })
 }
+
+// A record from 90 to 110 s with no blink, which is at 1000 in each of these ranges of tenths.
+fn frozen_in(runs: [(Int, Int)]) -> Record {
+  in_tenths(900, 1100, at => {
+    is_frozen = runs.any(((first, last)) => first <= at <= last)
+    if is_frozen { 1000.0 } else { [1007.0, 995.0, 1003.0, 992.0, 1006.0][at % 5] }
+  })
+}
+
+test "a camera that froze during the predicted event isn't a miss" with scenarios {
+  scenarios.run(main, autostart: false, () => {
+    cases: List<(List<(Int, Int)>, Text)> = [
+      ([(960, 1040)], "not used: the camera froze from 96.000 to 104.000"),
+      ([(957, 966)], "not used: the camera froze from 95.700 to 96.600"),
+      ([(956, 965)], "not used: the camera froze from 95.600 to 96.500"),
+      ([(970, 981), (1000, 1060)], "not used: the camera froze from 97.000 to 98.100"),
+      ([(995, 1003)], "miss"),
+      ([(955, 964)], "miss"),
+      ([(900, 1100)], "miss"),
+      ([(900, 995), (1000, 1100)], "miss"),
+    ]
+    for (runs, expected) in cases { expect alone(frozen_in(runs)).verdict() == expected }
+
+    uncertain = Station { ..alone(frozen_in([(955, 964), (1000, 1020)])), uncertainty_s: 0.1 }
+    expect uncertain.verdict() == "not used: the camera froze from 95.500 to 96.400"
+  })
+}
