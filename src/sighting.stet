@@ -2,6 +2,7 @@
 import ./edge { Edge, Step }
 import ./event { Forecast }
 import ./fade { Fade, Light, min_steady_frames, shallow_divisor }
+import ./freeze
 import ./haze
 import ./masked
 import ./record { Frame, FrameTime, Gap, Record, all_is_watched }
@@ -303,6 +304,9 @@ pub fn judge(record: Record, forecast: Forecast, given_exposure: FrameTime? = no
     Search(record, forecast, pace).find_dip() is some(dip)
       and Search(record, forecast, pace).swept_all(record, dip.light)
   }
+
+  // The camera didn't freeze during the predicted event.
+  claim if result is :miss { freeze.never_froze(record.frames, forecast) }
 
   // The camera showed what the star usually looks like.
   claim if result is :miss { count_outside(record.frames, forecast) >= 20 }
