@@ -28,6 +28,7 @@ None.
     long as another observer remains.
 15. If I'm given a chord under slow haze, or with dim frames beside a gap, its true ends are within their
     uncertainties two times in three or more. The exceptions are under "Limits" in README.md.
+16. If my record has a frozen run, I'm never a miss.
 
 ## Other rules that a user would notice
 - Chords and dips are sought near the predicted event: as far on each side as the event is long, or
@@ -66,6 +67,8 @@ None.
   depth or more. That could hide a blink, or be the only part of the record that's outside one.
 - A miss needs 20 frames outside the predicted event, to measure the star's usual brightness, and ten
   frames in the predicted duration.
+- A frozen run's frames are neighbors even across a gap or a blank row. With an uncertain clock, it's the
+  earliest in the widened event, and any other reason in the plain event is reported ahead of it.
 - A record with no frames counts as a gap. One that's malformed or out of order stops the whole run.
 - A record's usual interval is the median time between its rows, or the median during the predicted
   event if that's shorter.

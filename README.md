@@ -87,6 +87,10 @@ The one argument is a folder that holds `event.json` and the records.
   So a record that steadily loses frames, or repeats slow exposures over several rows, can be a false
   miss. If a camera does either, pauses between exposures or slows down for the event, its chord's times
   will look far more certain than they are.
+- A *frozen run* is ten or more neighboring frames with exactly the same brightness, taken at its full
+  length. At least one of them is in the predicted event, and over half of the record's other neighboring
+  pairs differ. A record that has one, and would otherwise be a miss, is `not used: the camera froze from
+  96.000 to 104.000`, with the times of the earliest such run's first and last frames.
 
 ## Clocks
 An observer may give two more numbers. Each is 0 if it's left out, and 0 changes nothing.
@@ -150,6 +154,8 @@ tested, as is the exit code.
 - **Noisy records.** In a miss, a blink of a fifth of the predicted duration would have been at least
   eight standard errors deep. That's by the measured brightness and noise, and the depth that the
   magnitude drop gives. Working out those three is only tested.
+- **Frozen cameras.** A record with a frozen run is never a miss. That the report gives the earliest run's
+  times, and keeps any other reason, is only tested.
 - **Wrong clocks.** All of a miss's record was searched for a blink, however far from the predicted
   event. It isn't proved that the search sees a blink that's there, even during the event. It can overlook
   one that's three times as long as the event and leaves little of the record.
@@ -223,6 +229,7 @@ It's proved that an outline is refused unless it passes these checks.
   ten of them, or as many as its other dark frames.
 - A quick cloud, black frames or a burst of noise can pass for a chord.
 - Such a burst can hide a very brief blink.
+- A camera that freezes for under ten frames, or for the whole record, can be a miss.
 - Brief blinks can be a miss if each is only five or six standard errors deep. So can blinks that go on all
   through a record, if they blur into noise or the star shows in under a twentieth of the frames.
 - A blink of under a fifth of the predicted depth can be a miss. So can a dip of under half of it, if it

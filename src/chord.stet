@@ -68,15 +68,17 @@ fn place(given: Event, observer: Observer, edge: Edge) -> End {
   End { x, sigma: speed * edge.sigma }
 }
 
+fn saw_nothing(seen: Sighting) -> Bool { seen is :miss | :doubt(:frozen(_)) }
+
 // A wider event takes in more of the record, whose light or pace may hide what spoils a miss. So a
-// miss has to be one in the plain event too.
+// miss has to be one in the plain event too, and a frozen run is the reason only if neither event
+// gives another.
 fn judge(given: Event, observer: Observer, record: Record) -> Sighting {
   widened = sighting.judge(record, given.widened_forecast(observer), observer.exposure())
-  if widened is :miss and observer.clock_uncertainty_s > 0.0 {
-    sighting.judge(record, given.forecast(observer), observer.exposure())
-  } else {
-    widened
-  }
+  if not (saw_nothing(widened) and observer.clock_uncertainty_s > 0.0) { return widened }
+
+  plain = sighting.judge(record, given.forecast(observer), observer.exposure())
+  if widened is not :miss and saw_nothing(plain) { widened } else { plain }
 }
 
 pub fn observe(given: Event, observer: Observer, record: Record) -> Observation {

@@ -247,3 +247,17 @@ test "one partly dark frame after a gap is still the edge itself" {
   :chord(line, _) = finding_in(without(record, 19.05, 20.95), none) else panic("no chord")
   expect line.back.x.is_near(160.0 - 8.0 * truth, 0.05) and line.back.sigma < 0.05
 }
+
+test "a frozen run in the widened event doesn't replace the plain event's reason" {
+  var record = Camera { start: -60.0, end: 100.0, noise: 2.0 }.film([])
+  for i in 700..900 {
+    record.frames[i].brightness += [0.0, -45.0, 0.0, 45.0][i % 4]
+  }
+
+  for i in 685..700 { record.frames[i].brightness = 100.0 }
+
+  given = event_toward(90)
+  widened = given.widened_forecast(Observer { ..given.observers[0], clock_uncertainty_s: 3.0 })
+  expect sighting.judge(record, widened) is :doubt(:frozen(_))
+  expect finding_by_clock(record, 3.0) is :doubt(:too_noisy)
+}

@@ -33,6 +33,7 @@ fn describe_doubt(doubt: Doubt, epoch: Epoch) -> Text {
     :unpredicted(time) => "a blink at {epoch.write(time)}, outside the predicted event"
     :twice => "the star vanishes more than once"
     :cut_short => "the star isn't seen both before and after the blink"
+    :frozen(run) => "the camera froze from {epoch.write(run.first)} to {epoch.write(run.last)}"
     :hazy => "the sky changes too much to time the blink"
   }
 }

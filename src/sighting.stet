@@ -2,7 +2,7 @@
 import ./edge { Edge, Step }
 import ./event { Forecast }
 import ./fade { Fade, Light, min_steady_frames, shallow_divisor }
-import ./freeze
+import ./freeze { Freeze }
 import ./haze
 import ./masked
 import ./record { Frame, FrameTime, Gap, Record, all_is_watched }
@@ -34,6 +34,7 @@ pub data Blink { disappearance: Edge, reappearance: Edge }
 // Why a record is neither a chord nor a miss.
 pub type Doubt =
   | gap(Gap)
+  | frozen(Freeze)
   | repeated    // there are more rows than exposures
   | unmeasured  // the star isn't seen steadily for long enough
   | too_slow
@@ -230,6 +231,7 @@ fn Search.doubt_miss(self, record: Record) -> Doubt? {
   claim if result is none { @find_dip() is some(dip) and @would_show_blink(dip.light) }
   claim if result is none and @find_dip() is some(dip) { @swept_all(record, dip.light) }
   claim if result is none { count_outside(@frames, @forecast) >= 20 }
+  claim if result is none { freeze.never_froze(record.frames, @forecast) }
 
   Fade { start, end, light } = @find_dip() else return :unmeasured
   if light.significance_of(@frames[start..end]) >= dip_significance {
@@ -238,8 +240,15 @@ fn Search.doubt_miss(self, record: Record) -> Doubt? {
 
   if @frames.count(frame => @is_outside_event(frame)) < min_steady_frames { return :unmeasured }
 
+  // Frozen frames have no noise, so the others would pass for masked dips.
+  frozen = freeze.find(record.frames, @forecast)
+  long_dip = if frozen is none {
+    masked.find_long_dip(@without_strays().frames, @forecast.depth)
+  } else {
+    none
+  }
+
   // A plain dip is the best reason. One that's deep or cut short may as well be called a rise.
-  long_dip = masked.find_long_dip(@without_strays().frames, @forecast.depth)
   if long_dip is some(found) and found.is_plain { return :dip(found.time) }
 
   // A blink needn't begin when a frame does, so it's only sure to hide one frame fewer than it
@@ -256,6 +265,7 @@ fn Search.doubt_miss(self, record: Record) -> Doubt? {
   }
 
   if @sweep(light).find_blink(record.frames) is some(time) { return :unpredicted(time) }
+  if frozen is some(run) { return :frozen(run) }
   if long_dip is some(found) { return :dip(found.time) }
   if masked.has_two_levels(@frames, @forecast.depth) { return :twice }
   :dip(try masked.find_brief_dip(@frames, light, @forecast.depth))

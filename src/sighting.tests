@@ -571,3 +571,26 @@ test "a blink under haze isn't used if another step in the light rivals its own"
     under_sky(Camera { noise: 1.0 }.film([(-2.9, -0.7), (0.7, 2.9)]), time => 1.0 + 0.02 * time)
   expect judge(record, forecast) is :doubt(:hazy)
 }
+
+// Repeats the frame at `time`, until there are `count` alike.
+fn freezing(take record: Record, time: Duration, count: Int) -> Record {
+  held = record.frames.first_where(frame => frame.time >= time) else panic("it's in the record")
+  values = List.filled(count, held.brightness)
+  with_frames(record, time, values)
+}
+
+test "a frozen run is the reason, though the other frames look like dips beside it" {
+  camera = Camera { noise: each(1.0, 12.0) }
+  count = each(61, 80)
+  record = with_frames(camera.film([], each(0..5)), -6s, List.filled(count, 100.0))
+  expect judge(record, forecast)
+    == :doubt(:frozen(Freeze { first: -6s, last: -6.1s + 100ms * count }))
+}
+
+test "a frozen run changes no chord, and no other reason" {
+  expect judge(freezing(Camera {}.film([(-2.0, 0.0)]), 1s, 15), forecast) is :blink(_)
+  expect judge(freezing(Camera { depth: 0.3 }.film([(-2.0, 0.0)]), 1s, 15), forecast)
+    is :doubt(:dip(_))
+  expect judge(without(freezing(Camera {}.film([]), 1s, 15), -2.0, -1.0), forecast)
+    is :doubt(:gap(_))
+}
