@@ -795,3 +795,32 @@ test "a camera that froze during the predicted event isn't a miss" with scenario
     expect uncertain.verdict() == "not used: the camera froze from 95.500 to 96.400"
   })
 }
+
+// The star is dark between these two frames, which are partly dark. Each is a time and a
+// brightness.
+fn blinked(name: Str, north_km: F64, first: (Int, F64), last: (Int, F64)) -> Station {
+  record = in_tenths(900, 1100, at => {
+    if at == first.0 { return first.1 }
+    if at == last.0 { return last.1 }
+    if first.0 < at < last.0 { 100.0 } else { 1000.0 }
+  })
+
+  Station { name, north_km, record }
+}
+
+// Three chords across an asteroid of 40 by 30 km, which is a few meters from the origin.
+fn nearly_centered() -> List<Station> {
+  [
+    blinked("Ash", -12.0, (988, 547.902), (1012, 542.502)),
+    blinked("Birch", -0.001, (980, 552.7), (1020, 547.3)),
+    blinked("Cedar", 10.0, (985, 639.513), (1015, 634.113)),
+  ]
+}
+
+test "a track or a center that rounds to zero has no sign" with scenarios {
+  scenarios.run(main, autostart: false, () => {
+    stdout = run_night(nearly_centered(), loose_100).stdout
+    expect stdout.contains("Birch           0.00  98.001 ± 0.001")
+    expect stdout.contains(" 0.00 ± 0.11 km east and 0.00 ± 0.12 km north, at 100.000")
+  })
+}
