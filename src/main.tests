@@ -824,3 +824,27 @@ test "a track or a center that rounds to zero has no sign" with scenarios {
     expect stdout.contains(" 0.00 ± 0.11 km east and 0.00 ± 0.12 km north, at 100.000")
   })
 }
+
+test "no number in a report has a minus sign if all of its digits are zero" with scenarios {
+  scenarios.run(main, autostart: false, () => {
+    var stations = nearly_centered()
+    stations.truncate(each(1..=3))
+    offset = each(0.001, 0.0, -0.004, -0.04)
+    for edit station in stations {
+      station.north_km += offset
+      station.uncertainty_s = 0.01
+    }
+
+    // With a predicted time of 0, the star vanishes for Birch just before it.
+    is_at_zero = each(false, true)
+    if is_at_zero {
+      for edit station in stations { station.set_clock_ahead(-98.001s) }
+    }
+
+    ran = run_night(stations, if is_at_zero { at_zero } else { loose_100 })
+    expect ran.exit_code < 2
+    for word in ran.stdout.replace(",", " ").words() {
+      expect not (word.starts_with("-") and word.to_float() == 0.0)
+    }
+  })
+}
