@@ -115,4 +115,5 @@ None.
   the first in the event, with any among the chords ahead of the rest. Otherwise it isn't counted or drawn,
   though the printed digits are still rounded clear of it.
 - Records are told apart by their names. A link to another observer's record is allowed, as a copy is.
+- No number in the report has a minus sign if all of its digits are zero.
 - The same input always gives the same report.

@@ -11,7 +11,7 @@ import ./event { Event, Velocity }
 import ./figure { Figure, within_turn }
 import ./fit { Fit }
 import ./outline { Outline }
-import ./printed { Printed, places_for }
+import ./printed { Printed, fixed, places_for }
 import ./sighting { Doubt }
 
 fn plus_or_minus(value: F64, sigma: F64) -> Text { Printed(value, sigma).text() }
@@ -61,7 +61,7 @@ fn observer_table(given: Event, observations: [Observation]) -> Text {
   for seen in in_table_order(observations) {
     var saw = describe_finding(seen.finding, given.epoch)
     if seen.is_set_aside { saw.add(" (set aside)") }
-    rows.push([seen.name, seen.track.to_fixed(places), saw])
+    rows.push([seen.name, fixed(seen.track, places), saw])
   }
 
   unicode.format_table(rows, [:left, :right])

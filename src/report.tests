@@ -29,3 +29,8 @@ test "a slide that rounds to nothing is later" {
   )
   expect earlier_or_later(ahead, Velocity { east: -6.0, north: 8.0 }) == expected
 }
+
+expect plus_or_minus(-0.004, 0.31) == "0.00 ± 0.31"
+expect plus_or_minus(-0.006, 0.31) == "-0.01 ± 0.31"
+expect plus_or_minus(-0.4, 31.0) == "0 ± 31"
+expect plus_or_minus(-100.0, 31.0) == "-100 ± 31"
