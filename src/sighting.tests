@@ -502,10 +502,13 @@ test "a plain dip is reported where it begins, even if it fills three quarters o
 ) {
   var rng = random.new(seed)
   length = between(edit rng, 2.0, 7.5)
-  start = between(edit rng, -4.5, 4.5 - length)
+
+  // If the event is near one end, most of the frames outside it may be in the dip.
+  first = each(-5.0, -3.2, -6.8)
+  start = first + between(edit rng, 0.5, 9.5 - length)
   predicted = each(0.24, 0.9)
   depth = predicted * between(edit rng, 0.25, 0.4)
-  camera = Camera { start: -5.0, end: 5.0, noise: predicted * each(0.0, 1.5), depth }
+  camera = Camera { start: first, end: first + 10.0, noise: predicted * each(0.0, 1.5), depth }
   record = camera.film([(start, start + length)], seed)
   :doubt(:dip(time)) = judge(record, Forecast { ..forecast, depth: predicted }) else panic("no dip")
   expect time.float_seconds().is_near(start, 0.25)
