@@ -15,6 +15,10 @@ const max_flash_share = 0.05
 // of normal noise are 2.6 times theirs apart.
 const distinct_levels = 4.0
 
+// Partly dark frames bring the levels closer than the half of the predicted depth that a blink
+// takes.
+const min_depth_share = 0.4
+
 // A long dip fills at least this part of the frames, and leaves this many of them bright.
 const long_divisor = 3
 const min_bright_frames = 5
@@ -64,7 +68,8 @@ fn squares_about(frames: [Frame], level: F64) -> F64 {
 }
 
 // If blinks fill half of the frames or more, no light is left to measure between them. This says
-// whether the light keeps to two levels that are about a blink apart.
+// whether the light keeps to two levels that are about a blink apart, and too far for a slight
+// rise.
 pub fn has_two_levels(frames: [Frame], depth: F64) -> Bool {
   limits = sorted.quantiles(frames.map(frame => frame.brightness), [0.25, 1.0 - max_flash_share])
     else panic("there are frames, and none is NaN")
@@ -75,7 +80,8 @@ pub fn has_two_levels(frames: [Frame], depth: F64) -> Bool {
 
   (high, low) = (fade.mean_brightness(bright), fade.mean_brightness(dark))
   scatter = ((squares_about(bright, high) + squares_about(dark, low)) / F64(frames.size)).sqrt()
-  high - low >= max(high * depth / 2.5, distinct_levels * scatter)
+  min_loss = max(high * depth * min_depth_share, low * depth / 2.0)
+  high - low >= max(min_loss, distinct_levels * scatter)
 }
 
 // Returns how far the light falls from the few frames before this one to the few from it on.

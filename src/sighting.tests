@@ -189,10 +189,11 @@ test "a blink isn't a miss if the sky cleared just for the event" {
 }
 
 test "a rise of less than half of the predicted depth doesn't spoil a miss" {
-  (clarity, is_miss) = each((1.44, true), (1.46, false))
+  (depth, clarity, is_miss) =
+    each((0.9, 1.44, true), (0.9, 1.46, false), (0.24, 1.115, true), (0.24, 1.125, false))
   steady = Camera { noise: 0.0 }.film([])
   record = under_sky(steady, time => if time.abs() < 1.0 { clarity } else { 1.0 })
-  expect (judge(record, forecast) is :miss) == is_miss
+  expect (judge(record, Forecast { ..forecast, depth }) is :miss) == is_miss
 }
 
 // Returns a record with no blink, whose frames are in turn at 100, below it, at 100 and above it.
