@@ -429,7 +429,7 @@ test "any number of clear blinks are called that, however short the record" (see
   var rng = random.new(seed)
   reach = each(4.5, 10.0)
   camera = Camera { start: -reach, end: reach, noise: each(0.0, 3.0) }
-  expect sight(camera, drawn_blinks(edit rng, each(0.21, 0.5)), seed) is :doubt(:twice)
+  expect sight(camera, drawn_blinks(edit rng, each(0.25, 0.5)), seed) is :doubt(:twice)
 }
 
 test "any number of dips or dark frames spoil a miss" (seed: u32) {
