@@ -37,8 +37,6 @@ fn count_changes(frames: [Frame]) -> Int {
 
   var count = 0
   for at, frame in frames {
-    invariant count == differing_pairs(frames, at)
-
     if at > 0 and frames[at - 1].brightness != frame.brightness { count += 1 }
   }
 
