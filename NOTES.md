@@ -4,31 +4,24 @@
 None.
 
 ## Rules that must always hold
-1. If my record has a gap during the predicted event, I'm never counted as a miss.
-2. If my record was too slow or too noisy to show the blink, I'm never counted as a miss.
-3. An outline that crosses a confirmed miss is never presented as an acceptable fit. That goes for the
-   one that I draw from the printed axes, angle and center, too, and for a miss that's set aside.
-4. Fewer than three chords never give an ellipse: only a circle or a minimum size.
-5. Noise is never reported as a chord, and a clear blink is never reported as a miss. If my record shows
+1. If my corrected record has a gap during my predicted event, as my clock's uncertainty widens it, I'm never
+   a miss. If I give my exposure, any frame that I lost there is such a gap. Giving my exposure or my clock's
+   uncertainty never makes a miss of a record that isn't one without it.
+2. If my record was too slow or too noisy to show the blink, I'm never a miss.
+3. If my record has a frozen run, I'm never a miss.
+4. Noise is never reported as a chord, and a clear blink is never reported as a miss. If my record shows
    clear blinks during the predicted event, however many, I'm never a miss.
-6. The uncertainties are honest: the truth is within one of them two times in three, or more. The
-   exceptions are under "Limits" in README.md.
-7. Bunched chords never give an ellipse, however many there are.
-8. If I give my exposure and lost a frame during the predicted event, I'm never a miss. Giving it never
-   makes a miss of a record that isn't one without it.
-9. If I give my exposure, my chord's true ends are within their uncertainties two times in three or
-   more, even where frames were lost. The exceptions are under "Limits" in README.md.
-10. Sliding never changes my chord's length or track, and with no clock uncertainty my chord never slides.
-11. I'm never a miss if my corrected record has a gap in my widened event, or if I wouldn't be one without
-    my clock's uncertainty.
-12. If the clocks err as stated, even all of them, the truth is within one of the outline's uncertainties
-    two times in three or more. The exceptions are under "Limits" in README.md.
-13. Setting me aside never changes anyone's track, times or chord length in the table.
-14. If my chord is set aside, the exit code and all that follows the table are as if I'd been deleted, so
-    long as another observer remains.
-15. If I'm given a chord under slow haze, or with dim frames beside a gap, its true ends are within their
-    uncertainties two times in three or more. The exceptions are under "Limits" in README.md.
-16. If my record has a frozen run, I'm never a miss.
+5. An outline that crosses a confirmed miss is never presented as an acceptable fit. That goes for the
+   one that I draw from the printed axes, angle and center, too, and for a miss that's set aside.
+6. Fewer than three chords never give an ellipse, and nor do bunched chords, however many there are. They
+   give only a circle or a minimum size.
+7. The uncertainties are honest: the truth is within one of them two times in three, or more. That goes for
+   my chord's ends under slow haze, with dim frames beside a gap and, if I give my exposure, where frames
+   were lost. It goes for the outline if the clocks err as stated, even all of them. The exceptions are
+   under "Limits" in README.md.
+8. Sliding never changes my chord's length or track, and with no clock uncertainty my chord never slides.
+9. Setting me aside never changes anyone's track, times or chord length in the table. If I saw a chord, the
+   exit code and all that follows the table are as if I'd been deleted, so long as another observer remains.
 
 ## Other rules that a user would notice
 - Chords and dips are sought near the predicted event: as far on each side as the event is long, or
