@@ -41,9 +41,10 @@ test "a record that can't be read exits with 2" with scenarios {
   })
 }
 
-// An observer who stands on the plane's north axis, while the shadow moves east at 10 km/s.
+// An observer. Unless a test says otherwise, the shadow moves east, so `north_km` is their track.
 data Station {
   name: Text,
+  east_km: F64 = 0.0,
   north_km: F64,
   record: Record,
   exposure_s: F64? = none,
@@ -52,6 +53,7 @@ data Station {
   is_set_aside: Bool = false,
 }
 
+const eastward = `{ "east": 10, "north": 0 }`
 const at_zero = `{ "time": "0", "uncertainty_s": 1, "duration_s": 4, "magnitude_drop": 2.5 }`
 const at_100 = `{ "time": "100", "uncertainty_s": 0.5, "duration_s": 5, "magnitude_drop": 2.5 }`
 
@@ -59,7 +61,11 @@ fn optional_field(name: Str, value: F64?) -> Text {
   value.map(number => ", \"{name}\": {number}") else ""
 }
 
-fn run_night(stations: [Station], prediction: Str = at_zero) -> CommandResult {
+fn run_night(
+  stations: [Station],
+  prediction: Str = at_zero,
+  velocity: Str = eastward,
+) -> CommandResult {
   var observers = List<Text>()
   for i, station in stations {
     options = optional_field("exposure_s", station.exposure_s)
@@ -69,7 +75,7 @@ fn run_night(stations: [Station], prediction: Str = at_zero) -> CommandResult {
     observers.push(
       `{"name": "`
         + station.name
-        + `", "east_km": 0, `
+        + "\", \"east_km\": {station.east_km}, "
         + "\"north_km\": {station.north_km}, \"record\": \"{i}.csv\"{options}}"
     )
     rows = station.record.frames.map(frame => "{frame.time.float_seconds()},{frame.brightness}\n")
@@ -80,7 +86,7 @@ fn run_night(stations: [Station], prediction: Str = at_zero) -> CommandResult {
     "night/event.json",
     """
       \{
-        "velocity_km_s": \{ "east": 10, "north": 0 },
+        "velocity_km_s": {velocity},
         "prediction": {prediction},
         "observers": [{observers.join(", ")}]
       }
@@ -769,11 +775,14 @@ test "haze doesn't stretch a sharp blink, or pass for one" with scenarios {
   })
 }
 
-// A record from 90 to 110 s with no blink, which is at 1000 in each of these ranges of tenths.
-fn frozen_in(runs: [(Int, Int)]) -> Record {
-  in_tenths(900, 1100, at => {
+// A little noise that repeats every five frames, and leaves no two neighbors alike.
+fn flutter(at: Int) -> F64 { [7.0, -5.0, 3.0, -8.0, 6.0][at % 5] }
+
+// A record with no blink, which is at 1000 in each of these runs. Times are in tenths of a second.
+fn frozen_in(runs: [(Int, Int)], start: Int = 900, end: Int = 1100) -> Record {
+  in_tenths(start, end, at => {
     is_frozen = runs.any(((first, last)) => first <= at <= last)
-    if is_frozen { 1000.0 } else { [1007.0, 995.0, 1003.0, 992.0, 1006.0][at % 5] }
+    if is_frozen { 1000.0 } else { 1000.0 + flutter(at) }
   })
 }
 
@@ -846,5 +855,383 @@ test "no number in a report has a minus sign if all of its digits are zero" with
     for word in ran.stdout.replace(",", " ").words() {
       expect not (word.starts_with("-") and word.to_float() == 0.0)
     }
+  })
+}
+
+// Puts an observer on every tenth km, from 30 km north down.
+fn in_a_row(records: [Record]) -> List<Station> {
+  names = ["Ash", "Birch", "Cedar", "Dogwood", "Elm", "Fir"]
+  List.filled_by(records.size, i => {
+    Station { name: names[i], north_km: 30.0 - 10.0 * F64(i), record: records[i] }
+  })
+}
+
+fn two_frames_a_second(light: fn(Int) -> F64) -> Record {
+  losing(in_tenths(800, 1200, light), i => i % 5 != 0)
+}
+
+test "a record that can't confirm a miss is listed with its reason" with scenarios {
+  scenarios.run(main, autostart: false, () => {
+    stations = in_a_row([
+      two_frames_a_second(_ => 1000.0),
+      in_tenths(920, 1080, at => [1000.0, 400.0, 1000.0, 1600.0][at % 4]),
+      in_tenths(955, 1044, at => 1000.0 + flutter(at)),
+      in_tenths(955, 1045, at => 1000.0 + flutter(at)),
+      in_tenths(920, 1250, at => if 1180 <= at < 1200 { 100.0 } else { 1000.0 + flutter(at) }),
+      in_tenths(920, 1010, at => if at >= 990 { 100.0 } else { 1000.0 + flutter(at) }),
+    ])
+    expected = """
+      Observer  Track (km)  Saw
+      Ash            30.00  not used: too slow to rule out a brief blink
+      Birch          20.00  not used: too noisy to rule out a brief blink
+      Cedar          10.00  not used: too little steady starlight outside the predicted event
+      Dogwood         0.00  miss
+      Elm           -10.00  not used: a blink at 118.000, outside the predicted event
+      Fir           -20.00  not used: the star isn't seen both before and after the blink
+
+      From 0 chords and 1 miss: no size.
+      """
+    expect run_night(stations, loose_100) == CommandResult { exit_code: 1, stdout: "{expected}\n" }
+  })
+}
+
+fn frozen_at_97(at: Int) -> F64 {
+  if 970 <= at <= 985 { 1000.0 } else { 1000.0 + flutter(at) }
+}
+
+test "a far blink, a rise or a gap is reported ahead of a frozen run" with scenarios {
+  scenarios.run(main, autostart: false, () => {
+    var stations = in_a_row([
+      in_tenths(920, 1250, at => if 1180 <= at < 1200 { 100.0 } else { frozen_at_97(at) }),
+      in_tenths(920, 1080, at => frozen_at_97(at) + (if 990 <= at <= 1010 { 600.0 } else { 0.0 })),
+      without(frozen_in([(970, 985)], 920, 1080), 101.95, 102.05),
+      frozen_in([(955, 964), (1000, 1020)], 920, 1080),
+      frozen_in([(955, 964), (1000, 1020)], 920, 1080),
+    ])
+    stations[3].uncertainty_s = 0.1
+    expected = """
+      Observer  Track (km)  Saw
+      Ash            30.00  not used: a blink at 118.000, outside the predicted event
+      Birch          20.00  not used: the star brightens at 99.000, which could hide a blink
+      Cedar          10.00  not used: a gap from 101.900 to 102.100
+      Dogwood         0.00  not used: the camera froze from 95.500 to 96.400
+      Elm           -10.00  not used: the camera froze from 100.000 to 102.000
+
+      From 0 chords and 0 misses: no size.
+      """
+    expect run_night(stations, loose_100) == CommandResult { exit_code: 1, stdout: "{expected}\n" }
+  })
+}
+
+fn under_clearing_sky(at: Int, is_hidden: Bool) -> F64 {
+  sky = F64(2 * at - 1000)
+  if is_hidden { (sky / 10.0).round() } else { sky }
+}
+
+test "a blink or a dip that gives no chord is listed with its reason" with scenarios {
+  scenarios.run(main, autostart: false, () => {
+    stations = in_a_row([
+      in_tenths(920, 1080, at => {
+        under_clearing_sky(at, 971 <= at < 993 or 1007 <= at < 1029) + flutter(at)
+      }),
+      two_frames_a_second(at => if 990 <= at < 1020 { 700.0 } else { 1000.0 }),
+      in_tenths(900, 1100, at => under_clearing_sky(at, 1050 <= at < 1065)),
+    ])
+    expected = """
+      Observer  Track (km)  Saw
+      Ash            30.00  not used: the sky changes too much to time the blink
+      Birch          20.00  not used: a dip at 99.000, too brief or shallow to time
+      Cedar          10.00  not used: a blink at 105.000, outside the predicted event
+
+      From 0 chords and 0 misses: no size.
+      """
+    expect run_night(stations, loose_100) == CommandResult { exit_code: 1, stdout: "{expected}\n" }
+  })
+}
+
+// The noise of each observer's camera. Each digit, less 2, is added to one frame.
+table grain_of(name: Str) -> Text {
+  "Ash"     => "3302442000111343400434244300400022014440112040030320314244110032133013"
+    + "244004131131431324111324044220231041002110404211123433110412312113001"
+  "Birch"   => "4011142330444204403242131103030233414410413301201013041431210234243302"
+    + "103442140414031243421244221043223101321021234412433314412211440234421"
+  "Cedar"   => "2412400404210314423003120031324013110240034140043232230314132122113214"
+    + "01321134112131034430342333221240021020234412034401004320023124111331111"
+  "Dogwood" => "1420242344124213334121430331101310444022014102333123331121012224043213"
+    + "433002204113202424113110341012401123234300312402101301144011141040322"
+  else      => "4001111031044132400032422100201143234441310211200104322004234003240134"
+    + "023323021020233300110303303101244341203032032440042042403013323141101"
+}
+
+// Keeps each record from 93 to 107 s, and adds its noise to all but the partly dark frames.
+fn grainy(take stations: List<Station>) -> List<Station> {
+  for edit station in stations {
+    station.record.frames.retain(frame => 93s <= frame.time <= 107s)
+    digits = grain_of(station.name)
+    var at = 0
+    for edit frame in station.record.frames {
+      if 100.0 < frame.brightness < 1000.0 { continue }
+      frame.brightness += F64(digits[at] - '0') - 2.0
+      at += 1
+    }
+  }
+
+  stations
+}
+
+fn three_chords_and_a_miss(track: F64) -> List<Station> {
+  grainy([
+    blinked("Ash", 13.0, (975, 242.0), (1008, 894.0)),
+    blinked("Birch", 3.0, (976, 278.0), (1017, 337.0)),
+    blinked("Dogwood", -10.0, (988, 435.0), (1019, 623.0)),
+    Station { name: "Cedar", north_km: track, record: in_tenths(900, 1100, _ => 1000.0) },
+  ])
+}
+
+test "the whole report of a miss among the chords" with scenarios {
+  scenarios.run(main, autostart: false, () => {
+    stations = three_chords_and_a_miss(-3.0)
+    expected = """
+      Observer  Track (km)  Saw
+      Ash            13.00  97.466 ± 0.001 to 100.762 ± 0.001, a chord of 32.9600 ± 0.0048 km
+      Birch           3.00  97.570 ± 0.001 to 101.724 ± 0.001, a chord of 41.5400 ± 0.0048 km
+      Cedar          -3.00  miss
+      Dogwood       -10.00  98.788 ± 0.001 to 101.892 ± 0.001, a chord of 31.0401 ± 0.0049 km
+
+      From 3 chords and 1 miss: only a minimum size.
+      There's no acceptable outline, because Cedar's miss lies among the chords.
+      Minimum size  41.5400 ± 0.0048 km
+
+                        R=========================================D      Ash
+
+
+
+
+
+            R====================================================D       Birch
+
+
+
+      - - - - - - - - - - - - - - - - - - - - - - - - - - - - - - - - -  Cedar (miss)
+
+
+
+          R======================================D                       Dogwood
+
+      The shadow moves to the right. The star disappears at D, and returns at R.
+      North is 0 degrees clockwise from up. A column is 0.79 km, and a row twice that.
+      """
+    expect run_night(stations, at_100) == CommandResult { exit_code: 1, stdout: "{expected}\n" }
+  })
+}
+
+test "the whole report of a miss that holds the outline back" with scenarios {
+  scenarios.run(main, autostart: false, () => {
+    stations = three_chords_and_a_miss(19.0)
+    expected = """
+      Observer  Track (km)  Saw
+      Cedar          19.00  miss
+      Ash            13.00  97.466 ± 0.001 to 100.762 ± 0.001, a chord of 32.9600 ± 0.0048 km
+      Birch           3.00  97.570 ± 0.001 to 101.724 ± 0.001, a chord of 41.5400 ± 0.0048 km
+      Dogwood       -10.00  98.788 ± 0.001 to 101.892 ± 0.001, a chord of 31.0401 ± 0.0049 km
+
+      From 3 chords and 1 miss: an ellipse.
+      Long axis       49.6 ± 2.3 km
+      Short axis      29.3 ± 1.6 km
+      Mean diameter   38.12 ± 0.97 km
+      Position angle  63.0 ± 4.8 degrees east of north
+      Center          2.92 ± 0.79 km east and 1.76 ± 0.89 km north, at 100.000
+      Roughness       0.57 km
+      The outline rests against Cedar's miss, which the chords alone would cross.
+
+      - - - - - - - - - - - - - - - - - - - - - - - - - - - - - - - - -  Cedar (miss)
+                                        ....'''''''''''....
+                                  ..''''                   ''.
+                              ..''                            '.
+                         R=======================================D       Ash
+                       ..'                                       '.
+                     .'                                           :
+                   .'                                             :
+                 .'                                               :
+               .'                                                .'
+              R=================================================D:       Birch
+            .'                                                  :
+           .'                                                 .'
+           :                                                 .'
+          :                                                .'
+          :                                              .'
+          :                                            .'
+          '.                                        .''
+           :R====================================D.'                     Dogwood
+            '.                               ..''
+              '..                       ...''
+                 ''....         .....'''
+                       '''''''''
+
+      The shadow moves to the right. The star disappears at D, and returns at R.
+      North is 0 degrees clockwise from up. A column is 0.82 km, and a row twice that.
+      """
+    expect run_night(stations, at_100) == CommandResult { exit_code: 0, stdout: "{expected}\n" }
+  })
+}
+
+test "the whole report of a fit that crosses a miss that's set aside" with scenarios {
+  scenarios.run(main, autostart: false, () => {
+    var stations = three_chords_and_a_miss(19.0)
+    stations[3].is_set_aside = true
+    expected = """
+      Observer  Track (km)  Saw
+      Cedar          19.00  miss (set aside)
+      Ash            13.00  97.466 ± 0.001 to 100.762 ± 0.001, a chord of 32.9600 ± 0.0048 km
+      Birch           3.00  97.570 ± 0.001 to 101.724 ± 0.001, a chord of 41.5400 ± 0.0048 km
+      Dogwood       -10.00  98.788 ± 0.001 to 101.892 ± 0.001, a chord of 31.0401 ± 0.0049 km
+
+      From 3 chords and 1 miss: only a minimum size.
+      There's no acceptable outline, because the best fit crosses Cedar's miss.
+      Minimum size  41.5400 ± 0.0048 km
+
+      - - - - - - - - - - - - - - - - - - - - - - - - - - - - - - - - -  Cedar (miss)
+
+
+
+                        R=========================================D      Ash
+
+
+
+
+
+            R====================================================D       Birch
+
+
+
+
+
+
+
+          R======================================D                       Dogwood
+
+      The shadow moves to the right. The star disappears at D, and returns at R.
+      North is 0 degrees clockwise from up. A column is 0.79 km, and a row twice that.
+      """
+    expect run_night(stations, at_100) == CommandResult { exit_code: 1, stdout: "{expected}\n" }
+  })
+}
+
+test "the whole report of a slide on a slanting path" with scenarios {
+  scenarios.run(main, autostart: false, () => {
+    var stations = grainy([
+      blinked("Ash", 16.0, (976, 940.0), (1003, 870.0)),
+      blinked("Birch", 10.0, (974, 636.0), (1011, 210.0)),
+      blinked("Cedar", 3.0, (986, 278.0), (1027, 337.0)),
+      blinked("Dogwood", -4.0, (981, 174.0), (1020, 718.0)),
+      blinked("Elm", -12.0, (991, 870.0), (1018, 940.0)),
+    ])
+    stations[2].uncertainty_s = 2.0
+
+    // The observers are turned with the path, so that each keeps their track.
+    for edit station in stations {
+      (station.east_km, station.north_km) =
+        (-8.0 * station.north_km / 10.0, -6.0 * station.north_km / 10.0)
+    }
+
+    expected = """
+      Observer  Track (km)  Saw
+      Ash            16.00  97.644 ± 0.001 to 100.265 ± 0.001, a chord of 26.2100 ± 0.0048 km
+      Birch          10.00  97.410 ± 0.001 to 101.138 ± 0.001, a chord of 37.2800 ± 0.0048 km
+      Cedar           3.00  98.570 ± 0.001 to 102.724 ± 0.001, a chord of 41.5400 ± 0.0048 km
+      Dogwood        -4.00  98.059 ± 0.001 to 101.982 ± 0.001, a chord of 39.2300 ± 0.0048 km
+      Elm           -12.00  99.136 ± 0.001 to 101.757 ± 0.001, a chord of 26.2100 ± 0.0048 km
+
+      From 5 chords and 0 misses: an ellipse.
+      Long axis       49.9994 ± 0.0044 km
+      Short axis      29.9999 ± 0.0031 km
+      Mean diameter   38.7296 ± 0.0025 km
+      Position angle  113.130 ± 0.011 degrees east of north
+      Center          -3.3998 ± 0.0021 km east and 1.1998 ± 0.0013 km north, at 100.000
+      Roughness       none beyond the timing's uncertainty
+      Cedar's chord fits best 1.000 s earlier.
+
+                                        .....''''''''''....
+                                   ..'''                   ''.
+                               R===============================D         Ash
+                           ..''                                 '.
+                        ..'                                      :
+                      .'                                          :
+                    R=============================================D      Birch
+                  .'                                              :
+                .'                                               .'
+              .'                                                 :
+             R==================================================D        Cedar
+            .'                                                 :
+           .'                                                 :
+           :                                                .'
+          R===============================================D'             Dogwood
+          :                                             .'
+          :                                           .'
+          '.                                       ..'
+           :                                    ..'
+            'R===============================D.'                         Elm
+              '.                        ...''
+                ''...            ....'''
+                     ''''''''''''
+
+      The shadow moves to the right. The star disappears at D, and returns at R.
+      North is 127 degrees clockwise from up. A column is 0.82 km, and a row twice that.
+      """
+    expect run_night(stations, at_100, `{ "east": -6, "north": 8 }`)
+      == CommandResult { exit_code: 0, stdout: "{expected}\n" }
+  })
+}
+
+test "the whole report of an ellipse that's too uncertain" with scenarios {
+  scenarios.run(main, autostart: false, () => {
+    record = in_tenths(920, 1080, at => if 980 <= at < 1020 { 100.0 } else { 1000.0 })
+    stations = [
+      Station { name: "Ash", north_km: 7.0, record },
+      Station { name: "Birch", north_km: 0.0, record },
+      Station { name: "Cedar", north_km: -7.0, record },
+    ]
+    expected = """
+      Observer  Track (km)  Saw
+      Ash             7.00  97.950 ± 0.001 to 101.950 ± 0.001, a chord of 40.0000 ± 0.0096 km
+      Birch           0.00  97.950 ± 0.001 to 101.950 ± 0.001, a chord of 40.0000 ± 0.0096 km
+      Cedar          -7.00  97.950 ± 0.001 to 101.950 ± 0.001, a chord of 40.0000 ± 0.0096 km
+
+      From 3 chords and 0 misses: a circle.
+      There's no ellipse, because the chords leave its size too uncertain.
+      Diameter   41.6 ± 1.7 km, if the asteroid is round
+      Center     0.50 ± 0.48 km east and 0.0 ± 1.8 km north, at 100.000
+      Roughness  0.79 km
+
+                          ....'''''''''....
+                      ..''                 ''..
+                   ..'                         '..
+                 .'                               '.
+               .'                                   '.
+              .'                                     '.
+             :                                         :
+            :                                           :
+           R=============================================D       Ash
+           :                                             :
+          :                                               :
+          :                                               :
+          :R=============================================D:      Birch
+          :                                               :
+          '.                                             .'
+           :                                             :
+           R=============================================D       Cedar
+            '.                                         .'
+             '.                                       .'
+               :                                     :
+                '.                                 .'
+                  '..                           ..'
+                     '..                     ..'
+                        ''....         ....''
+                              '''''''''
+
+      The shadow moves to the right. The star disappears at D, and returns at R.
+      North is 0 degrees clockwise from up. A column is 0.87 km, and a row twice that.
+      """
+    expect run_night(stations, loose_100) == CommandResult { exit_code: 0, stdout: "{expected}\n" }
   })
 }
