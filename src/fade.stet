@@ -35,6 +35,12 @@ pub spec fn Light.is_measured(self) -> Bool {
 // The frames from `start` up to `end`, which may be none, and the light in the others.
 pub data Fade { start: Int, end: Int, light: Light }
 
+// Returns the share of the light that a blink has to take, which is half of the predicted depth.
+pub fn blink_share(depth: F64) -> F64 { depth / 2.0 }
+
+// Returns the brightness that's halfway down the predicted depth. A blink has to go below it.
+pub fn blink_threshold(level: F64, depth: F64) -> F64 { level * (1.0 - blink_share(depth)) }
+
 pub fn median_brightness(frames: [Frame]) -> F64 {
   values = frames.map(frame => frame.brightness)
   (sorted.quantiles(values, [0.5]) else panic("there are frames, and none is NaN"))[0]
@@ -128,7 +134,7 @@ pub fn Light.is_blink(self, dark: [Frame]) -> Bool {
 }
 
 fn Light.sees_blink_in(self, frames: [Frame], depth: F64) -> Bool {
-  (start, end) = darkest_run(frames, @level * (1.0 - depth / 2.0))
+  (start, end) = darkest_run(frames, blink_threshold(@level, depth))
   @is_blink(frames[start..end])
 }
 

@@ -80,7 +80,7 @@ pub fn has_two_levels(frames: [Frame], depth: F64) -> Bool {
 
   (high, low) = (fade.mean_brightness(bright), fade.mean_brightness(dark))
   scatter = ((squares_about(bright, high) + squares_about(dark, low)) / F64(frames.size)).sqrt()
-  min_loss = max(high * depth * min_depth_share, low * depth / 2.0)
+  min_loss = max(high * depth * min_depth_share, low * fade.blink_share(depth))
   high - low >= max(min_loss, distinct_levels * scatter)
 }
 
@@ -117,6 +117,6 @@ pub fn find_long_dip(frames: [Frame], depth: F64) -> LongDip? {
   if max(fall_at(frames, start), -fall_at(frames, end)) < loss / 2.0 { return none }
   LongDip {
     time: frames[start].time,
-    is_plain: start > 0 and end < frames.size and loss < usual * depth / 2.0,
+    is_plain: start > 0 and end < frames.size and loss < usual * fade.blink_share(depth),
   }
 }

@@ -133,7 +133,7 @@ fn Search.judge_blink(self, exposure: FrameTime) -> Sighting? {
 
   sound = @without_strays()
   frames = sound.frames
-  found = try sound.find_fade(@forecast.depth / 2.0)
+  found = try sound.find_fade(fade.blink_share(@forecast.depth))
   Fade { start, end, light: sound_light } = found
   dark = frames[start..end]
   has_others = found.is_one_of_several(frames, @forecast.depth)
@@ -156,7 +156,7 @@ fn Search.judge_blink(self, exposure: FrameTime) -> Sighting? {
 
   // Under haze, the dark run may be mostly haze, so it can't show a second blink or time the first.
   is_hazy = haze.is_present(frames[..lead], frames[trail..], light)
-  threshold = light.level * (1.0 - @forecast.depth / 2.0)
+  threshold = fade.blink_threshold(light.level, @forecast.depth)
   if has_fade(frames[..start], light, threshold)
       or has_fade(frames[end..], light, threshold)
       or (not is_hazy and holds_two_blinks(dark, light, threshold)) {
@@ -188,7 +188,7 @@ fn Search.find_rise(self, light: Light, frame_count: Int) -> Duration? {
       // The last run is moved back, to keep its length.
       run = @frames.first_items(start + length).last_items(length)
       gain = fade.median_brightness(run) - light.level
-      if gain < light.level * @forecast.depth / 2.0 { continue }
+      if gain < light.level * fade.blink_share(@forecast.depth) { continue }
       if light.significance(gain, run.size) >= miss_significance { return run[0].time }
     }
   }
@@ -201,7 +201,10 @@ fn Search.sweep(self, light: Light) -> Sweep {
   Sweep {
     stride: search_margin(@forecast, @frame_time) / @frame_time * 3 / 2,
     depth: @forecast.depth,
-    fault_size: max(light.level * @forecast.depth / 2.0, dip_significance * light.noise),
+    fault_size: max(
+      light.level * fade.blink_share(@forecast.depth),
+      dip_significance * light.noise,
+    ),
   }
 }
 

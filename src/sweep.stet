@@ -36,10 +36,9 @@ fn Sweep.blink_in(self, stretch: [Frame]) -> Duration? {
   level = max(fade.median_brightness(frames[..middle]), fade.median_brightness(frames[middle..]))
 
   // Most stretches have no two dark frames in a row, and then there's no need to measure the noise.
-  threshold = level * (1.0 - @depth / 2.0)
-  if not has_dark_pair(frames, threshold) { return none }
+  if not has_dark_pair(frames, fade.blink_threshold(level, @depth)) { return none }
 
-  found = try fade.find(frames, level, @depth / 2.0)
+  found = try fade.find(frames, level, fade.blink_share(@depth))
   dark = frames[found.start..found.end]
   is_clear = found.light.is_blink(dark) or found.is_one_of_several(frames, @depth)
   if is_clear { dark[0].time } else { none }
