@@ -6,7 +6,9 @@ import ./record { Frame }
 // With fewer frames than this, the noise is measured too poorly to tell a blink from chance.
 pub const min_steady_frames = 20
 
-// A blink has to be this many standard errors deep.
+// A dip and a blink have to be this many standard errors deep. Noise almost never reaches a dip's,
+// even in a long record.
+pub const dip_significance = 5.0
 const blink_significance = 6.0
 
 // No photometry is steadier than this share of the light. It gives a made-up record some noise.
@@ -94,7 +96,7 @@ pub fn darkest_run(frames: [Frame], threshold: F64) -> (Int, Int) {
 }
 
 // The frames on either side of a run may be partly dark, and that isn't noise.
-fn steady_around(frames: [Frame], start: Int, end: Int) -> List<Frame> {
+pub fn steady_around(frames: [Frame], start: Int, end: Int) -> List<Frame> {
   frames[..max(start - 1, 0)] + frames[min(end + 1, frames.size)..]
 }
 
@@ -128,19 +130,10 @@ fn Light.sure_significance_of(self, run: [Frame]) -> F64 {
   (freedom * (1.0 + t * t / freedom).ln()).sqrt()
 }
 
+// Says whether a run is too dark for noise.
+pub fn Light.is_dip(self, run: [Frame]) -> Bool { @significance_of(run) >= dip_significance }
+
 // Says whether the star clearly vanished in a dark run. One frame could be a fault of the camera.
 pub fn Light.is_blink(self, dark: [Frame]) -> Bool {
   dark.size >= 2 and @sure_significance_of(dark) >= blink_significance
-}
-
-fn Light.sees_blink_in(self, frames: [Frame], depth: F64) -> Bool {
-  (start, end) = darkest_run(frames, blink_threshold(@level, depth))
-  @is_blink(frames[start..end])
-}
-
-// Says whether this fade and another are both clear blinks, against the light between the blinks.
-pub fn Fade.is_one_of_several(self, frames: [Frame], depth: F64) -> Bool {
-  light = measure_between_dips(steady_around(frames, @start, @end), depth) else return false
-  light.is_blink(frames[@start..@end])
-    and (light.sees_blink_in(frames[..@start], depth) or light.sees_blink_in(frames[@end..], depth))
 }

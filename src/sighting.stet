@@ -8,11 +8,10 @@ import ./masked
 import ./record { Frame, FrameTime, Gap, Record, all_is_watched }
 import ./stray
 import ./sweep { Sweep }
+import ./twice
 import ./wander
 
-// These count standard errors. Noise almost never reaches a dip's, even in a long record, and a
-// blink that should reach a miss's will almost surely reach a dip's.
-const dip_significance = 5.0
+// A blink that should be this many standard errors deep will almost surely show as a dip.
 const miss_significance = 8.0
 
 // If frames share their noise, a blink has to be this many times the largest step in the steady
@@ -86,29 +85,6 @@ fn Search.find_fade(self, share: F64) -> Fade? {
   fade.find(@frames, fade.median_brightness(steady), share)
 }
 
-fn has_fade(frames: [Frame], light: Light, threshold: F64) -> Bool {
-  (start, end) = fade.darkest_run(frames, threshold)
-  end - start >= 2 and light.significance_of(frames[start..end]) >= dip_significance
-}
-
-// Says whether these frames, which run outward from a blink, show the star return and fade again.
-fn fades_again(outward: [Frame], light: Light, threshold: F64) -> Bool {
-  (start, end) = fade.darkest_run(outward, threshold)
-  if start == 0 or not has_fade(outward, light, threshold) { return false }
-  between = Light { ..light, level: fade.mean_brightness(outward[..start]), frame_count: start }
-  between.significance_of(outward[start..end]) >= dip_significance
-}
-
-// A run bridges a return that's shorter than the blinks on either side, but only if its threshold
-// is halfway down them. So this looks inside one, in case the star went darker than predicted.
-fn holds_two_blinks(dark: [Frame], light: Light, threshold: F64) -> Bool {
-  rough_halfway = (light.level + fade.mean_brightness(dark)) / 2.0
-  dark_level = fade.median_brightness(dark.filter(frame => frame.brightness <= rough_halfway))
-  (start, end) = fade.darkest_run(dark, (light.level + dark_level) / 2.0)
-  fades_again(dark[..start].reversed(), light, threshold)
-    or fades_again(dark[end..], light, threshold)
-}
-
 fn Search.without_strays(self) -> Search {
   if @frames.size < min_steady_frames { return self }
   min_size = fade.median_brightness(@frames) * @forecast.depth / shallow_divisor
@@ -136,8 +112,8 @@ fn Search.judge_blink(self, exposure: FrameTime) -> Sighting? {
   found = try sound.find_fade(fade.blink_share(@forecast.depth))
   Fade { start, end, light: sound_light } = found
   dark = frames[start..end]
-  has_others = found.is_one_of_several(frames, @forecast.depth)
-  if not has_others and sound_light.significance_of(dark) < dip_significance { return none }
+  has_others = twice.is_one_of_several(found, frames, @forecast.depth)
+  if not has_others and not sound_light.is_dip(dark) { return none }
 
   first = dark[0].time
   last = dark[dark.size - 1].time
@@ -157,9 +133,9 @@ fn Search.judge_blink(self, exposure: FrameTime) -> Sighting? {
   // Under haze, the dark run may be mostly haze, so it can't show a second blink or time the first.
   is_hazy = haze.is_present(frames[..lead], frames[trail..], light)
   threshold = fade.blink_threshold(light.level, @forecast.depth)
-  if has_fade(frames[..start], light, threshold)
-      or has_fade(frames[end..], light, threshold)
-      or (not is_hazy and holds_two_blinks(dark, light, threshold)) {
+  measured = Fade { start, end, light }
+  if twice.has_another_beside(measured, frames, @forecast.depth)
+      or (not is_hazy and twice.has_another_inside(measured, frames, @forecast.depth)) {
     return :doubt(:twice)
   }
 
@@ -203,7 +179,7 @@ fn Search.sweep(self, light: Light) -> Sweep {
     depth: @forecast.depth,
     fault_size: max(
       light.level * fade.blink_share(@forecast.depth),
-      dip_significance * light.noise,
+      fade.dip_significance * light.noise,
     ),
   }
 }
@@ -237,9 +213,7 @@ fn Search.doubt_miss(self, record: Record) -> Doubt? {
   claim if result is none { freeze.never_froze(record.frames, @forecast) }
 
   Fade { start, end, light } = @find_dip() else return :unmeasured
-  if light.significance_of(@frames[start..end]) >= dip_significance {
-    return :dip(@frames[start].time)
-  }
+  if light.is_dip(@frames[start..end]) { return :dip(@frames[start].time) }
 
   if @frames.count(frame => @is_outside_event(frame)) < min_steady_frames { return :unmeasured }
 

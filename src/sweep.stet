@@ -3,6 +3,7 @@
 // The sky may change in a long record, so each stretch is weighed against its own light.
 import ./fade
 import ./record { Frame }
+import ./twice
 
 // A stretch begins every `stride` frames, and is twice that long. `depth` is the share of the light
 // that a blink should take. A frame that's darker than both its neighbors by more than `fault_size`
@@ -40,7 +41,7 @@ fn Sweep.blink_in(self, stretch: [Frame]) -> Duration? {
 
   found = try fade.find(frames, level, fade.blink_share(@depth))
   dark = frames[found.start..found.end]
-  is_clear = found.light.is_blink(dark) or found.is_one_of_several(frames, @depth)
+  is_clear = found.light.is_blink(dark) or twice.is_one_of_several(found, frames, @depth)
   if is_clear { dark[0].time } else { none }
 }
 
