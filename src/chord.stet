@@ -3,10 +3,12 @@
 // Places are in km, in axes that move with the shadow. x points the way it's moving, and y to the
 // left of that. So each observer crosses it along a track of constant y, from its front to its
 // back.
+import ./blink { Blink }
+import ./doubt { Doubt }
 import ./edge { Edge }
 import ./event { Event, Observer }
 import ./record { Record }
-import ./sighting { Blink, Doubt, Sighting }
+import ./sighting { Sighting }
 
 // `sigma` is the uncertainty of x that comes from the timing.
 pub data End { x: F64, sigma: F64 }

@@ -81,6 +81,11 @@ pub fn Step.new(
   Step { light, dark_level, dark_limits, frame_time, exposure }
 }
 
+// Says whether the star loses too little of the predicted depth for a chord.
+pub fn Step.is_shallow(self, predicted_depth: F64) -> Bool {
+  @dark_level > fade.blink_threshold(@light.level, predicted_depth)
+}
+
 // A stretch of time in which the step may lie, in seconds outward from the blink's middle frame.
 // Its misfit is minus the log of its likelihood.
 type Slice { middle: F64, width: F64, misfit: F64 }

@@ -129,7 +129,7 @@ pub fn time_blink(
     noise = max(own.sqrt(), fade.min_noise * light.level)
     beside = Light { level, noise, frame_count: brights[side].size }
     step = Step(beside, darks[side], depth, frame_time, exposure)
-    if level <= 0.0 or step.dark_level > fade.blink_threshold(level, depth) { return none }
+    if level <= 0.0 or step.is_shallow(depth) { return none }
     steps.push(step)
   }
 

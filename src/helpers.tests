@@ -1,9 +1,9 @@
 // Made-up observations, whose truth the tests know.
 import random
+import ./blink { Blink }
 import ./chord { Chord, End, Observation }
 import ./edge { Edge }
 import ./record { Frame, Record }
-import ./sighting { Blink }
 
 pub fn seconds(value: F64) -> Duration {
   Duration.from_float_seconds(value) else panic("the test's times are small")

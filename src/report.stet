@@ -4,6 +4,7 @@ import unicode
 import ./advice
 import ./chord { Finding, Observation }
 import ./conclusion { Accepted, Conclusion, Obstacle }
+import ./doubt { Doubt }
 import ./drawing { Drawing }
 import ./edge { Edge }
 import ./epoch { Epoch }
@@ -12,7 +13,6 @@ import ./figure { Figure, within_turn }
 import ./fit { Fit }
 import ./outline { Outline }
 import ./printed { Printed, fixed, places_for }
-import ./sighting { Doubt }
 
 fn plus_or_minus(value: F64, sigma: F64) -> Text { Printed(value, sigma).text() }
 

@@ -1,5 +1,7 @@
 import math { tau }
 import random
+import ./edge { Edge }
+import ./freeze { Freeze }
 import ./helpers { Camera, losing, seconds, without }
 
 const forecast = Forecast { start: -3s, end: 3s, duration: 4s, depth: 0.9 }
