@@ -26,9 +26,6 @@ const min_bright_frames = 5
 // A sudden change is half done in this many frames.
 const sudden_frames = 10
 
-// A plain dip is too shallow for a blink, and the star is brighter both before and after it.
-pub data LongDip { time: Duration, is_plain: Bool }
-
 // Returns the time of a loss of more than `share` of the light, against the light between the dips.
 fn find_among_dips(frames: [Frame], depth: F64, share: F64) -> Duration? {
   light = try fade.measure_between_dips(frames, depth)
@@ -91,32 +88,49 @@ fn fall_at(frames: [Frame], at: Int) -> F64 {
     - fade.mean_brightness(frames[at..].first_items(sudden_frames))
 }
 
-// Returns the run that's darkest below the threshold and the other frames, if it's a long one.
-fn part_at(frames: [Frame], threshold: F64) -> (Int, Int, List<Frame>)? {
+// The frames from `start` up to `end` are dimmer than the others, which are `bright`.
+type LongRun { start: Int, end: Int, bright: List<Frame> }
+
+fn long_run_below(frames: [Frame], threshold: F64) -> LongRun? {
   (start, end) = fade.darkest_run(frames, threshold)
-  others = frames[..start] + frames[end..]
-  if long_divisor * (end - start) < frames.size or others.size < min_bright_frames { return none }
-  (start, end, others)
+  count = end - start
+  if long_divisor * count < frames.size or frames.size - count < min_bright_frames { return none }
+  LongRun { start, end, bright: frames[..start] + frames[end..] }
 }
 
 // A dip that fills much of the frames passes for the star's usual light. So this needs no guess at
-// that: the mean lies between the two levels, and the noise is measured in the dip.
-pub fn find_long_dip(frames: [Frame], depth: F64) -> LongDip? {
-  (first, last, rest) = try part_at(frames, fade.mean_brightness(frames))
-  halfway = (fade.median_brightness(rest) + fade.median_brightness(frames[first..last])) / 2.0
-  (start, end, bright) = try part_at(frames, halfway)
+// that, since the mean lies between the two levels.
+fn find_long_run(frames: [Frame]) -> LongRun? {
+  LongRun { start, end, bright } = try long_run_below(frames, fade.mean_brightness(frames))
+  halfway = (fade.median_brightness(bright) + fade.median_brightness(frames[start..end])) / 2.0
+  long_run_below(frames, halfway)
+}
 
-  dim = try fade.measure(frames[start..end])
-  usual = fade.median_brightness(bright)
+// Returns the star's usual brightness and how much of it the run loses, or none if that's no dip.
+// The noise is measured in the run.
+fn LongRun.measure_dip(self, frames: [Frame], depth: F64) -> (F64, F64)? {
+  dim = try fade.measure(frames[@start..@end])
+  mean_loss = fade.mean_brightness(@bright) - fade.mean_brightness(frames[@start..@end])
+  if dim.significance(mean_loss, @bright.size) < masked_significance { return none }
+
+  usual = fade.median_brightness(@bright)
   loss = usual - dim.level
-  mean_loss = fade.mean_brightness(bright) - fade.mean_brightness(frames[start..end])
   if loss < usual * depth / shallow_divisor { return none }
-  if dim.significance(mean_loss, bright.size) < masked_significance { return none }
 
   // Without a sudden fall or rise, it's only a drift in the sky.
-  if max(fall_at(frames, start), -fall_at(frames, end)) < loss / 2.0 { return none }
-  LongDip {
-    time: frames[start].time,
-    is_plain: start > 0 and end < frames.size and loss < usual * fade.blink_share(depth),
-  }
+  if max(fall_at(frames, @start), -fall_at(frames, @end)) < loss / 2.0 { return none }
+  (usual, loss)
+}
+
+pub fn find_long_dip(frames: [Frame], depth: F64) -> Duration? {
+  run = try find_long_run(frames)
+  if run.measure_dip(frames, depth) is none { none } else { frames[run.start].time }
+}
+
+// Finds a long dip only if it has brighter light on both sides, and is too shallow for a blink.
+pub fn find_enclosed_dip(frames: [Frame], depth: F64) -> Duration? {
+  run = try find_long_run(frames)
+  if run.start == 0 or run.end == frames.size { return none }
+  (usual, loss) = try run.measure_dip(frames, depth)
+  if loss < usual * fade.blink_share(depth) { frames[run.start].time } else { none }
 }
