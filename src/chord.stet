@@ -8,7 +8,7 @@ import ./doubt { Doubt }
 import ./edge { Edge }
 import ./event { Event, Observer }
 import ./record { Record }
-import ./sighting { Sighting }
+import ./sighting
 
 // `sigma` is the uncertainty of x that comes from the timing.
 pub data End { x: F64, sigma: F64 }
@@ -70,19 +70,6 @@ fn place(given: Event, observer: Observer, edge: Edge) -> End {
   End { x, sigma: speed * edge.sigma }
 }
 
-fn saw_nothing(seen: Sighting) -> Bool { seen is :miss | :doubt(:frozen(_)) }
-
-// A wider event takes in more of the record, whose light or pace may hide what spoils a miss. So a
-// miss has to be one in the plain event too, and a frozen run is the reason only if neither event
-// gives another.
-fn judge(given: Event, observer: Observer, record: Record) -> Sighting {
-  widened = sighting.judge(record, given.widened_forecast(observer), observer.exposure())
-  if not (saw_nothing(widened) and observer.clock_uncertainty_s > 0.0) { return widened }
-
-  plain = sighting.judge(record, given.forecast(observer), observer.exposure())
-  if widened is not :miss and saw_nothing(plain) { widened } else { plain }
-}
-
 pub fn observe(given: Event, observer: Observer, record: Record) -> Observation {
   // A miss is one both with and without the clock's uncertainty.
   claim (result.finding is :miss)
@@ -106,7 +93,7 @@ pub fn observe(given: Event, observer: Observer, record: Record) -> Observation 
 
   // Its times are the ones that were found in the record.
   claim if result.finding is :chord(_, blink) {
-    judge(given, observer, record) is :blink(found) and identical(blink, found)
+    sighting.seen_by(given, observer, record) is :blink(found) and identical(blink, found)
   }
 
   // A chord is on its observer's track, and its ends passed over them as the star went and came.
@@ -122,7 +109,7 @@ pub fn observe(given: Event, observer: Observer, record: Record) -> Observation 
   }
 
   track = given.track(observer)
-  finding: Finding = match judge(given, observer, record) {
+  finding: Finding = match sighting.seen_by(given, observer, record) {
     :blink(blink) => {
       front = place(given, observer, blink.disappearance)
       back = place(given, observer, blink.reappearance)

@@ -1,7 +1,7 @@
 // Decides what one observer saw: a blink, a confirmed miss, or nothing that can be relied on.
 import ./blink { Blink }
 import ./doubt { Doubt }
-import ./event { Forecast }
+import ./event { Event, Forecast, Observer }
 import ./freeze
 import ./miss
 import ./record { FrameTime, Gap, Record, all_is_watched }
@@ -78,4 +78,24 @@ pub fn judge(record: Record, forecast: Forecast, given_exposure: FrameTime? = no
 // Giving the exposure never makes a miss of a record that isn't one without it.
 pub proof fn exposure_makes_no_miss(record: Record, forecast: Forecast, exposure: FrameTime) {
   claim if judge(record, forecast, exposure) is :miss { judge(record, forecast) is :miss }
+}
+
+// If an observer's two events give different sightings, the weightier one is reported. A frozen run
+// only stands in for a miss, so it gives way to any other reason.
+table weight_of(seen: Sighting) -> Int {
+  :miss              => 0
+  :doubt(:frozen(_)) => 1
+  else               => decisive_weight
+}
+
+const decisive_weight = 2
+
+// An uncertain clock widens the event. That takes in more of the record, whose light or pace may
+// hide what spoils a miss, so the plain event is judged too. The widened one wins a tie.
+pub fn seen_by(given: Event, observer: Observer, record: Record) -> Sighting {
+  widened = judge(record, given.widened_forecast(observer), observer.exposure())
+  if observer.clock_uncertainty_s == 0.0 or weight_of(widened) == decisive_weight { return widened }
+
+  plain = judge(record, given.forecast(observer), observer.exposure())
+  if weight_of(plain) > weight_of(widened) { plain } else { widened }
 }
