@@ -1,7 +1,7 @@
 // Finds and times the blink in a search, in three stages: find the dark run, weigh it against the
 // light around it, and time its edges. A stage that finds it unfit for a chord fails with a Doubt.
 import ./doubt { Doubt }
-import ./edge { Edge, Step }
+import ./edge { Edge, Model }
 import ./event { Forecast }
 import ./fade { Fade }
 import ./haze
@@ -105,11 +105,11 @@ fn Candidate.time_under_haze(self, exposure: FrameTime) -> Blink {
   Blink { disappearance, reappearance }
 }
 
-fn Candidate.model(self, exposure: FrameTime) -> Step {
-  Step(@run.light, @frames[@run.start..@run.end], @forecast.depth, @frame_time, exposure)
+fn Candidate.model(self, exposure: FrameTime) -> Model {
+  Model(@run.light, @frames[@run.start..@run.end], @forecast.depth, @frame_time, exposure)
 }
 
-fn Candidate.check_depth(self, model: Step) {
+fn Candidate.check_depth(self, model: Model) {
   if model.is_shallow(@forecast.depth) or @is_lost_in_shared_noise() {
     fail Doubt.dip(@frames[@run.start].time)
   }

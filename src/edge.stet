@@ -1,8 +1,8 @@
-// Times the star's disappearance or return to a fraction of a frame.
+// Times an edge, which is the star's disappearance or return, to a fraction of a frame.
 //
-// The model is a sudden step, which the camera averages over each exposure. Every moment at which
-// the step could have come is weighed by its likelihood. So the answer widens by itself when the
-// noise makes several frames doubtful, or when the step falls in a gap.
+// The edge is taken to be sudden, and each exposure to average over it. Every moment at which
+// the edge could have come is weighed by its likelihood. So the answer widens by itself when the
+// noise makes several frames doubtful, or when the edge falls in a gap.
 import math
 import ./fade { Light }
 import ./record { Frame, FrameTime }
@@ -10,7 +10,7 @@ import ./record { Frame, FrameTime }
 const slices_per_frame = 100
 const negligible_misfit = 30.0
 
-// A step that's anywhere in a slice is this near its middle 68% of the time, as a share of its
+// An edge that's anywhere in a slice is this near its middle 68% of the time, as a share of its
 // width. The standard deviation would cover only 58%, and a whole gap is one slice.
 const slice_spread = 0.34
 
@@ -25,6 +25,10 @@ const max_drift = 0.4
 
 // A slight excess is likelier to be a rounded clock, so the drift is at most this many times it.
 const drift_per_excess = 12.0
+
+// The star may be only partly hidden in the first and last of the dark frames that a model is
+// given, so they can't show the depth.
+pub const partly_dark_frames = 2
 
 // A median's standard error is this many times a mean's.
 const median_error = 1.25
@@ -47,9 +51,9 @@ const min_lit_share = 0.1
 // `sigma` is the uncertainty of the time, in seconds.
 pub data Edge { time: Duration, sigma: F64 }
 
-// `dark_level` is the brightness while the star is hidden, which may be as far off as
-// `dark_limits`.
-pub data Step {
+// What the camera should show on each side of an edge. `dark_level` is the brightness while the
+// star is hidden, which may be as far off as `dark_limits`.
+pub data Model {
   light: Light,
   dark_level: F64,
   dark_limits: [F64; 2],
@@ -57,59 +61,58 @@ pub data Step {
   exposure: FrameTime,
 }
 
-// The star may be only partly hidden in the first and last dark frames, so they can't show the
-// depth. With no others, the predicted depth is only a guess.
-pub fn Step.new(
+// With no wholly dark frame, this falls back on the predicted depth, which is only a guess.
+pub fn Model.new(
   light: Light,
   dark: [Frame],
   predicted_depth: F64,
   frame_time: FrameTime,
   exposure: FrameTime,
-) -> Step {
-  require dark.size >= 2
+) -> Model {
+  require dark.size >= partly_dark_frames
 
-  if dark.size == 2 {
+  if dark.size == partly_dark_frames {
     guess = light.level * (1.0 - predicted_depth)
     darker = min(dark[0].brightness, dark[1].brightness)
-    return Step { light, dark_level: guess, dark_limits: [0.0, darker], frame_time, exposure }
+    return Model { light, dark_level: guess, dark_limits: [0.0, darker], frame_time, exposure }
   }
 
   inner = dark[1..dark.size - 1]
   dark_level = fade.median_brightness(inner)
   error = median_error * light.noise / F64(inner.size).sqrt()
   dark_limits = [dark_level - error, dark_level + error]
-  Step { light, dark_level, dark_limits, frame_time, exposure }
+  Model { light, dark_level, dark_limits, frame_time, exposure }
 }
 
 // Says whether the star loses too little of the predicted depth for a chord.
-pub fn Step.is_shallow(self, predicted_depth: F64) -> Bool {
+pub fn Model.is_shallow(self, predicted_depth: F64) -> Bool {
   @dark_level > fade.blink_threshold(@light.level, predicted_depth)
 }
 
-// A stretch of time in which the step may lie, in seconds outward from the blink's middle frame.
+// A stretch of time in which the edge may lie, in seconds outward from the blink's middle frame.
 // Its misfit is minus the log of its likelihood.
 type Slice { middle: F64, width: F64, misfit: F64 }
 
 // Returns what the misfit gains if the star was hidden for this share of a frame's exposure.
-fn Step.misfit(self, frame: Frame, hidden: F64) -> F64 {
+fn Model.misfit(self, frame: Frame, hidden: F64) -> F64 {
   loss = hidden * (@light.level - @dark_level) / @light.noise
   loss * (loss / 2.0 + (frame.brightness - @light.level) / @light.noise)
 }
 
-// The item at i is for a step that leaves just the first i frames dark.
-fn Step.misfits(self, frames: [Frame]) -> List<F64> {
+// The item at i is for an edge that leaves just the first i frames dark.
+fn Model.misfits(self, frames: [Frame]) -> List<F64> {
   var misfits: List<F64> = [0.0]
   for i, frame in frames { misfits.push(misfits[i] + @misfit(frame, 1.0)) }
   misfits
 }
 
 // The frames run outward from the middle of the blink, so they begin dark and end bright.
-fn Step.slices(self, frames: [Frame]) -> List<Slice> {
+fn Model.slices(self, frames: [Frame]) -> List<Slice> {
   exposure = @exposure.float_seconds()
   offsets = frames.map(frame => (frame.time - frames[0].time).abs().float_seconds())
   misfits = @misfits(frames)
 
-  // A step inside an exposure can only fit a little better than one at either end of it.
+  // An edge inside an exposure can only fit a little better than one at either end of it.
   gain = ((@light.level - @dark_level) / @light.noise).powi(2) / 8.0
   worst = (misfits.min() else panic("it begins with 0")) + gain + negligible_misfit
 
@@ -137,8 +140,8 @@ fn Step.slices(self, frames: [Frame]) -> List<Slice> {
   slices
 }
 
-// Returns how far the step is from the first frame, and its uncertainty if the depth is right.
-fn Step.locate_at_depth(self, frames: [Frame]) -> (Duration, F64) {
+// Returns how far the edge is from the first frame, and its uncertainty if the depth is right.
+fn Model.locate_at_depth(self, frames: [Frame]) -> (Duration, F64) {
   slices = @slices(frames)
   best = slices.map(slice => slice.misfit).min() else panic("the best frame has slices")
   weights = slices.map(slice => slice.width * (best - slice.misfit).exp())
@@ -148,28 +151,28 @@ fn Step.locate_at_depth(self, frames: [Frame]) -> (Duration, F64) {
     weight * ((slice.middle - mean).powi(2) + (slice_spread * slice.width).powi(2))
   })
 
-  offset = Duration.from_float_seconds(mean) else panic("the step is among the frames")
+  offset = Duration.from_float_seconds(mean) else panic("the edge is among the frames")
   (offset, (squares / total).sqrt())
 }
 
 // Returns the share of its frame time for which the camera isn't exposing.
-fn Step.idle_share(self) -> F64 {
+fn Model.idle_share(self) -> F64 {
   max(1.0 - @exposure.float_seconds() / @frame_time.float_seconds(), 0.0)
 }
 
 // Returns the uncertainty of a row's own time, in seconds.
-fn Step.drift(self) -> F64 {
+fn Model.drift(self) -> F64 {
   excess = max(@exposure - @frame_time, 0s).float_seconds()
   min(drift_per_excess * excess, max_drift * @exposure.float_seconds())
 }
 
-// Widens the uncertainty by as far as a wrong depth could move the step. That moves both ends of a
+// Widens the uncertainty by as far as a wrong depth could move the edge. That moves both ends of a
 // chord outward together, so it's scaled up for their errors to add like independent ones.
-fn Step.locate_in_steady_light(self, frames: [Frame]) -> (Duration, F64) {
+fn Model.locate_in_steady_light(self, frames: [Frame]) -> (Duration, F64) {
   (offset, sigma) = @locate_at_depth(frames)
   var shift = 0.0
   for dark_level in @dark_limits {
-    (moved, moved_sigma) = Step { ..self, dark_level }.locate_at_depth(frames)
+    (moved, moved_sigma) = Model { ..self, dark_level }.locate_at_depth(frames)
 
     // It may move out of an exposure, to anywhere in the idle time.
     loosening = @idle_share() * max(moved_sigma - sigma, 0.0)
@@ -192,13 +195,13 @@ pub fn count_unsteady(frames: [Frame], light: Light, pace: FrameTime) -> Int {
   max(frames[1..].find_where(frame => frame.brightness >= floor) else frames.size - 1, 1)
 }
 
-fn Step.follows_gap(self, frames: [Frame], at: Int) -> Bool {
+fn Model.follows_gap(self, frames: [Frame], at: Int) -> Bool {
   follows_gap(frames, at, min(@frame_time, @exposure))
 }
 
 // Returns how far the first few frames are off `level` toward `other`, as a share of the way there.
 // That's 0 unless it's at least `significance` standard errors.
-fn Step.change(self, frames: [Frame], level: F64, other: F64, significance: F64) -> F64 {
+fn Model.change(self, frames: [Frame], level: F64, other: F64, significance: F64) -> F64 {
   noise = @light.noise / (other - level).abs()
   for count in 1..=min(frames.size, beside_frames) {
     share = (fade.mean_brightness(frames[..count]) - level) / (other - level)
@@ -208,20 +211,20 @@ fn Step.change(self, frames: [Frame], level: F64, other: F64, significance: F64)
   0.0
 }
 
-fn Step.dimming(self, frames: [Frame], significance: F64) -> F64 {
+fn Model.dimming(self, frames: [Frame], significance: F64) -> F64 {
   @change(frames, @light.level, @dark_level, significance)
 }
 
-// The frames run away from a gap. A sudden step leaves only one frame partly dark, so if the next
-// is off its level much as the first is, the first wasn't the step. This returns its brightness.
-fn Step.settled(self, frames: [Frame], level: F64, other: F64) -> F64 {
+// The frames run away from a gap. A sudden edge leaves only one frame partly dark, so if the next
+// is off its level much as the first is, the first wasn't the edge. This returns its brightness.
+fn Model.settled(self, frames: [Frame], level: F64, other: F64) -> F64 {
   first = (frames[0].brightness - level) / (other - level)
   next = @change(frames[1..], level, other, likely_change)
   if 0.0 < first <= alike_ratio * next { level } else { frames[0].brightness }
 }
 
-// Says whether the star is partly back from the frame at `at` up to the step, and in two or more.
-fn Step.is_half_lit(self, frames: [Frame], at: Int, dark_count: Int) -> Bool {
+// Says whether the star is partly back from the frame at `at` up to the edge, and in two or more.
+fn Model.is_half_lit(self, frames: [Frame], at: Int, dark_count: Int) -> Bool {
   lit = frames[at..max(dark_count - 1, at + 1)]
   gain = fade.median_brightness(lit) - @dark_level
   gain >= min_lit_share * (@light.level - @dark_level)
@@ -230,8 +233,8 @@ fn Step.is_half_lit(self, frames: [Frame], at: Int, dark_count: Int) -> Bool {
     and @dimming(frames[at + 1..], clear_change) > 0.0
 }
 
-// Allows for frames beside a gap that are neither dark nor bright, though the step isn't in them.
-fn Step.locate(self, outward: [Frame]) -> (Duration, F64) {
+// Allows for frames beside a gap that are neither dark nor bright, though the edge isn't in them.
+fn Model.locate(self, outward: [Frame]) -> (Duration, F64) {
   dark_count = @misfits(outward).find_min_by(misfit => misfit) else panic("it begins with 0")
   var frames = copy outward
   if @follows_gap(frames, dark_count) {
@@ -246,7 +249,7 @@ fn Step.locate(self, outward: [Frame]) -> (Duration, F64) {
   after_gaps = nearby.filter(at => @follows_gap(frames, at))
   if after_gaps.is_empty() { return (offset, sigma) }
 
-  // The step may be in the gap, or where it seems to be, so the uncertainty takes in both.
+  // The edge may be in the gap, or where it seems to be, so the uncertainty takes in both.
   if after_gaps.last_where(at => at <= dark_count) is some(at)
       and @is_half_lit(frames, at, dark_count) {
     gap = frames[at].time - frames[at - 1].time
@@ -254,20 +257,20 @@ fn Step.locate(self, outward: [Frame]) -> (Duration, F64) {
     return (middle, (offset - middle).abs().float_seconds() + max(sigma, exposure))
   }
 
-  // If the frames after the step are dim, so is the one that it's in.
+  // If the frames after the edge are dim, so is the one that it's in.
   dimming = @dimming(frames[min(dark_count + 1, frames.size)..], likely_change)
   (offset, sigma.hypot(dimming * exposure))
 }
 
 // The last of the frames is in the middle of the blink.
-pub fn Step.time_disappearance(self, frames: [Frame]) -> Edge {
+pub fn Model.time_disappearance(self, frames: [Frame]) -> Edge {
   outward = frames.reversed()
   (offset, sigma) = @locate(outward)
   Edge { time: outward[0].time - offset, sigma }
 }
 
 // The first of the frames is in the middle of the blink.
-pub fn Step.time_reappearance(self, frames: [Frame]) -> Edge {
+pub fn Model.time_reappearance(self, frames: [Frame]) -> Edge {
   (offset, sigma) = @locate(frames)
   Edge { time: frames[0].time + offset, sigma }
 }

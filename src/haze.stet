@@ -1,9 +1,10 @@
 // Finds and times a blink under a sky that slowly changes.
 //
 // There the star has no one usual level, and a run of dim frames may be mostly haze. So the blink
-// is told by its two sudden steps, and each is timed against the light beside it.
+// is told by two sudden steps in the light, and each of its edges is timed against the light beside
+// it. A step is the change in the mean brightness from one run of frames to the next.
 import math
-import ./edge { Edge, Step }
+import ./edge { Edge, Model }
 import ./fade { Light }
 import ./record { Frame, FrameTime }
 import ./wander
@@ -24,10 +25,14 @@ const fading_time = 300ms
 const nearby_frames = 10
 
 // The steady frames on each side of a blink, as deviations from one level. Both run toward it.
-type Sky { sides: [List<F64>; 2] }
+type Sky { before: List<F64>, after: List<F64>, min_noise: F64 }
 
 fn Sky.new(before: [Frame], after: [Frame], light: Light) -> Sky {
-  Sky { sides: [wander.deviations(before, light), wander.deviations(after, light).reversed()] }
+  Sky {
+    before: wander.deviations(before, light),
+    after: wander.deviations(after, light).reversed(),
+    min_noise: fade.min_noise * light.level,
+  }
 }
 
 // Returns 2, 4, 8 and so on, up to `most`.
@@ -42,7 +47,7 @@ fn doublings(most: Int) -> List<Int> {
 }
 
 // The lengths of the runs by which the sky can be followed.
-fn Sky.lengths(self) -> List<Int> { doublings(max(@sides[0].size, @sides[1].size) / 3) }
+fn Sky.lengths(self) -> List<Int> { doublings(max(@before.size, @after.size) / 3) }
 
 // Returns how far each value is from the mean of an earlier run. One value is skipped between them,
 // as the partly dark frame is at an edge.
@@ -53,8 +58,11 @@ fn surprises(values: [F64], length: Int) -> List<F64> {
   })
 }
 
+// Returns the values that have a surprise, which are all but the first few.
+fn foretold_part(values: [F64], length: Int) -> [F64] { values[min(length + 1, values.size)..] }
+
 fn Sky.surprises(self, length: Int) -> List<F64> {
-  surprises(@sides[0], length) + surprises(@sides[1], length)
+  surprises(@before, length) + surprises(@after, length)
 }
 
 fn mean_square(values: [F64]) -> F64 {
@@ -69,23 +77,24 @@ pub fn is_present(before: [Frame], after: [Frame], light: Light) -> Bool {
     after.filter(frame => frame.time - after[0].time >= fading_time),
     light,
   )
-  all = sky.sides[0] + sky.sides[1]
+  all = sky.before + sky.after
   mean = math.sum(all) / F64(all.size)
   sky.lengths().any(length => {
     errors = sky.surprises(length)
-    foretold = sky.sides.flat_map(side => copy side[min(length + 1, side.size)..])
-    following = max(mean_square(errors), (fade.min_noise * light.level).powi(2))
+    foretold = foretold_part(sky.before, length) + foretold_part(sky.after, length)
+    following = max(mean_square(errors), sky.min_noise.powi(2))
     gain = mean_square(foretold.map(value => value - mean)) - following
     gain * F64(errors.size) > haze_significance * following
   })
 }
 
-// The frames from `start` up to `end` are dark. That's judged by runs of `length` frames.
-type Steps { start: Int, end: Int, length: Int }
+// The frames from `start` up to `end` are dark. The steps into and out of them were between runs of
+// `step_length` frames, so each end may be off by that many.
+type DarkRun { start: Int, end: Int, step_length: Int }
 
 // Finds the greatest fall and the greatest rise, if they make a blink and no other step rivals
 // them.
-fn find_steps(values: [F64], length: Int) -> Steps? {
+fn between_steps(values: [F64], length: Int) -> DarkRun? {
   steps = wander.steps(values, length)
   (fall, rise) = (try steps.find_min_by(step => step), try steps.find_max_by(step => step))
   if rise - fall < length { return none }
@@ -96,7 +105,40 @@ fn find_steps(values: [F64], length: Int) -> Steps? {
     step.abs() < rival or (at - fall).abs() <= length or (at - rise).abs() <= length
   }
 
-  if is_alone { Steps { start: fall + length, end: rise + length, length } } else { none }
+  if not is_alone { return none }
+  DarkRun { start: fall + length, end: rise + length, step_length: length }
+}
+
+// Longer runs average out more noise, but the shortest that will do place the ends best.
+fn find_dark_run(frames: [Frame]) -> DarkRun? {
+  values = frames.map(frame => frame.brightness)
+  for length in doublings(frames.size / 4) {
+    if between_steps(values, length) is some(run) { return run }
+  }
+
+  none
+}
+
+// The sky is followed by runs of `length` frames, whose errors have this variance.
+type Follower { length: Int, variance: F64, min_noise: F64 }
+
+fn Sky.best_follower(self) -> Follower? {
+  followers = @lengths().map(length => {
+    Follower { length, variance: mean_square(@surprises(length)), min_noise: @min_noise }
+  })
+
+  followers.min_by(follower => follower.variance)
+}
+
+// Returns the light at an edge, from the `bright` frames beside it and that `side` of the sky. The
+// follower's error stands in for the noise, so it allows for the sky's drift, too.
+fn Follower.light_at_edge(self, bright: [Frame], side: [F64]) -> Light? {
+  level = fade.mean_brightness(bright)
+  if level <= 0.0 { return none }
+
+  nearby = surprises(side, @length).last_items(max(@length, nearby_frames))
+  variance = if nearby.is_empty() { @variance } else { max(@variance, mean_square(nearby)) }
+  Light { level, noise: max(variance.sqrt(), @min_noise), frame_count: bright.size }
 }
 
 // Returns the disappearance and the return, or none if the blink can't be told from the haze.
@@ -108,35 +150,25 @@ pub fn time_blink(
   frame_time: FrameTime,
   exposure: FrameTime,
 ) -> (Edge, Edge)? {
-  values = frames.map(frame => frame.brightness)
-  Steps { start, end, length: blur } =
-    try doublings(frames.size / 4).filter_map(length => find_steps(values, length)).first()
+  DarkRun { start, end, step_length } = try find_dark_run(frames)
+  (before, dark, after) = (frames[..start - 1], frames[start..end], frames[end + 1..])
+  sky = Sky(before, after, light)
+  follower = try sky.best_follower()
 
-  // The sky is followed by the runs that foretell it best. Their error stands in for the noise, so
-  // it allows for the sky's drift, too.
-  sky = Sky(frames[..start - 1], frames[end + 1..], light)
-  length = try sky.lengths().min_by(length => mean_square(sky.surprises(length)))
-  variance = mean_square(sky.surprises(length))
+  // The levels on both sides of an edge are measured from as many frames as follow the sky best.
+  light_before = try follower.light_at_edge(before.last_items(follower.length), sky.before)
+  light_after = try follower.light_at_edge(after.first_items(follower.length), sky.after)
+  dark_count = follower.length + edge.partly_dark_frames
+  vanishing = Model(light_before, dark.first_items(dark_count), depth, frame_time, exposure)
+  returning = Model(light_after, dark.last_items(dark_count), depth, frame_time, exposure)
+  if vanishing.is_shallow(depth) or returning.is_shallow(depth) { return none }
 
-  dark = frames[start..end]
-  brights = [frames[..start - 1].last_items(length), frames[end + 1..].first_items(length)]
-  darks = [dark.first_items(length + 2), dark.last_items(length + 2)]
-  var steps = List<Step>()
-  for side in 0..2 {
-    level = fade.mean_brightness(brights[side])
-    nearby = surprises(sky.sides[side], length).last_items(max(length, nearby_frames))
-    own = if nearby.is_empty() { variance } else { max(variance, mean_square(nearby)) }
-    noise = max(own.sqrt(), fade.min_noise * light.level)
-    beside = Light { level, noise, frame_count: brights[side].size }
-    step = Step(beside, darks[side], depth, frame_time, exposure)
-    if level <= 0.0 or step.is_shallow(depth) { return none }
-    steps.push(step)
-  }
-
-  reach = length + blur + 2
+  // Those levels only hold nearby. So an edge is sought among those frames, and as many more as the
+  // dark run's end may be off.
+  reach = dark_count + step_length
   middle = (start + end) / 2
   (
-    steps[0].time_disappearance(frames[max(start - reach, 0)..min(start + reach, middle)]),
-    steps[1].time_reappearance(frames[max(end - reach, middle)..min(end + reach, frames.size)]),
+    vanishing.time_disappearance(frames[max(start - reach, 0)..min(start + reach, middle)]),
+    returning.time_reappearance(frames[max(end - reach, middle)..min(end + reach, frames.size)]),
   )
 }
