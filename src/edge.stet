@@ -3,9 +3,11 @@
 // The edge is taken to be sudden, and each exposure to average over it. Every moment at which
 // the edge could have come is weighed by its likelihood. So the answer widens by itself when the
 // noise makes several frames doubtful, or when the edge falls in a gap.
+part edge_near_gap
+
 import math
 import ./fade { Light }
-import ./record { Frame, FrameTime }
+import ./record { Frame, FrameTime, is_gap }
 
 const slices_per_frame = 100
 const negligible_misfit = 30.0
@@ -32,21 +34,6 @@ pub const partly_dark_frames = 2
 
 // A median's standard error is this many times a mean's.
 const median_error = 1.25
-
-// Whatever made a gap may also change the light beside it. That's judged from this many frames, and
-// looked for this many frames from the gap.
-const beside_frames = 3
-const near_frames = 10
-
-// These count standard errors, for a change that's likely and one that's clear.
-const likely_change = 2.0
-const clear_change = 2.5
-
-// Two frames have changed alike if the first is off by no more than this many times the second.
-const alike_ratio = 2.5
-
-// A frame isn't wholly dark if it has this share of the light that the star adds.
-const min_lit_share = 0.1
 
 // `sigma` is the uncertainty of the time, in seconds.
 pub data Edge { time: Duration, sigma: F64 }
@@ -183,83 +170,15 @@ fn Model.locate_in_steady_light(self, frames: [Frame]) -> (Duration, F64) {
   (offset, widened.hypot(@drift()))
 }
 
-fn follows_gap(frames: [Frame], at: Int, pace: FrameTime) -> Bool {
-  0 < at < frames.size and 2 * (frames[at].time - frames[at - 1].time).abs() > 3 * pace
-}
-
-// The frames run outward from a blink's last dark one. Returns how many after it can't show the
-// noise: the first may be partly dark, and after a gap more may be dim.
-pub fn count_unsteady(frames: [Frame], light: Light, pace: FrameTime) -> Int {
-  if not follows_gap(frames, 1, pace) { return 1 }
-  floor = light.level - likely_change * light.noise
-  max(frames[1..].find_where(frame => frame.brightness >= floor) else frames.size - 1, 1)
-}
-
-fn Model.follows_gap(self, frames: [Frame], at: Int) -> Bool {
-  follows_gap(frames, at, min(@frame_time, @exposure))
-}
-
-// Returns how far the first few frames are off `level` toward `other`, as a share of the way there.
-// That's 0 unless it's at least `significance` standard errors.
-fn Model.change(self, frames: [Frame], level: F64, other: F64, significance: F64) -> F64 {
-  noise = @light.noise / (other - level).abs()
-  for count in 1..=min(frames.size, beside_frames) {
-    share = (fade.mean_brightness(frames[..count]) - level) / (other - level)
-    if share * F64(count).sqrt() >= significance * noise { return share }
+// The frames run outward from the middle of the blink. Returns how far the edge is from the first,
+// and its uncertainty.
+fn Model.locate(self, frames: [Frame]) -> (Duration, F64) {
+  dark_count = @misfits(frames).find_min_by(misfit => misfit) else panic("it begins with 0")
+  if @gaps_near(frames, dark_count).is_empty() {
+    @locate_in_steady_light(frames)
+  } else {
+    @locate_near_gap(frames, dark_count)
   }
-
-  0.0
-}
-
-fn Model.dimming(self, frames: [Frame], significance: F64) -> F64 {
-  @change(frames, @light.level, @dark_level, significance)
-}
-
-// The frames run away from a gap. A sudden edge leaves only one frame partly dark, so if the next
-// is off its level much as the first is, the first wasn't the edge. This returns its brightness.
-fn Model.settled(self, frames: [Frame], level: F64, other: F64) -> F64 {
-  first = (frames[0].brightness - level) / (other - level)
-  next = @change(frames[1..], level, other, likely_change)
-  if 0.0 < first <= alike_ratio * next { level } else { frames[0].brightness }
-}
-
-// Says whether the star is partly back from the frame at `at` up to the edge, and in two or more.
-fn Model.is_half_lit(self, frames: [Frame], at: Int, dark_count: Int) -> Bool {
-  lit = frames[at..max(dark_count - 1, at + 1)]
-  gain = fade.median_brightness(lit) - @dark_level
-  gain >= min_lit_share * (@light.level - @dark_level)
-    and @light.significance(gain, lit.size) >= clear_change
-    and @dimming(frames[at..at + 1], clear_change) > 0.0
-    and @dimming(frames[at + 1..], clear_change) > 0.0
-}
-
-// Allows for frames beside a gap that are neither dark nor bright, though the edge isn't in them.
-fn Model.locate(self, outward: [Frame]) -> (Duration, F64) {
-  dark_count = @misfits(outward).find_min_by(misfit => misfit) else panic("it begins with 0")
-  var frames = copy outward
-  if @follows_gap(frames, dark_count) {
-    (dark, bright) = (outward[..dark_count].reversed(), outward[dark_count..])
-    frames[dark_count - 1].brightness = @settled(dark, @dark_level, @light.level)
-    frames[dark_count].brightness = @settled(bright, @light.level, @dark_level)
-  }
-
-  (offset, sigma) = @locate_in_steady_light(frames)
-  exposure = @exposure.float_seconds()
-  nearby = List.filled_by(2 * near_frames + 1, i => dark_count - near_frames + i)
-  after_gaps = nearby.filter(at => @follows_gap(frames, at))
-  if after_gaps.is_empty() { return (offset, sigma) }
-
-  // The edge may be in the gap, or where it seems to be, so the uncertainty takes in both.
-  if after_gaps.last_where(at => at <= dark_count) is some(at)
-      and @is_half_lit(frames, at, dark_count) {
-    gap = frames[at].time - frames[at - 1].time
-    middle = (frames[at].time - gap / 2 - frames[0].time).abs()
-    return (middle, (offset - middle).abs().float_seconds() + max(sigma, exposure))
-  }
-
-  // If the frames after the edge are dim, so is the one that it's in.
-  dimming = @dimming(frames[min(dark_count + 1, frames.size)..], likely_change)
-  (offset, sigma.hypot(dimming * exposure))
 }
 
 // The last of the frames is in the middle of the blink.

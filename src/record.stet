@@ -146,6 +146,12 @@ pub proof fn all_is_watched(record: Record, forecast: Forecast, frame_time: Fram
   }
 }
 
+// Says whether neighboring frames at these times have a gap between them, if one is due every
+// `pace`.
+pub fn is_gap(before: Duration, after: Duration, pace: FrameTime) -> Bool {
+  2 * (after.micros() - before.micros()) > 3 * pace.micros()
+}
+
 // Returns a stretch of the predicted event that the record doesn't cover, if there is one. A camera
 // that steadily loses frames has a long frame time, and then only its exposure shows the gaps.
 pub fn Record.find_gap(
@@ -167,7 +173,7 @@ pub fn Record.find_gap(
   for i in 1..@frames.size {
     before = @frames[i - 1].time
     after = @frames[i].time
-    is_wide = 2 * (after.micros() - before.micros()) > 3 * min(frame_time, exposure).micros()
+    is_wide = is_gap(before, after, min(frame_time, exposure))
     if is_wide and after > start and before < end { return Gap { start: before, end: after } }
   }
 
