@@ -6,8 +6,7 @@ import ./figure { Figure }
 import ./fit { Fit, Room, Shape, max_roughness }
 import ./outline { Outline }
 
-// Tracks that are closer than this share of the longest chord say no more about shape than one
-// does.
+// Tracks that are closer than this share of the minimum size say no more about shape than one does.
 const min_spacing = 0.02
 
 // Chords are bunched if their tracks span less than a third of the greatest length, and less than
@@ -39,6 +38,10 @@ pub type Conclusion =
   | minimum(Chord, Obstacle)
   | circle(Accepted, Obstacle)
   | ellipse(Accepted)
+
+// The outline that the observers who aren't set aside would give. It's a circle if something stood
+// in the way of an ellipse.
+type Proposal { accepted: Accepted, why_no_ellipse: Obstacle? }
 
 pub fn Conclusion.fitted(self) -> read Fit? {
   match self {
@@ -190,36 +193,35 @@ fn acceptable_fit(shape: Shape, chords: [Chord], room: Room, velocity: Velocity)
   estimate = Estimate(fitted)
   long = estimate.long_axis()
   if not (long.sigma <= max_uncertainty * long.value) { fail Obstacle.undetermined }
+
+  // A fit that can't be printed clear of the misses is refused here, while a circle can be tried.
   rounded = figure.round(estimate, room, velocity) else fail Obstacle.undetermined
   Accepted { estimate, figure: rounded }
 }
 
 // If a circle won't do either, it's the ellipse's obstacle that explains the result.
-fn circle_instead(
-  obstacle: Obstacle,
-  chords: [Chord],
-  room: Room,
-  velocity: Velocity,
-) -> Conclusion {
-  :circle(acceptable_fit(:circle, chords, room, velocity) catch _ { fail obstacle }, obstacle)
+fn circle_instead(obstacle: Obstacle, chords: [Chord], room: Room, velocity: Velocity) -> Proposal {
+  accepted = acceptable_fit(:circle, chords, room, velocity) catch _ { fail obstacle }
+  Proposal { accepted, why_no_ellipse: obstacle }
 }
 
-fn fit_outline(
+fn propose(
   chords: [Chord],
-  longest: Chord,
+  minimum_size: F64,
   observations: [Observation],
   velocity: Velocity,
-) -> Conclusion {
-  claim if succeeds and result is :ellipse(_) { not are_bunched(chords, observations) }
+) -> Proposal {
+  claim if succeeds and result.why_no_ellipse is none { not are_bunched(chords, observations) }
 
   tracks = chords.map(line => line.track)
   (some(lowest), some(highest)) = (tracks.min(), tracks.max()) else panic("there's a chord")
   room = room_around(lowest, highest, observations)
 
-  track_count = count_distinct(tracks, min_spacing * longest.length())
+  track_count = count_distinct(tracks, min_spacing * minimum_size)
   if track_count < 2 { fail Obstacle.too_few_tracks }
   if track_count < 3 {
-    return :circle(acceptable_fit(:circle, chords, room, velocity), :too_few_tracks)
+    circle = acceptable_fit(:circle, chords, room, velocity)
+    return Proposal { accepted: circle, why_no_ellipse: :too_few_tracks }
   }
 
   spread = highest - lowest
@@ -234,35 +236,36 @@ fn fit_outline(
     }
   }
 
-  Conclusion.ellipse(acceptable_fit(:ellipse, chords, room, velocity)) catch :undetermined {
-    circle_instead(:undetermined, chords, room, velocity)
+  accepted = acceptable_fit(:ellipse, chords, room, velocity) catch :undetermined {
+    return circle_instead(:undetermined, chords, room, velocity)
   }
+
+  Proposal { accepted, why_no_ellipse: none }
 }
 
 // A miss that's set aside took no part in the fit, but it's still confirmed. So the outline is
-// refused if it crosses one, and its digits are rounded clear of them all.
+// refused if it crosses one.
 fn Accepted.clear_of(take self, misses: [Observation], velocity: Velocity) -> Accepted {
   Fit { problem, outline, .. } = @estimate.fit
   room = room_around(problem.lowest, problem.highest, misses)
   crossed = misses.first_where(seen => outline.crosses(seen.track))
   if crossed is some(miss) { fail Obstacle.crossed_miss(miss.name) }
+  if @figure.fits_in(room, velocity) { return self }
 
+  // Only its digits cross such a miss, so they're rounded again, in the narrower room.
   rounded = figure.round(@estimate, room, velocity) else fail Obstacle.undetermined
   Accepted { ..self, figure: rounded }
 }
 
-fn checked_outline(
-  chords: [Chord],
-  longest: Chord,
-  used: [Observation],
-  misses: [Observation],
-  velocity: Velocity,
-) -> Conclusion {
-  match fit_outline(chords, longest, used, velocity) {
-    :circle(accepted, obstacle) => :circle(accepted.clear_of(misses, velocity), obstacle)
-    :ellipse(accepted) => :ellipse(accepted.clear_of(misses, velocity))
-    :no_chord | :minimum(_, _) => panic("fit_outline fails if there's no outline")
-  }
+fn Proposal.confirm(take self, misses: [Observation], velocity: Velocity) -> Conclusion {
+  accepted = @accepted.clear_of(misses, velocity)
+  if @why_no_ellipse is some(obstacle) { :circle(accepted, obstacle) } else { :ellipse(accepted) }
+}
+
+// Returns the chord that gives the minimum size. One that's long only by a doubtful timing isn't
+// the best evidence of that.
+fn minimum_size_chord(chords: [Chord]) -> Chord? {
+  chords.max_by(line => line.length() - 2.0 * line.length_sigma())
 }
 
 pub fn conclude(observations: [Observation], velocity: Velocity) -> Conclusion {
@@ -299,12 +302,10 @@ pub fn conclude(observations: [Observation], velocity: Velocity) -> Conclusion {
 
   used = not_set_aside(observations)
   misses = observations.filter(seen => seen.finding is :miss)
-
-  // A chord that's long only by a doubtful timing isn't the best evidence of size.
   chords = chords_in(used)
-  longest = chords.max_by(line => line.length() - 2.0 * line.length_sigma()) else return :no_chord
-  checked_outline(chords, longest, used, misses, velocity) catch obstacle {
-    :minimum(longest, obstacle)
+  minimum = minimum_size_chord(chords) else return :no_chord
+  propose(chords, minimum.length(), used, velocity).confirm(misses, velocity) catch obstacle {
+    :minimum(minimum, obstacle)
   }
 }
 
