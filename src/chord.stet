@@ -8,7 +8,7 @@ import ./doubt { Doubt }
 import ./edge { Edge }
 import ./event { Event, Observer }
 import ./record { Record }
-import ./sighting
+import ./sighting { Sighting }
 
 // `sigma` is the uncertainty of x that comes from the timing.
 pub data End { x: F64, sigma: F64 }
@@ -70,6 +70,19 @@ fn place(given: Event, observer: Observer, edge: Edge) -> End {
   End { x, sigma: speed * edge.sigma }
 }
 
+fn Finding.of(given: Event, observer: Observer, seen: Sighting) -> Finding {
+  match seen {
+    :blink(blink) => {
+      front = place(given, observer, blink.disappearance)
+      back = place(given, observer, blink.reappearance)
+      clock_sigma = given.velocity.speed() * observer.clock_uncertainty_s
+      :chord(Chord { track: given.track(observer), front, back, clock_sigma }, blink)
+    }
+    :miss => :miss
+    :doubt(doubt) => :doubt(doubt)
+  }
+}
+
 pub fn observe(given: Event, observer: Observer, record: Record) -> Observation {
   // A miss is one both with and without the clock's uncertainty.
   claim (result.finding is :miss)
@@ -108,19 +121,18 @@ pub fn observe(given: Event, observer: Observer, record: Record) -> Observation 
     line.clock_sigma == 0.0
   }
 
-  track = given.track(observer)
-  finding: Finding = match sighting.seen_by(given, observer, record) {
-    :blink(blink) => {
-      front = place(given, observer, blink.disappearance)
-      back = place(given, observer, blink.reappearance)
-      clock_sigma = given.velocity.speed() * observer.clock_uncertainty_s
-      :chord(Chord { track, front, back, clock_sigma }, blink)
-    }
-    :miss => :miss
-    :doubt(doubt) => :doubt(doubt)
-  }
+  // The finding is just the sighting, put in the shadow's axes.
+  claim identical(
+    result.finding,
+    Finding.of(given, observer, sighting.seen_by(given, observer, record)),
+  )
 
-  Observation { name: observer.name, track, finding, is_set_aside: observer.set_aside }
+  Observation {
+    name: observer.name,
+    track: given.track(observer),
+    finding: Finding.of(given, observer, sighting.seen_by(given, observer, record)),
+    is_set_aside: observer.set_aside,
+  }
 }
 
 // Setting an observer aside, or any of the others, doesn't change their track or what they saw.

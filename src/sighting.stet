@@ -90,12 +90,21 @@ table weight_of(seen: Sighting) -> Int {
 
 const decisive_weight = 2
 
+fn weightier(widened: Sighting, plain: Sighting) -> Sighting {
+  if weight_of(plain) > weight_of(widened) { plain } else { widened }
+}
+
 // An uncertain clock widens the event. That takes in more of the record, whose light or pace may
-// hide what spoils a miss, so the plain event is judged too. The widened one wins a tie.
+// hide what spoils a miss, so the plain event is judged too.
 pub fn seen_by(given: Event, observer: Observer, record: Record) -> Sighting {
+  // The plain event is skipped only when it couldn't change the answer.
+  spec in_widened = judge(record, given.widened_forecast(observer), observer.exposure())
+  spec in_plain = judge(record, given.forecast(observer), observer.exposure())
+  claim identical(result, weightier(in_widened, in_plain))
+
   widened = judge(record, given.widened_forecast(observer), observer.exposure())
   if observer.clock_uncertainty_s == 0.0 or weight_of(widened) == decisive_weight { return widened }
 
   plain = judge(record, given.forecast(observer), observer.exposure())
-  if weight_of(plain) > weight_of(widened) { plain } else { widened }
+  weightier(widened, plain)
 }
