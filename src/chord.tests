@@ -56,15 +56,15 @@ test "a gap spoils a miss in the observer's own predicted event, and not in the 
   expect (observe(given, given.observers[0], record).finding is :miss) == is_miss
 }
 
-// The predicted event is from 17 to 23 s.
-fn finding_in(record: Record, exposure_s: F64?) -> Finding {
+// Before it's widened, the predicted event is from 17 to 23 s.
+fn finding_in(record: Record, exposure_s: F64? = none, clock_uncertainty_s: F64 = 0.0) -> Finding {
   given = event_toward(90)
-  observe(given, Observer { ..given.observers[0], exposure_s }, record).finding
+  observe(given, Observer { ..given.observers[0], exposure_s, clock_uncertainty_s }, record).finding
 }
 
 // Returns how often the front, the back and the length of a chord are within their uncertainties,
 // in many records. Each is filmed from the times at which its star vanishes and returns.
-fn coverage(
+fn chord_coverage(
   record_count: Int,
   duration: F64,
   film: fn(F64, F64, Int) -> Record,
@@ -87,14 +87,18 @@ fn coverage(
 
 test "a chord's uncertainties are honest, whatever the blink's length and true depth" {
   camera = Camera { start: 15.0, end: 25.0, noise: 4.0, depth: each(0.7, 0.9, 1.0) }
-  shares = coverage(300, each(0.2, 0.3, 0.5), (from, to, seed) => camera.film([(from, to)], seed))
+  shares =
+    chord_coverage(300, each(0.2, 0.3, 0.5), (from, to, seed) => camera.film([(from, to)], seed))
   for share in shares { expect share >= 2.0 / 3.0 }
 }
 
 test "a chord's uncertainties are honest if the star vanishes anywhere in a gap" {
   camera = Camera { start: 16.0, end: 24.0, frame_time: each(0.02, 0.1), noise: 2.0 }
-  shares =
-    coverage(1000, 2.0, (from, to, seed) => without(camera.film([(from, to)], seed), 18.99, 20.01))
+  shares = chord_coverage(
+    1000,
+    2.0,
+    (from, to, seed) => without(camera.film([(from, to)], seed), 18.99, 20.01),
+  )
   for share in shares { expect share >= 2.0 / 3.0 }
 }
 
@@ -115,7 +119,7 @@ fn chance_losses(count: Int, chance: F64, seed: Int) -> List<Bool> {
 test "a chord's uncertainties are honest however frames are lost, if the exposure is given" {
   camera = Camera { start: 12.0, end: 28.0, noise: each(1.0, 10.0) }
   kind = each(0..4)
-  shares = coverage(1000, 2.0, exposure_s: 0.1, (from, to, seed) => {
+  shares = chord_coverage(1000, 2.0, exposure_s: 0.1, (from, to, seed) => {
     by_chance = chance_losses(161, 0.6, seed)
     losing(
       camera.film([(from, to)], seed),
@@ -129,7 +133,7 @@ test "a chord's uncertainties are honest however frames are lost, if the exposur
 test "a chord's uncertainties are honest if the camera is mostly idle, in noise or a brief blink" {
   (noise, depth, duration) = each((15.0, 0.9, 2.0), (2.0, 0.7, 0.4))
   camera = Camera { start: 15.0, end: 25.0, frame_time: 0.2, duty: each(0.1, 0.3), noise, depth }
-  shares = coverage(
+  shares = chord_coverage(
     1000,
     duration,
     (from, to, seed) => camera.film([(from, to)], seed),
@@ -139,7 +143,7 @@ test "a chord's uncertainties are honest if the camera is mostly idle, in noise 
 }
 
 // Films exposures of this length, and writes ten rows a second.
-fn in_tenths(exposure_s: F64, blinks: [(F64, F64)], seed: Int) -> Record {
+fn ten_rows_a_second(exposure_s: F64, blinks: [(F64, F64)], seed: Int) -> Record {
   camera = Camera {
     start: 12.0 + F64(seed % 97) / 97.0,
     end: 28.0,
@@ -153,38 +157,37 @@ fn in_tenths(exposure_s: F64, blinks: [(F64, F64)], seed: Int) -> Record {
 test "a record with over three rows to two exposures isn't used, whatever it shows" (seed: u32) {
   exposure_s = each(0.150001, 0.2, 0.33, 0.8, 1.6)
   blinks: List<(F64, F64)> = each([], [(18.9, 21.3)], [(17.0, 18.5), (21.0, 23.0)], [(0.0, 20.0)])
-  expect finding_in(in_tenths(exposure_s, blinks, seed), exposure_s) is :doubt(:repeated)
+  expect finding_in(ten_rows_a_second(exposure_s, blinks, seed), exposure_s) is :doubt(:repeated)
 }
 
 test "a chord's uncertainties are honest if only some of its exposures are repeated" {
   exposure_s = each(0.103, 0.11, 0.125, 0.14, 0.15)
-  shares =
-    coverage(500, 2.0, (from, to, seed) => in_tenths(exposure_s, [(from, to)], seed), exposure_s)
+  shares = chord_coverage(
+    500,
+    2.0,
+    (from, to, seed) => ten_rows_a_second(exposure_s, [(from, to)], seed),
+    exposure_s,
+  )
   for share in shares { expect share >= 2.0 / 3.0 }
-}
-
-// Before it's widened, the predicted event is from 17 to 23 s.
-fn finding_by_clock(record: Record, clock_uncertainty_s: F64) -> Finding {
-  given = event_toward(90)
-  observe(given, Observer { ..given.observers[0], clock_uncertainty_s }, record).finding
 }
 
 test "a gap spoils a miss within three clock uncertainties of the predicted event" {
   (lost, is_miss) = each((15.3, true), (15.5, false), (24.5, false), (24.7, true))
   record = without(Camera { end: 30.0 }.film([]), lost - 0.05, lost + 0.05)
-  expect (finding_by_clock(record, 0.5) is :miss) == is_miss
+  expect (finding_in(record, clock_uncertainty_s: 0.5) is :miss) == is_miss
 }
 
 test "a record that lies wholly inside its widened event still gives its chord" {
   record = Camera { start: 13.0, end: 27.0 }.film([(19.0, 21.5)])
-  :chord(line, _) = finding_by_clock(record, each(60.0, 3600.0)) else panic("no chord")
+  :chord(line, _) =
+    finding_in(record, clock_uncertainty_s: each(60.0, 3600.0)) else panic("no chord")
   expect line.length().is_near(20.0, 0.2) and line.length_sigma() < 0.1
 }
 
 test "slower frames in the widened event don't hide a gap in the plain one" {
   fast = Camera { start: 0.0, end: 40.0, frame_time: 0.05 }.film([])
   record = losing(fast, i => i == 401 or (i % 2 == 1 and not (340 <= i <= 460)))
-  expect finding_by_clock(record, each(0.0, 3.0)) is :doubt(:gap(_))
+  expect finding_in(record, clock_uncertainty_s: each(0.0, 3.0)) is :doubt(:gap(_))
 }
 
 test "steadier light in the widened event doesn't make a miss of a noisy record" (seed: u32) {
@@ -193,7 +196,7 @@ test "steadier light in the widened event doesn't make a miss of a noisy record"
     record.frames[i].brightness += [0.0, -45.0, 0.0, 45.0][i % 4]
   }
 
-  expect finding_by_clock(record, each(0.0, 1.0, 3.0)) is :doubt(:too_noisy)
+  expect finding_in(record, clock_uncertainty_s: each(0.0, 1.0, 3.0)) is :doubt(:too_noisy)
 }
 
 // Multiplies the brightness of the frames from `time` on, going forward or back, by these factors.
@@ -219,7 +222,7 @@ test "a chord's uncertainties are honest, whatever the light does beside a gap t
     truth = 18.95 + 1.1 * (F64(seed) + 0.5) / 100.0
     whole = camera.film([if is_return { (17.3, truth) } else { (truth, 21.7) }], seed)
     record = without(scaled(whole, beside, direction, factors), 18.95, 20.05)
-    :chord(line, _) = finding_in(record, none) else panic("no chord")
+    :chord(line, _) = finding_in(record) else panic("no chord")
     end = if is_return { line.back } else { line.front }
     if end.x.is_near(160.0 - 8.0 * truth, end.sigma) { within += 1 }
   }
@@ -234,7 +237,7 @@ test "a chord's uncertainties are honest if an edge is among dim frames beside a
   for seed in 0..100 {
     truth = 20.95 + 0.1 * (F64(seed) + 0.5) / 100.0
     dimmed = scaled(camera.film([(17.5, truth)], seed), 21.0, 1, [0.95; 4])
-    :chord(line, _) = finding_in(without(dimmed, gap_start, gap_end), none) else panic("no chord")
+    :chord(line, _) = finding_in(without(dimmed, gap_start, gap_end)) else panic("no chord")
     if line.back.x.is_near(160.0 - 8.0 * truth, line.back.sigma) { within += 1 }
   }
 
@@ -244,7 +247,7 @@ test "a chord's uncertainties are honest if an edge is among dim frames beside a
 test "one partly dark frame after a gap is still the edge itself" {
   truth = each(20.97, 21.0, 21.03)
   record = Camera { start: 15.0, end: 25.0, noise: each(0.0, 1.0) }.film([(17.5, truth)])
-  :chord(line, _) = finding_in(without(record, 19.05, 20.95), none) else panic("no chord")
+  :chord(line, _) = finding_in(without(record, 19.05, 20.95)) else panic("no chord")
   expect line.back.x.is_near(160.0 - 8.0 * truth, 0.05) and line.back.sigma < 0.05
 }
 
@@ -259,5 +262,5 @@ test "a frozen run in the widened event doesn't replace the plain event's reason
   given = event_toward(90)
   widened = given.widened_forecast(Observer { ..given.observers[0], clock_uncertainty_s: 3.0 })
   expect sighting.judge(record, widened) is :doubt(:frozen(_))
-  expect finding_by_clock(record, 3.0) is :doubt(:too_noisy)
+  expect finding_in(record, clock_uncertainty_s: 3.0) is :doubt(:too_noisy)
 }

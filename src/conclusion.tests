@@ -1,7 +1,7 @@
 import math { tau }
 import random
 import ./chord { End }
-import ./helpers { Asteroid, mistimed, saw_chord, saw_miss, with_clocks }
+import ./helpers { Asteroid, five_tracks, mistimed, saw_chord, saw_miss, with_clocks }
 
 const round = Asteroid { long: 40.0, short: 40.0 }
 const motion = Velocity { east: 12.0, north: 5.0 }
@@ -197,7 +197,7 @@ test "the ellipses that very uncertain clocks let through aren't overconfident" 
   truth = Asteroid {}
   var estimates = List<Estimate>()
   for seed in 0..100 {
-    chords = truth.rough_chords([-16.0, -8.0, -1.0, 6.0, 12.0], 0.05, 0.0, seed)
+    chords = truth.rough_chords(five_tracks, 0.05, 0.0, seed)
     result = night(with_clocks(chords, [20.0; 5], seed))
     if result is :ellipse(accepted) { estimates.push(accepted.estimate) }
   }
@@ -213,7 +213,7 @@ test "the ellipses that very uncertain clocks let through aren't overconfident" 
 
 test "very uncertain clocks whose errors happen to line up don't give a long, thin ellipse" {
   (clock_sigma, slope) = (each(40.0, 600.0, 36000.0), each(-0.12, 0.12, 0.18))
-  chords = Asteroid {}.chords([-16.0, -8.0, -1.0, 6.0, 12.0])
+  chords = Asteroid {}.chords(five_tracks)
   slanted = chords.map(line => mistimed(line, slope * line.track * clock_sigma, clock_sigma))
   expect night(slanted) is :circle(_, :undetermined)
 }

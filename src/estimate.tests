@@ -1,5 +1,5 @@
 import ./fit { Room }
-import ./helpers { Asteroid, mistimed, with_clocks }
+import ./helpers { Asteroid, five_tracks, mistimed, with_clocks }
 
 fn Measure.covers(self, truth: F64) -> Bool { (@value - truth).abs() <= @sigma }
 
@@ -29,7 +29,12 @@ fn is_honest(counts: [Int], most: Int = 85) -> Bool {
 
 // Returns how often, out of 100 nights, each of the two axes, the angle, the mean diameter and the
 // center's x and y is within its uncertainty. `clocks` has each chord's clock_sigma.
-fn coverage(tracks: [F64], roughness: F64, room: Room, clocks: List<F64>? = none) -> List<Int> {
+fn ellipse_coverage(
+  tracks: [F64],
+  roughness: F64,
+  room: Room,
+  clocks: List<F64>? = none,
+) -> List<Int> {
   truth = Asteroid {}
   var counts: List<Int> = [0, 0, 0, 0, 0, 0]
   for seed in 100..200 {
@@ -47,7 +52,7 @@ fn coverage(tracks: [F64], roughness: F64, room: Room, clocks: List<F64>? = none
 
 test "the uncertainties of three chords are neither too small nor too large" {
   set_time_limit(120s)
-  counts = coverage([-14.0, 0.0, 10.0], 1.0, Room {})
+  counts = ellipse_coverage([-14.0, 0.0, 10.0], 1.0, Room {})
 
   // Three chords can't rule out a much rougher asteroid than this one.
   expect is_honest(counts, most: 97)
@@ -57,7 +62,7 @@ test "the uncertainties of six chords between close misses are neither too small
   set_time_limit(120s)
   tracks = [-16.0, -10.0, -4.0, 2.0, 8.0, 12.0]
   (roughness, most) = each((0.0, 90), (1.0, 85))
-  counts = coverage(tracks, roughness, Room { floor: -20.5, ceiling: 16.5 })
+  counts = ellipse_coverage(tracks, roughness, Room { floor: -20.5, ceiling: 16.5 })
   expect is_honest(counts, most)
 }
 
@@ -73,13 +78,11 @@ test "the uncertainties of a circle from two chords are neither too small nor to
   expect is_honest(counts)
 }
 
-const five_tracks = [-16.0, -8.0, -1.0, 6.0, 12.0]
-
 test "the uncertainties allow for clocks that err as stated, whether one does or all do" {
   set_time_limit(480s)
   clocks: List<F64> =
     each([0.0, 600.0, 0.0, 0.0, 0.0], [3.0, 3.0, 3.0, 3.0, 3.0], [9.0, 1.0, 0.0, 20.0, 4.0])
-  expect is_honest(coverage(five_tracks, 1.0, Room {}, clocks), most: 97)
+  expect is_honest(ellipse_coverage(five_tracks, 1.0, Room {}, clocks), most: 97)
 }
 
 test "a circle's center is about as uncertain as the mean of its clocks" {

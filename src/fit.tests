@@ -1,4 +1,4 @@
-import ./helpers { Asteroid, mistimed, with_clocks }
+import ./helpers { Asteroid, five_tracks, mistimed, with_clocks }
 
 test "exact chords give back the ellipse, at any angle and any scale" {
   scale = each(0.002, 1.0, 40.0)
@@ -59,8 +59,6 @@ test "no top and bottom on a grid fit better than the search's" (seed: u32) {
     }
   }
 }
-
-const five_tracks = [-16.0, -8.0, -1.0, 6.0, 12.0]
 
 test "a chord whose clock is very uncertain still gives its length" {
   var chords = Asteroid {}.chords([-14.0, 0.0, 11.0], 0.003)

@@ -79,6 +79,9 @@ pub data Asteroid {
   angle: F64 = 0.5,
 }
 
+// These are spread across the whole of the default asteroid.
+pub const five_tracks = [-16.0, -8.0, -1.0, 6.0, 12.0]
+
 // Solves the ellipse's quadratic equation along a track. Returns none for a miss.
 pub fn Asteroid.chord(self, track: F64, sigma: F64 = 0.1) -> Chord? {
   (cosine, sine) = (@angle.cos(), @angle.sin())

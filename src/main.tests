@@ -53,19 +53,30 @@ data Station {
   is_set_aside: Bool = false,
 }
 
-const eastward = `{ "east": 10, "north": 0 }`
-const at_zero = `{ "time": "0", "uncertainty_s": 1, "duration_s": 4, "magnitude_drop": 2.5 }`
-const at_100 = `{ "time": "100", "uncertainty_s": 0.5, "duration_s": 5, "magnitude_drop": 2.5 }`
+// An event, and the camera that its observers use.
+data Night { prediction: Text, velocity: Text = `{ "east": 10, "north": 0 }`, camera: Camera }
+
+const at_zero = Night {
+  prediction: `{ "time": "0", "uncertainty_s": 1, "duration_s": 4, "magnitude_drop": 2.5 }`,
+  camera: Camera {},
+}
+
+const at_100 = Night {
+  prediction: `{ "time": "100", "uncertainty_s": 0.5, "duration_s": 5, "magnitude_drop": 2.5 }`,
+  camera: Camera { start: 94.0, end: 106.0, noise: 0.0 },
+}
+
+// The predicted event is from 96.5 to 103.5 s.
+const loose_100 = Night {
+  ..at_100,
+  prediction: `{ "time": "100", "uncertainty_s": 1.5, "duration_s": 4, "magnitude_drop": 2.5 }`,
+}
 
 fn optional_field(name: Str, value: F64?) -> Text {
   value.map(number => ", \"{name}\": {number}") else ""
 }
 
-fn run_night(
-  stations: [Station],
-  prediction: Str = at_zero,
-  velocity: Str = eastward,
-) -> CommandResult {
+fn Night.run(self, stations: [Station]) -> CommandResult {
   var observers = List<Text>()
   for i, station in stations {
     options = optional_field("exposure_s", station.exposure_s)
@@ -86,8 +97,8 @@ fn run_night(
     "night/event.json",
     """
       \{
-        "velocity_km_s": {velocity},
-        "prediction": {prediction},
+        "velocity_km_s": {@velocity},
+        "prediction": {@prediction},
         "observers": [{observers.join(", ")}]
       }
       """,
@@ -95,17 +106,19 @@ fn run_night(
   run_command("night")
 }
 
-fn saw(name: Str, north_km: F64, blinks: [(F64, F64)]) -> Station {
-  Station { name, north_km, record: Camera {}.film(blinks, name.size) }
+// A camera that has no noise of its own gets a ripple.
+fn Night.saw(self, name: Str, north_km: F64, blinks: [(F64, F64)]) -> Station {
+  record = @camera.film(blinks, name.size)
+  Station { name, north_km, record: if @camera.noise == 0.0 { rippled(record) } else { record } }
 }
 
 test "each observer's result is listed, from the left of the path to its right" with scenarios {
   scenarios.run(main, autostart: false, () => {
-    ran = run_night([
-      saw("Ash", -12.5, []),
-      saw("Birch", 3.0, [(-1.23, 1.52)]),
+    ran = at_zero.run([
+      at_zero.saw("Ash", -12.5, []),
+      at_zero.saw("Birch", 3.0, [(-1.23, 1.52)]),
       Station { name: "Cedar", north_km: 20.0, record: without(Camera {}.film([]), 0.0, 1.0) },
-      saw("Dogwood", -2.0, [(0.95, 1.05)]),
+      at_zero.saw("Dogwood", -2.0, [(0.95, 1.05)]),
     ])
     expect ran.stdout.starts_with("""
       Observer  Track (km)  Saw
@@ -120,16 +133,21 @@ test "each observer's result is listed, from the left of the path to its right" 
 // The asteroid is 50 by 30 km. At time 0 it's 3 km east and 2 km south of the origin, and its long
 // axis is 61.4 degrees east of north.
 fn watched(name: Str, north_km: F64) -> Station {
-  line = Asteroid {}.chord(north_km) else return saw(name, north_km, [])
-  saw(name, north_km, [(-line.front.x / 10.0, -line.back.x / 10.0)])
+  line = Asteroid {}.chord(north_km) else return at_zero.saw(name, north_km, [])
+  at_zero.saw(name, north_km, [(-line.front.x / 10.0, -line.back.x / 10.0)])
 }
 
-// Returns the exit code, and the paragraph that follows the table of observers.
-fn summary_of(stations: [Station], prediction: Str = at_zero) -> (Int, Text) {
-  ran = run_night(stations, prediction)
-  summary = ran.stdout.split_text("\n\n").get(1) else panic("there's no summary")
-  (ran.exit_code, summary.trim_end())
+// What a run prints: the table of observers, the summary, and any drawing with its caption.
+data Report { exit_code: Int, observers: Text, summary: Text, picture: Text? }
+
+fn Night.report(self, stations: [Station]) -> Report {
+  ran = @run(stations)
+  (observers, some(rest)) = ran.stdout.cut_text("\n\n") else panic("there's no summary")
+  (summary, picture) = rest.cut_text("\n\n")
+  Report { exit_code: ran.exit_code, observers, summary: summary.trim_end(), picture }
 }
+
+fn Report.outcome(self) -> (Int, Text) { (@exit_code, @summary) }
 
 test "three chords give an ellipse" with scenarios {
   scenarios.run(main, autostart: false, () => {
@@ -143,13 +161,13 @@ test "three chords give an ellipse" with scenarios {
       Center          2.98 ± 0.25 km east and -1.99 ± 0.35 km north, at 0.000
       Roughness       none beyond the timing's uncertainty
       """
-    expect summary_of(stations + [watched("Fir", 25.0)]) == (0, expected)
+    expect at_zero.report(stations + [watched("Fir", 25.0)]).outcome() == (0, expected)
   })
 }
 
 test "two chords give a circle, which a miss can hold back" with scenarios {
   scenarios.run(main, autostart: false, () => {
-    stations = [saw("Ash", -8.0, [(-1.8, 1.8)]), saw("Birch", 8.0, [(-1.8, 1.8)])]
+    stations = [at_zero.saw("Ash", -8.0, [(-1.8, 1.8)]), at_zero.saw("Birch", 8.0, [(-1.8, 1.8)])]
     expected = """
       From 2 chords and 1 miss: a circle.
       There's no ellipse, because too few chords lie on separate tracks.
@@ -158,7 +176,7 @@ test "two chords give a circle, which a miss can hold back" with scenarios {
       Roughness  0.61 km
       The outline rests against Cedar's miss, which the chords alone would cross.
       """
-    expect summary_of(stations + [saw("Cedar", 19.0, [])]) == (0, expected)
+    expect at_zero.report(stations + [at_zero.saw("Cedar", 19.0, [])]).outcome() == (0, expected)
   })
 }
 
@@ -169,23 +187,23 @@ test "one chord gives a minimum size, and exits with 1" with scenarios {
       There's no acceptable outline, because too few chords lie on separate tracks.
       Minimum size  41.868 ± 0.074 km
       """
-    expect summary_of([watched("Ash", 0.0)]) == (1, expected)
+    expect at_zero.report([watched("Ash", 0.0)]).outcome() == (1, expected)
   })
 }
 
 test "a miss between the chords refuses the outline, unless its record has a gap" with scenarios {
   scenarios.run(main, autostart: false, () => {
     stations = [watched("Ash", -14.0), watched("Birch", 0.0), watched("Dogwood", 11.0)]
-    miss = saw("Cedar", 5.0, [])
+    miss = at_zero.saw("Cedar", 5.0, [])
     expected = """
       From 3 chords and 1 miss: only a minimum size.
       There's no acceptable outline, because Cedar's miss lies among the chords.
       Minimum size  41.902 ± 0.072 km
       """
-    expect summary_of(stations + [miss]) == (1, expected)
+    expect at_zero.report(stations + [miss]).outcome() == (1, expected)
 
     broken = Station { ..miss, record: without(miss.record, 2.85, 2.95) }
-    (exit_code, summary) = summary_of(stations + [broken])
+    Report { exit_code, summary, .. } = at_zero.report(stations + [broken])
     expect exit_code == 0 and summary.starts_with("From 3 chords and 0 misses: an ellipse.")
   })
 }
@@ -193,7 +211,7 @@ test "a miss between the chords refuses the outline, unless its record has a gap
 test "a night of misses gives no size" with scenarios {
   scenarios.run(main, autostart: false, () => {
     stations = [watched("Ash", 30.0), watched("Birch", -30.0)]
-    expect summary_of(stations) == (1, "From 0 chords and 2 misses: no size.")
+    expect at_zero.report(stations).outcome() == (1, "From 0 chords and 2 misses: no size.")
   })
 }
 
@@ -219,10 +237,13 @@ fn read_outline(summary: Str) -> Asteroid? {
 
 test "the printed outline doesn't cross the miss that it rests against" with scenarios {
   scenarios.run(main, autostart: false, () => {
-    two: List<Station> = [saw("Ash", -8.0, [(-1.8, 1.8)]), saw("Birch", 8.0, [(-1.8, 1.8)])]
+    two: List<Station> = [
+      at_zero.saw("Ash", -8.0, [(-1.8, 1.8)]),
+      at_zero.saw("Birch", 8.0, [(-1.8, 1.8)]),
+    ]
     three: List<Station> = [watched("Ash", -14.0), watched("Birch", 0.0), watched("Dogwood", 11.0)]
     (stations, miss) = each((two, 19.0), (three, 15.0), (two, -19.0), (three, -19.0))
-    (_, summary) = summary_of(stations + [saw("Cedar", miss, [])])
+    Report { summary, .. } = at_zero.report(stations + [at_zero.saw("Cedar", miss, [])])
     expect summary.contains("rests against Cedar's miss")
     outline = read_outline(summary) else panic("there's no outline")
     expect outline.chord(miss * (1.0 + 1e-10)) is none and outline.chord(miss * 0.99) is not none
@@ -233,13 +254,16 @@ test "a record in GPS time doesn't rule out the outline that it lies across" wit
   scenarios.run(main, autostart: false, () => {
     record = Camera { start: -30.0, end: 30.0, frame_time: 0.04 }.film([(16.5, 19.5)])
     late = Station { name: "Cedar", north_km: 5.0, record }
-    ran = run_night([watched("Ash", -14.0), watched("Birch", 0.0), late, watched("Dogwood", 11.0)])
+    ran = at_zero.run([
+      watched("Ash", -14.0),
+      watched("Birch", 0.0),
+      late,
+      watched("Dogwood", 11.0),
+    ])
     expect ran.stdout.contains("5.00  not used: a blink at 16.520, outside the predicted event\n")
     expect ran.exit_code == 0 and ran.stdout.contains("From 3 chords and 0 misses: an ellipse.")
   })
 }
-
-const around_100 = Camera { start: 94.0, end: 106.0, noise: 0.0 }
 
 // Brightens the star to 1000, and gives it a little noise that repeats every eleven frames.
 fn rippled(take record: Record) -> Record {
@@ -251,16 +275,12 @@ fn rippled(take record: Record) -> Record {
   record
 }
 
-fn saw_at_100(name: Str, north_km: F64, blinks: [(F64, F64)]) -> Station {
-  Station { name, north_km, record: rippled(around_100.film(blinks)) }
-}
-
 test "three chords 2 km apart, on a round asteroid of 42 km, give a circle" with scenarios {
   scenarios.run(main, autostart: false, () => {
     stations = [
-      saw_at_100("Ash", 5.0, [(98.07, 102.13)]),
-      saw_at_100("Birch", 3.0, [(97.93, 102.27)]),
-      saw_at_100("Cedar", 1.0, [(98.07, 102.13)]),
+      at_100.saw("Ash", 5.0, [(98.07, 102.13)]),
+      at_100.saw("Birch", 3.0, [(97.93, 102.27)]),
+      at_100.saw("Cedar", 1.0, [(98.07, 102.13)]),
     ]
     expected = """
       From 3 chords and 0 misses: a circle.
@@ -269,17 +289,17 @@ test "three chords 2 km apart, on a round asteroid of 42 km, give a circle" with
       Center     -1.00 ± 0.50 km east and 3.0 ± 6.7 km north, at 100.000
       Roughness  0.86 km
       """
-    expect summary_of(stations, at_100) == (0, expected)
+    expect at_100.report(stations).outcome() == (0, expected)
   })
 }
 
 test "close chords give a thin ellipse only if misses hem them in" with scenarios {
   scenarios.run(main, autostart: false, () => {
     stations: List<Station> = [
-      saw_at_100("Ash", 9.0, []),
-      saw_at_100("Birch", 5.0, [(98.2504, 101.7496)]),
-      saw_at_100("Cedar", 0.0, [(97.5, 102.5)]),
-      saw_at_100("Dogwood", -5.0, [(98.2504, 101.7496)]),
+      at_100.saw("Ash", 9.0, []),
+      at_100.saw("Birch", 5.0, [(98.2504, 101.7496)]),
+      at_100.saw("Cedar", 0.0, [(97.5, 102.5)]),
+      at_100.saw("Dogwood", -5.0, [(98.2504, 101.7496)]),
     ]
     hemmed = """
       From 3 chords and 2 misses: an ellipse.
@@ -290,27 +310,27 @@ test "close chords give a thin ellipse only if misses hem them in" with scenario
       Center          0.00 ± 0.20 km east and 0.000 ± 0.079 km north, at 100.000
       Roughness       none beyond the timing's uncertainty
       """
-    expect summary_of(stations + [saw_at_100("Elm", -9.0, [])], at_100) == (0, hemmed)
+    expect at_100.report(stations + [at_100.saw("Elm", -9.0, [])]).outcome() == (0, hemmed)
 
     bunched = """
       From 3 chords and 2 misses: only a minimum size.
       There's no acceptable outline, because the chords' tracks are too close together.
       Minimum size  50.0121 ± 0.0093 km
       """
-    expect summary_of(stations + [saw_at_100("Elm", -12.0, [])], at_100) == (1, bunched)
+    expect at_100.report(stations + [at_100.saw("Elm", -12.0, [])]).outcome() == (1, bunched)
   })
 }
 
 test "an exposure of 0 exits with 2" with scenarios {
   scenarios.run(main, autostart: false, () => {
-    ran = run_night([Station { ..saw_at_100("Ash", 0.0, []), exposure_s: 0.0 }], at_100)
+    ran = at_100.run([Station { ..at_100.saw("Ash", 0.0, []), exposure_s: 0.0 }])
     expect ran.exit_code == 2 and ran.stdout == "" and ran.stderr.contains("exposure_s")
   })
 }
 
 test "a record that loses two frames in five has a gap, if its exposure is given" with scenarios {
   scenarios.run(main, autostart: false, () => {
-    whole = rippled(around_100.film([]))
+    whole = rippled(at_100.camera.film([]))
     lossy = losing(whole, i => i % 5 is 1 | 3)
     stations = [
       Station { name: "Ash", north_km: 20.0, record: lossy, exposure_s: 0.1 },
@@ -325,13 +345,13 @@ test "a record that loses two frames in five has a gap, if its exposure is given
 
       From 0 chords and 2 misses: no size.
       """
-    expect run_night(stations, at_100) == CommandResult { exit_code: 1, stdout: "{expected}\n" }
+    expect at_100.run(stations) == CommandResult { exit_code: 1, stdout: "{expected}\n" }
   })
 }
 
 test "an exposure that's longer than the usual interval doesn't hide a gap" with scenarios {
   scenarios.run(main, autostart: false, () => {
-    whole = rippled(around_100.film([]))
+    whole = rippled(at_100.camera.film([]))
     stations = [
       Station {
         name: "Ash",
@@ -348,7 +368,7 @@ test "an exposure that's longer than the usual interval doesn't hide a gap" with
 
       From 0 chords and 1 miss: no size.
       """
-    expect run_night(stations, at_100) == CommandResult { exit_code: 1, stdout: "{expected}\n" }
+    expect at_100.run(stations) == CommandResult { exit_code: 1, stdout: "{expected}\n" }
   })
 }
 
@@ -356,8 +376,8 @@ test "a blink just after a lost frame isn't timed as if the camera had been expo
     with scenarios {
   scenarios.run(main, autostart: false, () => {
     // The frame at 98.1 is lost, so the star may have vanished at any time from 98.05 to 98.15.
-    record = losing(rippled(around_100.film([(98.13, 102.0)])), i => i % 5 is 1 | 3)
-    ran = run_night([Station { name: "Ash", north_km: 0.0, record, exposure_s: 0.1 }], at_100)
+    record = losing(rippled(at_100.camera.film([(98.13, 102.0)])), i => i % 5 is 1 | 3)
+    ran = at_100.run([Station { name: "Ash", north_km: 0.0, record, exposure_s: 0.1 }])
     row = numbers_after("Ash", ran.stdout) else panic("Ash isn't listed")
     expect row[1].is_near(98.13, row[2])
   })
@@ -384,14 +404,14 @@ test "a record that repeats each exposure on several rows isn't used" with scena
 
       From 0 chords and 0 misses: no size.
       """
-    expect run_night(stations, at_100) == CommandResult { exit_code: 1, stdout: "{expected}\n" }
+    expect at_100.run(stations) == CommandResult { exit_code: 1, stdout: "{expected}\n" }
   })
 }
 
 test "two observers can't give the same record, though two records may be equal" with scenarios {
   scenarios.run(main, autostart: false, () => {
-    ash = saw_at_100("Ash", 5.0, [(98.0, 102.0)])
-    expect run_night([ash, Station { ..ash, name: "Birch", north_km: -5.0 }], at_100).exit_code == 0
+    ash = at_100.saw("Ash", 5.0, [(98.0, 102.0)])
+    expect at_100.run([ash, Station { ..ash, name: "Birch", north_km: -5.0 }]).exit_code == 0
 
     description = read_file("night/event.json") else panic("it was just written")
     (copied, message) = each(
@@ -406,12 +426,12 @@ test "two observers can't give the same record, though two records may be equal"
 // An asteroid of 50 by 30 km, whose long axis is 60 degrees east of north.
 fn five_chords_and_a_miss() -> List<Station> {
   [
-    saw_at_100("Ash", 16.0, [(97.644, 100.265)]),
-    saw_at_100("Birch", 10.0, [(97.41, 101.138)]),
-    saw_at_100("Cedar", 3.0, [(97.57, 101.724)]),
-    saw_at_100("Dogwood", -3.5, [(98.012, 101.974)]),
-    saw_at_100("Elm", -12.0, [(99.136, 101.757)]),
-    saw_at_100("Fir", -19.0, []),
+    at_100.saw("Ash", 16.0, [(97.644, 100.265)]),
+    at_100.saw("Birch", 10.0, [(97.41, 101.138)]),
+    at_100.saw("Cedar", 3.0, [(97.57, 101.724)]),
+    at_100.saw("Dogwood", -3.5, [(98.012, 101.974)]),
+    at_100.saw("Elm", -12.0, [(99.136, 101.757)]),
+    at_100.saw("Fir", -19.0, []),
   ]
 }
 
@@ -422,19 +442,19 @@ fn Station.set_clock_ahead(edit self, error: Duration) {
 test "a corrected clock gives the report of a right one" with scenarios {
   scenarios.run(main, autostart: false, () => {
     var stations = five_chords_and_a_miss()
-    right = run_night(stations, at_100)
+    right = at_100.run(stations)
     expect right.stdout.contains("From 5 chords and 1 miss: an ellipse.")
 
     (at, error) = each((2, 1s), (5, -24h), (0, 0s))
     stations[at].set_clock_ahead(error)
     stations[at].correction_s = -error.float_seconds()
-    expect run_night(stations, at_100) == right
+    expect at_100.run(stations) == right
   })
 }
 
 test "the widened event decides what's a gap, and what's a chord" with scenarios {
   scenarios.run(main, autostart: false, () => {
-    camera = Camera { ..around_100, start: 92.0, end: 108.0 }
+    camera = Camera { ..at_100.camera, start: 92.0, end: 108.0 }
     ash = Station {
       name: "Ash",
       north_km: 30.0,
@@ -462,13 +482,13 @@ test "the widened event decides what's a gap, and what's a chord" with scenarios
       Dogwood         0.00  not used: a gap from 104.000 to 104.500
       Elm            -4.00  103.630 ± 0.001 to 105.581 ± 0.001, a chord of 19.5111 ± 0.0095 km
       """
-    expect run_night(stations, at_100).stdout.cut_text("\n\n").0 == expected
+    expect at_100.run(stations).stdout.cut_text("\n\n").0 == expected
   })
 }
 
 test "a clock's uncertainty below 0 exits with 2" with scenarios {
   scenarios.run(main, autostart: false, () => {
-    ran = run_night([Station { ..saw_at_100("Ash", 0.0, []), uncertainty_s: -0.1 }], at_100)
+    ran = at_100.run([Station { ..at_100.saw("Ash", 0.0, []), uncertainty_s: -0.1 }])
     expect ran.exit_code == 2 and ran.stdout == "" and ran.stderr.contains("clock_uncertainty_s")
   })
 }
@@ -481,20 +501,13 @@ fn cedar_is_late(uncertainty_s: F64? = none) -> List<Station> {
   stations
 }
 
-// Returns the table of observers, the summary and the drawing.
-fn parts_of(stations: [Station]) -> (Text, Text, Text) {
-  ran = run_night(stations, at_100)
-  (observers, some(rest)) = ran.stdout.cut_text("\n\n") else panic("there's no summary")
-  (summary, some(picture)) = rest.cut_text("\n\n") else panic("there's no drawing")
-  (observers, summary, picture)
-}
-
 test "an uncertain clock's chord slides in the fit and the drawing, but not in the table"
     with scenarios {
   scenarios.run(main, autostart: false, () => {
-    (observers, summary, picture) = parts_of(cedar_is_late(each(2.0, 60.0, 3600.0)))
-    expect observers == parts_of(cedar_is_late()).0
-    expect picture == parts_of(five_chords_and_a_miss()).2
+    Report { observers, summary, picture, .. } =
+      at_100.report(cedar_is_late(each(2.0, 60.0, 3600.0)))
+    expect observers == at_100.report(cedar_is_late()).observers
+    expect picture is not none and picture == at_100.report(five_chords_and_a_miss()).picture
     expect summary.ends_with("\nCedar's chord fits best 1.000 s earlier.")
     for (label, truth) in [("Long axis", 50.0), ("Short axis", 30.0)] {
       axis = numbers_after(label, summary) else panic("there's no ellipse")
@@ -505,11 +518,12 @@ test "an uncertain clock's chord slides in the fit and the drawing, but not in t
 
 test "with no outline, nothing slides" with scenarios {
   scenarios.run(main, autostart: false, () => {
-    among = saw_at_100("Gum", 5.0, [])
-    (_, summary, picture) = parts_of(cedar_is_late(2.0) + [among])
-    (_, certain_summary, certain_picture) = parts_of(cedar_is_late() + [among])
-    expect summary.lines() == certain_summary.lines()[..3] and picture == certain_picture
-    expect parts_of(cedar_is_late(each(0.0, 0.001))) == parts_of(cedar_is_late())
+    among = at_100.saw("Gum", 5.0, [])
+    Report { summary, picture, .. } = at_100.report(cedar_is_late(2.0) + [among])
+    certain = at_100.report(cedar_is_late() + [among])
+    expect summary.lines() == certain.summary.lines()[..3]
+    expect picture is not none and picture == certain.picture
+    expect at_100.report(cedar_is_late(each(0.0, 0.001))) == at_100.report(cedar_is_late())
   })
 }
 
@@ -523,7 +537,7 @@ test "each chord that may slide gets a line, in the table's order" with scenario
     stations[5].uncertainty_s = 0.1
 
     // The ripple moves an edge by up to a millisecond.
-    expect parts_of(stations.reversed()).1.lines()[7..].join("\n") == """
+    expect at_100.report(stations.reversed()).summary.lines()[7..].join("\n") == """
       Ash's chord fits best 0.000 s later.
       Cedar's chord fits best 1.000 s earlier.
       Elm's chord fits best 0.249 s later.
@@ -533,7 +547,7 @@ test "each chord that may slide gets a line, in the table's order" with scenario
 
 test "the clock to check is named, though there's no outline" with scenarios {
   scenarios.run(main, autostart: false, () => {
-    (exit_code, summary) = summary_of(cedar_is_late(), at_100)
+    Report { exit_code, summary, .. } = at_100.report(cedar_is_late())
     expect exit_code == 1 and summary.starts_with("From 5 chords and 1 miss: only a minimum size.")
     expect summary.lines()[3..]
       == ["Check Cedar's clock: its chord is 1.000 s later than the others suggest."]
@@ -546,16 +560,16 @@ test "one bad clock among four is named only if no other chord is out of line" w
     for at in [1, 3] { stations[at].set_clock_ahead(-400ms) }
     [ash, birch, cedar, dogwood, elm, _] = stations else panic("there are six")
 
-    (exit_code, summary) =
-      summary_of([ash, cedar, dogwood, Station { ..elm, uncertainty_s: 0.001 }], at_100)
+    Report { exit_code, summary, .. } =
+      at_100.report([ash, cedar, dogwood, Station { ..elm, uncertainty_s: 0.001 }])
     expect exit_code == 0
     expect summary.lines()[7..] == [
       "Elm's chord fits best 0.000 s later.",
       "Check Dogwood's clock: its chord is 0.400 s earlier than the others suggest.",
     ]
 
-    farther = saw_at_100("Dogwood", -8.0, [(98.502, 101.964)])
-    unnamed = run_night([ash, birch, farther, elm], at_100)
+    farther = at_100.saw("Dogwood", -8.0, [(98.502, 101.964)])
+    unnamed = at_100.run([ash, birch, farther, elm])
     expect unnamed.exit_code == 0 and not unnamed.stdout.contains("Check")
   })
 }
@@ -563,12 +577,12 @@ test "one bad clock among four is named only if no other chord is out of line" w
 test "three observers within 100 m don't get a good chord 20 km away named" with scenarios {
   scenarios.run(main, autostart: false, () => {
     stations = [
-      saw_at_100("Ash", 10.05, [(97.879, 101.541)]),
-      saw_at_100("Birch", 10.0, [(97.867, 101.533)]),
-      saw_at_100("Cedar", 9.95, [(97.855, 101.526)]),
-      saw_at_100("Dogwood", -10.0, [(98.1, 101.3)]),
+      at_100.saw("Ash", 10.05, [(97.879, 101.541)]),
+      at_100.saw("Birch", 10.0, [(97.867, 101.533)]),
+      at_100.saw("Cedar", 9.95, [(97.855, 101.526)]),
+      at_100.saw("Dogwood", -10.0, [(98.1, 101.3)]),
     ]
-    (exit_code, summary) = summary_of(stations, at_100)
+    Report { exit_code, summary, .. } = at_100.report(stations)
     expect exit_code == 0 and summary.starts_with("From 4 chords and 0 misses: a circle.")
     expect not summary.contains("Check")
   })
@@ -580,16 +594,16 @@ fn Station.set_aside(self) -> Station { Station { ..self, is_set_aside: true } }
 // if they'd been deleted. Returns the exit code, and what follows the table.
 fn check_as_if_deleted(stations: [Station], at: Int) -> (Int, Text) {
   (before, after) = (stations[..at], stations[at + 1..])
-  ran = run_night(before + [stations[at].set_aside()] + after, at_100)
+  ran = at_100.run(before + [stations[at].set_aside()] + after)
   (observers, some(rest)) = ran.stdout.cut_text("\n\n") else panic("there's no summary")
 
-  marked = parts_of(stations).0.lines().map(row => {
+  marked = at_100.report(stations).observers.lines().map(row => {
     if row.starts_with(stations[at].name) { "{row} (set aside)" } else { "{row}" }
   })
 
   expect observers == marked.join("\n")
 
-  deleted = run_night(before + after, at_100)
+  deleted = at_100.run(before + after)
   expect ran.exit_code == deleted.exit_code and deleted.stdout.cut_text("\n\n").1 == rest
   (ran.exit_code, rest)
 }
@@ -604,11 +618,11 @@ test "setting a bad clock's chord aside gives the others' ellipse, with no advic
 
 test "a chord that's set aside is timed by its corrected clock, and doesn't slide" with scenarios {
   scenarios.run(main, autostart: false, () => {
-    birch = saw_at_100("Birch", 2.0, [(98.7, 102.7)])
+    birch = at_100.saw("Birch", 2.0, [(98.7, 102.7)])
     stations = [
-      saw_at_100("Ash", 14.0, [(98.1, 101.3)]),
+      at_100.saw("Ash", 14.0, [(98.1, 101.3)]),
       Station { ..birch, correction_s: -1.0, uncertainty_s: 0.2 },
-      saw_at_100("Cedar", -14.0, [(98.5, 100.9)]),
+      at_100.saw("Cedar", -14.0, [(98.5, 100.9)]),
     ]
     (exit_code, rest) = check_as_if_deleted(stations, 1)
     expect exit_code == 0 and rest.starts_with("From 2 chords and 0 misses: a circle.")
@@ -620,28 +634,30 @@ test "a chord that's set aside isn't the minimum size, and an unused record is m
     with scenarios {
   scenarios.run(main, autostart: false, () => {
     [ash, birch, ..] = five_chords_and_a_miss() else panic("there are six")
-    record = without(rippled(around_100.film([])), 99.95, 100.15)
+    record = without(rippled(at_100.camera.film([])), 99.95, 100.15)
     cedar = Station { name: "Cedar", north_km: -25.0, record, is_set_aside: true }
     (exit_code, rest) = check_as_if_deleted([ash, birch, cedar], 1)
     expect exit_code == 1 and rest.starts_with("From 1 chord and 0 misses: only a minimum size.")
     expect rest.contains("\nMinimum size  26.2")
-    expect parts_of([ash, cedar]).0.ends_with("not used: a gap from 99.900 to 100.200 (set aside)")
+    expect at_100.report([ash, cedar]).observers
+      .ends_with("not used: a gap from 99.900 to 100.200 (set aside)")
   })
 }
 
 test "with everyone set aside, there's no size" with scenarios {
   scenarios.run(main, autostart: false, () => {
-    ash = saw_at_100("Ash", 10.0, [(97.41, 101.138)])
-    stdout = "{parts_of([ash]).0} (set aside)\n\nFrom 0 chords and 0 misses: no size.\n"
-    expect run_night([ash.set_aside()], at_100) == CommandResult { exit_code: 1, stdout }
+    ash = at_100.saw("Ash", 10.0, [(97.41, 101.138)])
+    stdout =
+      "{at_100.report([ash]).observers} (set aside)\n\nFrom 0 chords and 0 misses: no size.\n"
+    expect at_100.run([ash.set_aside()]) == CommandResult { exit_code: 1, stdout }
   })
 }
 
 test "setting one of two bad clocks aside lets the other be named" with scenarios {
   scenarios.run(main, autostart: false, () => {
-    var stations = cedar_is_late()[..5] + [saw_at_100("Gum", -8.0, [(98.502, 101.964)])]
+    var stations = cedar_is_late()[..5] + [at_100.saw("Gum", -8.0, [(98.502, 101.964)])]
     stations[1].set_clock_ahead(-1s)
-    expect not run_night(stations, at_100).stdout.contains("Check")
+    expect not at_100.run(stations).stdout.contains("Check")
 
     (exit_code, rest) = check_as_if_deleted(stations, 1)
     expect exit_code == 1 and rest.starts_with("From 5 chords and 0 misses: only a minimum size.")
@@ -651,10 +667,10 @@ test "setting one of two bad clocks aside lets the other be named" with scenario
 
 test "a bad record that's set aside still exits with 2" with scenarios {
   scenarios.run(main, autostart: false, () => {
-    var birch = saw_at_100("Birch", 10.0, []).set_aside()
+    var birch = at_100.saw("Birch", 10.0, []).set_aside()
     birch.record.frames.reverse()
     stderr = "shadow: night/1.csv: line 3: the time must be later than the one before it\n"
-    expect run_night([saw_at_100("Ash", 16.0, [(97.644, 100.265)]), birch], at_100)
+    expect at_100.run([at_100.saw("Ash", 16.0, [(97.644, 100.265)]), birch])
       == CommandResult { exit_code: 2, stderr }
   })
 }
@@ -672,8 +688,8 @@ test "a miss that's set aside is named, counted and drawn if it rules out the ou
     (track, reason) =
       each((5.0, "Cedar's miss lies among the chords"), (15.0, "the best fit crosses Cedar's miss"))
     stations = [watched("Ash", -14.0), watched("Birch", 0.0), watched("Dogwood", 11.0)]
-    ran = run_night(
-      stations + [watched("Fir", -25.0).set_aside(), saw("Cedar", track, []).set_aside()]
+    ran = at_zero.run(
+      stations + [watched("Fir", -25.0).set_aside(), at_zero.saw("Cedar", track, []).set_aside()]
     )
     expected = """
       From 3 chords and 1 miss: only a minimum size.
@@ -686,9 +702,6 @@ test "a miss that's set aside is named, counted and drawn if it rules out the ou
   })
 }
 
-// The predicted event is from 96.5 to 103.5 s.
-const loose_100 = `{ "time": "100", "uncertainty_s": 1.5, "duration_s": 4, "magnitude_drop": 2.5 }`
-
 // Makes a frame for each tenth of a second. The limits, and the argument of `light`, are in tenths.
 fn in_tenths(first: Int, last: Int, light: fn(Int) -> F64) -> Record {
   frames = List.filled_by(last - first + 1, i => {
@@ -700,7 +713,7 @@ fn in_tenths(first: Int, last: Int, light: fn(Int) -> F64) -> Record {
 
 // Returns what the table says of a lone observer.
 fn Station.verdict(self) -> Text {
-  row = run_night([self], loose_100).stdout.lines()[1].split_text("  ").last()
+  row = loose_100.run([self]).stdout.lines()[1].split_text("  ").last()
   row else panic("the row has columns")
 }
 
@@ -721,11 +734,11 @@ test "three clear blinks don't squeeze the outline" with scenarios {
   scenarios.run(main, autostart: false, () => {
     stations = [
       Station { ..alone(three_blinks()), north_km: 13.0 },
-      saw_at_100("Birch", 7.0, [(98.098, 101.703)]),
-      saw_at_100("Cedar", -2.0, [(97.928, 101.872)]),
-      saw_at_100("Dogwood", -11.0, [(98.616, 101.184)]),
+      at_100.saw("Birch", 7.0, [(98.098, 101.703)]),
+      at_100.saw("Cedar", -2.0, [(97.928, 101.872)]),
+      at_100.saw("Dogwood", -11.0, [(98.616, 101.184)]),
     ]
-    (exit_code, summary) = summary_of(stations, loose_100)
+    Report { exit_code, summary, .. } = loose_100.report(stations)
     expect exit_code == 0 and summary.starts_with("From 3 chords and 0 misses: an ellipse.")
     expect numbers_after("Short axis", summary) is some(axis) and axis[0].is_near(30.0, 0.1)
   })
@@ -828,7 +841,7 @@ fn nearly_centered() -> List<Station> {
 
 test "a track or a center that rounds to zero has no sign" with scenarios {
   scenarios.run(main, autostart: false, () => {
-    stdout = run_night(nearly_centered(), loose_100).stdout
+    stdout = loose_100.run(nearly_centered()).stdout
     expect stdout.contains("Birch           0.00  98.001 ± 0.001")
     expect stdout.contains(" 0.00 ± 0.11 km east and 0.00 ± 0.12 km north, at 100.000")
   })
@@ -850,7 +863,8 @@ test "no number in a report has a minus sign if all of its digits are zero" with
       for edit station in stations { station.set_clock_ahead(-98.001s) }
     }
 
-    ran = run_night(stations, if is_at_zero { at_zero } else { loose_100 })
+    night = if is_at_zero { at_zero } else { loose_100 }
+    ran = night.run(stations)
     expect ran.exit_code < 2
     for word in ran.stdout.replace(",", " ").words() {
       expect not (word.starts_with("-") and word.to_float() == 0.0)
@@ -891,7 +905,7 @@ test "a record that can't confirm a miss is listed with its reason" with scenari
 
       From 0 chords and 1 miss: no size.
       """
-    expect run_night(stations, loose_100) == CommandResult { exit_code: 1, stdout: "{expected}\n" }
+    expect loose_100.run(stations) == CommandResult { exit_code: 1, stdout: "{expected}\n" }
   })
 }
 
@@ -919,7 +933,7 @@ test "a far blink, a rise or a gap is reported ahead of a frozen run" with scena
 
       From 0 chords and 0 misses: no size.
       """
-    expect run_night(stations, loose_100) == CommandResult { exit_code: 1, stdout: "{expected}\n" }
+    expect loose_100.run(stations) == CommandResult { exit_code: 1, stdout: "{expected}\n" }
   })
 }
 
@@ -945,7 +959,7 @@ test "a blink or a dip that gives no chord is listed with its reason" with scena
 
       From 0 chords and 0 misses: no size.
       """
-    expect run_night(stations, loose_100) == CommandResult { exit_code: 1, stdout: "{expected}\n" }
+    expect loose_100.run(stations) == CommandResult { exit_code: 1, stdout: "{expected}\n" }
   })
 }
 
@@ -1021,7 +1035,7 @@ test "the whole report of a miss among the chords" with scenarios {
       The shadow moves to the right. The star disappears at D, and returns at R.
       North is 0 degrees clockwise from up. A column is 0.79 km, and a row twice that.
       """
-    expect run_night(stations, at_100) == CommandResult { exit_code: 1, stdout: "{expected}\n" }
+    expect at_100.run(stations) == CommandResult { exit_code: 1, stdout: "{expected}\n" }
   })
 }
 
@@ -1071,7 +1085,7 @@ test "the whole report of a miss that holds the outline back" with scenarios {
       The shadow moves to the right. The star disappears at D, and returns at R.
       North is 0 degrees clockwise from up. A column is 0.82 km, and a row twice that.
       """
-    expect run_night(stations, at_100) == CommandResult { exit_code: 0, stdout: "{expected}\n" }
+    expect at_100.run(stations) == CommandResult { exit_code: 0, stdout: "{expected}\n" }
   })
 }
 
@@ -1113,7 +1127,7 @@ test "the whole report of a fit that crosses a miss that's set aside" with scena
       The shadow moves to the right. The star disappears at D, and returns at R.
       North is 0 degrees clockwise from up. A column is 0.79 km, and a row twice that.
       """
-    expect run_night(stations, at_100) == CommandResult { exit_code: 1, stdout: "{expected}\n" }
+    expect at_100.run(stations) == CommandResult { exit_code: 1, stdout: "{expected}\n" }
   })
 }
 
@@ -1129,6 +1143,7 @@ test "the whole report of a slide on a slanting path" with scenarios {
     stations[2].uncertainty_s = 2.0
 
     // The observers are turned with the path, so that each keeps their track.
+    slanting = Night { ..at_100, velocity: `{ "east": -6, "north": 8 }` }
     for edit station in stations {
       (station.east_km, station.north_km) =
         (-8.0 * station.north_km / 10.0, -6.0 * station.north_km / 10.0)
@@ -1178,8 +1193,7 @@ test "the whole report of a slide on a slanting path" with scenarios {
       The shadow moves to the right. The star disappears at D, and returns at R.
       North is 127 degrees clockwise from up. A column is 0.82 km, and a row twice that.
       """
-    expect run_night(stations, at_100, `{ "east": -6, "north": 8 }`)
-      == CommandResult { exit_code: 0, stdout: "{expected}\n" }
+    expect slanting.run(stations) == CommandResult { exit_code: 0, stdout: "{expected}\n" }
   })
 }
 
@@ -1232,6 +1246,6 @@ test "the whole report of an ellipse that's too uncertain" with scenarios {
       The shadow moves to the right. The star disappears at D, and returns at R.
       North is 0 degrees clockwise from up. A column is 0.87 km, and a row twice that.
       """
-    expect run_night(stations, loose_100) == CommandResult { exit_code: 0, stdout: "{expected}\n" }
+    expect loose_100.run(stations) == CommandResult { exit_code: 0, stdout: "{expected}\n" }
   })
 }
