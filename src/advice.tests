@@ -1,6 +1,9 @@
 import random
+import server/scenarios
 import ./chord { End }
-import ./helpers { Asteroid, mistimed, saw_chord, saw_miss }
+import ./helpers/asteroids { Asteroid, mistimed, saw_chord, saw_miss }
+import ./helpers/nights { Report, Station, at_100, cedar_is_late, five_chords_and_a_miss }
+import ./main
 
 // Takes each chord's track and middle. They're 30 km long, so a fifteenth is 2 km and a fiftieth
 // 0.6.
@@ -92,4 +95,49 @@ test "of well-spread chords on any ellipse, only one with a bad clock is named" 
   chords[at] = mistimed(chords[at], error)
   found = advise(chords) else panic("nobody is named")
   expect found.name == "{at}" and found.ahead.is_near(error, 1e-6)
+}
+
+// --- The advice in the report ---
+
+test "the clock to check is named, though there's no outline" with scenarios {
+  scenarios.run(main.main, autostart: false, () => {
+    Report { exit_code, summary, .. } = at_100.report(cedar_is_late())
+    expect exit_code == 1 and summary.starts_with("From 5 chords and 1 miss: only a minimum size.")
+    expect summary.lines()[3..]
+      == ["Check Cedar's clock: its chord is 1.000 s later than the others suggest."]
+  })
+}
+
+test "one bad clock among four is named only if no other chord is out of line" with scenarios {
+  scenarios.run(main.main, autostart: false, () => {
+    var stations = five_chords_and_a_miss()
+    for at in [1, 3] { stations[at].set_clock_ahead(-400ms) }
+    [ash, birch, cedar, dogwood, elm, _] = stations else panic("there are six")
+
+    Report { exit_code, summary, .. } =
+      at_100.report([ash, cedar, dogwood, Station { ..elm, uncertainty_s: 0.001 }])
+    expect exit_code == 0
+    expect summary.lines()[7..] == [
+      "Elm's chord fits best 0.000 s later.",
+      "Check Dogwood's clock: its chord is 0.400 s earlier than the others suggest.",
+    ]
+
+    farther = at_100.saw("Dogwood", -8.0, [(98.502, 101.964)])
+    unnamed = at_100.run([ash, birch, farther, elm])
+    expect unnamed.exit_code == 0 and not unnamed.stdout.contains("Check")
+  })
+}
+
+test "three observers within 100 m don't get a good chord 20 km away named" with scenarios {
+  scenarios.run(main.main, autostart: false, () => {
+    stations = [
+      at_100.saw("Ash", 10.05, [(97.879, 101.541)]),
+      at_100.saw("Birch", 10.0, [(97.867, 101.533)]),
+      at_100.saw("Cedar", 9.95, [(97.855, 101.526)]),
+      at_100.saw("Dogwood", -10.0, [(98.1, 101.3)]),
+    ]
+    Report { exit_code, summary, .. } = at_100.report(stations)
+    expect exit_code == 0 and summary.starts_with("From 4 chords and 0 misses: a circle.")
+    expect not summary.contains("Check")
+  })
 }

@@ -1,5 +1,5 @@
 import random
-import ./helpers { Asteroid, saw_chord, saw_miss }
+import ./helpers/asteroids { Asteroid, saw_chord, saw_miss }
 
 const flat = Outline { top: 6.0, bottom: -6.0, center_x: 0.0, half_width: 28.0, lean: 0.0 }
 

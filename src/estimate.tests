@@ -1,5 +1,5 @@
 import ./fit { Room }
-import ./helpers { Asteroid, five_tracks, mistimed, with_clocks }
+import ./helpers/asteroids { Asteroid, conclude_from, five_tracks, mistimed, with_clocks }
 
 fn Measure.covers(self, truth: F64) -> Bool { (@value - truth).abs() <= @sigma }
 
@@ -78,6 +78,45 @@ test "the uncertainties of a circle from two chords are neither too small nor to
   expect is_honest(counts)
 }
 
+// --- The ellipses that are presented ---
+
+fn Measure.sigmas_from(self, truth: F64) -> F64 { (@value - truth).abs() / @sigma }
+
+test "three chords that happen to lie on an ellipse don't make its size certain" {
+  chords = Asteroid {}.rough_chords([-13.0, -2.0, 9.0], 0.05, 1.0, 19)
+  :ellipse(accepted) = conclude_from(chords) else panic("no ellipse")
+  expect accepted.estimate.long_axis().sigmas_from(50.0) < 3.0
+}
+
+// Returns the ellipses that are presented in 100 nights, of an asteroid with bumps of 1 km.
+fn presented(truth: Asteroid, tracks: [F64]) -> List<Estimate> {
+  var estimates = List<Estimate>()
+  for seed in 0..100 {
+    result = conclude_from(truth.rough_chords(tracks, 0.05, 1.0, seed))
+    if result is :ellipse(accepted) { estimates.push(accepted.estimate) }
+  }
+
+  estimates
+}
+
+test "the uncertainties of the ellipses that three chords give are honest" {
+  set_time_limit(120s)
+  truth = Asteroid { angle: each(0.0, 0.5, 1.2) }
+  estimates = presented(truth, [-13.0, -2.0, 9.0])
+  expect estimates.size >= 30
+
+  errors = estimates.flat_map(estimate => [
+    estimate.long_axis().sigmas_from(truth.long),
+    estimate.measure(outline => outline.axes().short).sigmas_from(truth.short),
+    estimate.measure(outline => outline.center_x).sigmas_from(truth.x),
+    estimate.measure(outline => outline.center_y()).sigmas_from(truth.y),
+  ])
+  expect 3 * errors.count(error => error <= 1.0) >= 2 * errors.size
+  expect 25 * errors.count(error => error > 3.0) <= errors.size
+}
+
+// --- Uncertain clocks ---
+
 test "the uncertainties allow for clocks that err as stated, whether one does or all do" {
   set_time_limit(480s)
   clocks: List<F64> =
@@ -98,4 +137,23 @@ test "clocks that are good to a millisecond change almost nothing" {
   long = Estimate(fit.best(:ellipse, loosened, Room {})).long_axis()
   expect long.value.is_near(certain.value, 0.02 * certain.sigma)
   expect long.sigma.is_near(certain.sigma, 0.05 * certain.sigma)
+}
+
+test "the ellipses that very uncertain clocks let through aren't overconfident" {
+  set_time_limit(480s)
+  truth = Asteroid {}
+  var estimates = List<Estimate>()
+  for seed in 0..100 {
+    chords = truth.rough_chords(five_tracks, 0.05, 0.0, seed)
+    result = conclude_from(with_clocks(chords, [20.0; 5], seed))
+    if result is :ellipse(accepted) { estimates.push(accepted.estimate) }
+  }
+
+  expect estimates.size >= 30
+  for covered in [
+    estimates.count(estimate => estimate.long_axis().sigmas_from(truth.long) <= 1.0),
+    estimates.count(estimate => estimate.angle().sigmas_from(truth.angle) <= 1.0),
+  ] {
+    expect 3 * covered >= 2 * estimates.size
+  }
 }

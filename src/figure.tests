@@ -1,6 +1,6 @@
 import math { tau }
 import random
-import ./helpers { Asteroid }
+import ./helpers/asteroids { Asteroid }
 
 fn Printed.number(self) -> F64 { @digits.to_float() else panic("a figure holds numbers") }
 

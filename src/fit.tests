@@ -1,4 +1,4 @@
-import ./helpers { Asteroid, five_tracks, mistimed, with_clocks }
+import ./helpers/asteroids { Asteroid, five_tracks, mistimed, with_clocks }
 
 test "exact chords give back the ellipse, at any angle and any scale" {
   scale = each(0.002, 1.0, 40.0)

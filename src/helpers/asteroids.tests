@@ -1,74 +1,10 @@
-// Made-up observations, whose truth the tests know.
+// Made-up chords and misses, whose truth the tests know.
 import random
-import ./blink { Blink }
-import ./chord { Chord, End, Observation }
-import ./edge { Edge }
-import ./record { Frame, Record }
-
-pub fn seconds(value: F64) -> Duration {
-  Duration.from_float_seconds(value) else panic("the test's times are small")
-}
-
-// A camera on a star whose brightness is 100. Times are in seconds.
-pub data Camera {
-  start: F64 = -8.0,
-  end: F64 = 8.0,
-  frame_time: F64 = 0.1,
-  duty: F64 = 1.0,  // the length of an exposure, as a share of the frame time
-  noise: F64 = 5.0,
-  depth: F64 = 0.9,
-  repeats: Int = 1,   // how many frames in a row have the same noise, as in an integrating camera
-  memory: F64 = 0.0,  // how much of the noise carries over to the next, as in slow twinkling
-}
-
-// Each of `blinks` says when the star vanishes and when it returns.
-pub fn Camera.film(self, blinks: [(F64, F64)], seed: Int = 1) -> Record {
-  var rng = random.new(seed)
-  count = ((@end - @start) / @frame_time).round().to_int() else panic("the count is small")
-  exposure = @duty * @frame_time
-  var frames = List<Frame>(), error = 0.0
-  for i in 0..=count {
-    time = @start + F64(i) * @frame_time
-    var hidden = 0.0
-    for (from, to) in blinks {
-      hidden += max(min(to, time + exposure / 2.0) - max(from, time - exposure / 2.0), 0.0)
-    }
-
-    if i % @repeats == 0 {
-      error = @memory * error + (1.0 - @memory.powi(2)).sqrt() * rng.normal()
-    }
-
-    brightness = 100.0 * (1.0 - @depth * hidden / exposure) + @noise * error
-    frames.push(Frame { time: seconds(time), brightness })
-  }
-
-  Record { frames }
-}
-
-pub fn without(record: Record, from: F64, to: F64) -> Record {
-  Record { frames: record.frames.filter(frame => not (from < frame.time.float_seconds() < to)) }
-}
-
-// Loses the frames whose numbers `is_lost` picks, and leaves no row for them.
-pub fn losing(record: Record, is_lost: fn(Int) -> Bool) -> Record {
-  var frames = List<Frame>()
-  for i, frame in record.frames {
-    if not is_lost(i) { frames.push(frame) }
-  }
-
-  Record { frames }
-}
-
-// Writes a row at each `interval`, with the brightness of the exposure that was under way.
-pub fn repeating(record: Record, exposure: Duration, interval: Duration) -> Record {
-  start = record.frames[0].time - exposure / 2
-  frames = List.filled_by(exposure * record.frames.size / interval, i => {
-    elapsed = interval * i + interval / 2
-    Frame { time: start + elapsed, brightness: record.frames[elapsed / exposure].brightness }
-  })
-
-  Record { frames }
-}
+import ../blink { Blink }
+import ../chord { Chord, End, Observation }
+import ../conclusion { Conclusion, conclude }
+import ../edge { Edge }
+import ../event { Velocity }
 
 // An ellipse as a textbook gives it: by its center, its whole axes and the long one's angle from x.
 pub data Asteroid {
@@ -78,6 +14,8 @@ pub data Asteroid {
   short: F64 = 30.0,
   angle: F64 = 0.5,
 }
+
+pub const round = Asteroid { long: 40.0, short: 40.0 }
 
 // These are spread across the whole of the default asteroid.
 pub const five_tracks = [-16.0, -8.0, -1.0, 6.0, 12.0]
@@ -143,6 +81,16 @@ pub fn with_clocks(chords: [Chord], sigmas: [F64], seed: Int) -> List<Chord> {
   List.filled_by(chords.size, i => mistimed(chords[i], sigmas[i] * rng.normal(), sigmas[i]))
 }
 
+pub fn level_chord(track: F64, back: F64, front: F64) -> Chord {
+  Chord { track, front: End { x: front, sigma: 0.1 }, back: End { x: back, sigma: 0.1 } }
+}
+
+// Three chords of a thin asteroid, whose middle one is 48 km long.
+pub fn thin_chords(spread: F64) -> List<Chord> {
+  side = spread / 2.0
+  [level_chord(-side, -12.0, 12.0), level_chord(0.0, -24.0, 24.0), level_chord(side, -12.0, 12.0)]
+}
+
 // Only the report's table reads a blink's times, so these are placeholders.
 pub fn saw_chord(line: Chord, name: Str = "Ash") -> Observation {
   edge = Edge { time: 0s, sigma: 0.01 }
@@ -152,4 +100,10 @@ pub fn saw_chord(line: Chord, name: Str = "Ash") -> Observation {
 
 pub fn saw_miss(track: F64, name: Str = "Birch") -> Observation {
   Observation { name, track, finding: :miss }
+}
+
+pub const motion = Velocity { east: 12.0, north: 5.0 }
+
+pub fn conclude_from(chords: [Chord], misses: [F64] = []) -> Conclusion {
+  conclude(chords.map(line => saw_chord(line)) + misses.map(track => saw_miss(track)), motion)
 }
