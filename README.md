@@ -1,15 +1,40 @@
 # shadow
 
-When an asteroid passes in front of a star, each observer in its shadow sees the star blink. `shadow`
-times those blinks in the observers' light records, turns each into a chord across the asteroid, and
-fits an ellipse that crosses no confirmed miss. It prints the size, its uncertainty and a drawing.
+When an asteroid passes in front of a star, its shadow sweeps across the Earth, and each observer in its
+path sees the star blink out. `shadow` is a command that times those blinks in the observers' light records,
+and works out the asteroid's outline from them. It prints the size, its uncertainty and a drawing.
 
-    stet build          # writes tmp/main
-    tmp/main example    # a made-up night, with an asteroid of 52 by 34 km
+The report uses four words of its own:
 
-After a table of what each observer saw, that prints:
+- An observer's *track* is the straight line along which they cross the shadow. It's given as a distance
+  from the origin of the observers' positions, toward the left of the shadow's motion.
+- A *chord* is the part of a track where the star was hidden, so it spans the asteroid from side to side.
+  Its ends come from the blink's two *edges*, which are the star's disappearance and its return.
+- A *miss* is a record that confirms that the star wasn't hidden, so the outline can't cross that track.
+  A record that shows no blink is only a miss if it was good enough to have shown one.
+- The *roughness* is how far the chords' ends scatter about the outline, beyond what their timing and
+  clocks explain. It comes from the asteroid's bumps.
 
-```
+## Running it
+Build the program, and give it a folder. The one in `example` holds a made-up night, with an asteroid of
+52 by 34 km.
+
+    stet build
+    tmp/main example
+
+That prints a table of what each observer saw, a summary and a drawing:
+
+```text
+Observer  Track (km)  Saw
+Alder          20.62  miss
+Birch           9.08  03:14:20.265 ± 0.023 to 03:14:22.542 ± 0.011, a chord of 29.60 ± 0.32 km
+Cedar           1.00  03:14:21.087 ± 0.007 to 03:14:24.091 ± 0.007, a chord of 39.05 ± 0.11 km
+Dogwood        -5.69  03:14:16.898 ± 0.011 to 03:14:19.900 ± 0.011, a chord of 39.03 ± 0.20 km
+Elm           -14.85  03:14:18.121 ± 0.006 to 03:14:20.824 ± 0.006, a chord of 35.13 ± 0.10 km
+Fir           -21.38  03:14:17.436 ± 0.009 to 03:14:19.495 ± 0.009, a chord of 26.76 ± 0.15 km
+Gum           -27.85  not used: a gap from 03:14:20.241 to 03:14:21.341
+Hazel         -31.31  miss
+
 From 5 chords and 2 misses: an ellipse.
 Long axis       51.7 ± 1.5 km
 Short axis      33.67 ± 0.81 km
@@ -52,10 +77,7 @@ The shadow moves to the right. The star disappears at D, and returns at R.
 North is 23 degrees clockwise from up. A column is 0.92 km, and a row twice that.
 ```
 
-Three chords can give an ellipse, two a circle, and one only a minimum size. *Bunched* chords give no
-more than a circle: their tracks span less than a third of the greatest chord length, and less than half
-the distance between the nearest misses on either side, if both sides have one. The exit code is 0 for
-an acceptable outline, 1 for none, 2 for bad input and 3 if the output was lost.
+The exit code is 0 for an acceptable outline, 1 for none, 2 for bad input and 3 if the output was lost.
 
 ## Input
 The one argument is a folder that holds `event.json` and the records.
@@ -70,27 +92,57 @@ The one argument is a folder that holds `event.json` and the records.
 }
 ```
 
-- Positions are on the shadow plane, and the velocity is the shadow's, relative to the observers.
+- Positions are on the shadow plane, which is at right angles to the starlight. The velocity is the
+  shadow's, relative to the observers.
 - `time` is when the shadow's center should pass nearest to the plane's origin, give or take
   `uncertainty_s`. `duration_s` is the longest blink that's expected. Together they set each
   observer's *predicted event*: the time at that place, plus or minus half the duration and the
   uncertainty.
+- `magnitude_drop` is how much the light should dim in a blink. It sets the *predicted depth*, which is the
+  share of the light that's lost. A drop of 2.5 is a depth of 90%.
 - A record is a CSV file whose first line names the columns `time` and `brightness`. The time is the
   middle of the exposure, and is written as the prediction's is: `HH:MM:SS.sss`, or a number of
   seconds. The brightness is linear, in any unit, with the sky taken off. It's blank for a dropped frame.
   Give one row for each exposure. Two observers who give the same `record` are bad input.
 - `exposure_s` is optional. It's the length of one exposure during the event, above 0 and at most a
-  million seconds. Two neighboring frames that are more than one and a half exposures apart are then a
-  gap, and a chord's uncertainties allow for the time when the camera wasn't exposing. A record whose
-  usual interval is less than two thirds of it is `not used: more rows than exposures`.
-- **Without `exposure_s`,** the camera is taken to expose for the whole of the record's usual interval.
-  So a record that steadily loses frames, or repeats slow exposures over several rows, can be a false
-  miss. If a camera does either, pauses between exposures or slows down for the event, its chord's times
-  will look far more certain than they are.
-- A *frozen run* is ten or more neighboring frames with exactly the same brightness, taken at its full
-  length. At least one of them is in the predicted event, and over half of the record's other neighboring
-  pairs differ. A record that has one, and would otherwise be a miss, is `not used: the camera froze from
-  96.000 to 104.000`, with the times of the earliest such run's first and last frames.
+  million seconds. It lets the program notice lost frames, and allow in a chord's uncertainties for the
+  time when the camera wasn't exposing. Without it, the camera is taken to expose for the whole of the
+  record's *usual interval*, which is the typical time between its rows.
+
+## Reading the report
+### What the chords give
+Three or more chords can give an ellipse, two a circle, and one only a minimum size. *Bunched* chords give
+no more than a circle. Chords are bunched if their tracks span less than a third of the greatest chord
+length, and less than half the distance between the nearest misses on either side, if both sides have one.
+
+A miss between two chords' tracks, or on one, rules out every outline. A miss beside them holds the outline
+back. The outline may then touch that track, and the report says so.
+
+An outline is refused if its roughness is over 15% of its mean radius, or if its long axis is uncertain by
+more than half. A circle is tried in place of an ellipse that's too uncertain. If there are chords but no
+acceptable outline, the report says why, and gives a minimum size.
+
+### Why a record is `not used`
+A record that's neither a chord nor a miss takes no part in the fit. Its row gives one reason, even if
+several apply.
+
+| The reason | What it means |
+|-|-|
+| a gap from … to … | No blink was found, but one could have come while the camera wasn't looking. A *gap* is a blank frame, a part of the predicted event that the record doesn't reach, or two neighboring frames that are more than one and a half usual intervals or exposures apart. |
+| the camera froze from … to … | The record would otherwise be a miss, but it has a frozen run, as described below. The times are those of the earliest such run's first and last frames. |
+| more rows than exposures | The usual interval is less than two thirds of `exposure_s`, so the rows must repeat exposures. |
+| too little steady starlight outside the predicted event | The star's usual brightness can't be measured. A miss needs 20 frames that show it outside the event. |
+| too slow to rule out a brief blink | The camera takes fewer than ten frames in the predicted duration. |
+| too noisy to rule out a brief blink | A blink of a fifth of the predicted duration could have been lost in the noise. |
+| a dip at …, too brief or shallow to time | The light dropped too much for a miss, but not far enough, long enough or clearly enough for a chord. |
+| the star brightens at …, which could hide a blink | The light clearly rose by half of the predicted depth or more, during or near the event. That could hide a blink, or be the only part of the record that's outside one. |
+| a blink at …, outside the predicted event | The star vanished, but at the wrong time. The observer's clock may be wrong. |
+| the star vanishes more than once | There are several blinks, so no one chord describes them. |
+| the star isn't seen both before and after the blink | The star is still hidden where the record ends or begins, or the part of it that's near the event. |
+| the sky changes too much to time the blink | The sky was hazy, and the blink's edges can't be told from the other changes in the light. |
+
+A *frozen run* is ten or more neighboring frames with exactly the same brightness, taken at its full length.
+At least one of them is in the predicted event, and over half of the record's other neighboring pairs differ.
 
 ## Clocks
 An observer may give two more numbers. Each is 0 if it's left out, and 0 changes nothing.
@@ -114,8 +166,8 @@ With four or more, each is compared, unslid, with the least-squares line through
 middles. It's *out of line* if it's off by more than a fifteenth of the greatest chord length, and more
 than five times as far as any of those others. But it's *skipped* if their tracks span less than a tenth of
 that length: it's then never out of line, and still counts as firm when they're compared. If exactly one
-chord is out of line, the summary ends with this advice, which changes no fit or exit code. Its limits are
-below.
+chord is out of line, the summary ends with this advice, which changes no fit or exit code. It can mislead,
+as "Limits" explains.
 
     Check Cedar's clock: its chord is 1.000 s later than the others suggest.
 
@@ -132,8 +184,8 @@ with `(set aside)`, but they take no part in the fit. Any number may be set asid
   miss, you have to delete the observer.
 
 ## What's proved
-These rules cover the work between reading the files and writing the report. Both of those are only
-tested, as is the exit code.
+`stet prove --thorough` proves these rules for every input. They cover the work between reading the files
+and writing the report. Both of those are only tested, as is the exit code.
 
 - **Places and times.** An observer's track, and the time at which the shadow's center should pass
   them, lead back to where they stood, to a millimeter. Their predicted event is that time, plus or
@@ -157,8 +209,7 @@ tested, as is the exit code.
 - **Frozen cameras.** A record with a frozen run is never a miss. That the report gives the earliest run's
   times, and keeps any other reason, is only tested.
 - **Wrong clocks.** All of a miss's record was searched for a blink, however far from the predicted
-  event. It isn't proved that the search sees a blink that's there, even during the event. It can overlook
-  one that's three times as long as the event and leaves little of the record.
+  event. It isn't proved that the search sees a blink that's there, even during the event.
 - **Uncertain clocks.** A record is a miss only if it's one both in the widened event, and without the
   clock's uncertainty. So it has no gap in the widened event. Correcting its times is only tested.
 - **Slides.** A chord that's slid for the drawing keeps its track, and its length to a millimeter, within
@@ -171,8 +222,7 @@ tested, as is the exit code.
   deleting it, and the same observers to count and draw. Setting a miss aside gives the same outline as
   deleting it, before rounding, if both give one. That such a miss costs you the outline only when it's in
   the way is only tested.
-- **Own records.** There's no report if two observers give the same file name as their `record`. A copy
-  or a link under another name isn't noticed.
+- **Own records.** There's no report if two observers give the same file name as their `record`.
 - **Few chords.** An ellipse has at least three chords. Two give no more than a true circle, and one no
   outline. Chords that are set aside don't count.
 - **Bunched chords.** They never give an ellipse, whatever the observers who are set aside saw.
@@ -186,17 +236,18 @@ It's proved that an outline is refused unless it passes these checks.
   half of its length.
 
 ## What's only tested
-- Reading the files, giving each observer their own record, and passing what it showed on to the fit
-  and the report.
-- Telling a blink from noise, and timing it. Heavy noise that frames share gave a false chord in up to
-  2 records in 1,000, and in 1% to 9% of those that held only five to ten separate exposures.
-- That a clean record with no blink does give a miss, and that one with several blinks or dips doesn't.
-- That good chords do give an outline, that it's the best fit, and that the printed numbers and the
-  drawing describe it.
-- Which chord gives the minimum size, and the advice on which clock to check.
-- The uncertainties. They take the bumps at the chords' ends to be independent, the clocks to err as
-  stated, and the positions and velocity to be exact. This is how often the truth was within one of them
-  in simulations, with bumps of up to 1 km on an asteroid of about 40 km:
+`stet test --thorough --scripts` tests the rest, on made-up records whose truth is known. It checks that:
+
+- The files are read rightly, each observer gets their own record, and what it showed reaches the fit and
+  the report.
+- A blink is told from noise, and timed well.
+- A clean record with no blink does give a miss, and one with several blinks or dips doesn't.
+- A record that isn't used is given the right reason.
+- Good chords do give an outline, it's the best fit, and the printed numbers and the drawing describe it.
+- The right chord gives the minimum size, and the advice names the right clock.
+- The uncertainties are honest. They take the bumps at the chords' ends to be independent, the clocks to
+  err as stated, and the positions and velocity to be exact. This is how often the truth was within one of
+  them in simulations, with bumps of up to 1 km on an asteroid of about 40 km:
 
   | What's measured | Within one uncertainty |
   |-|-|
@@ -210,31 +261,66 @@ It's proved that an outline is refused unless it passes these checks.
   | A circle, from two chords on a round asteroid, with such clocks | 70% to 100% |
 
 ## Limits
-- **An ellipse's uncertainties are too small if three or four chords cover only the middle or one side**
-  of a rough asteroid, though they aren't bunched. With bumps of 1 km the truth was within one as seldom
-  as 24% of the time, and almost never if three chords all crossed one tip.
-- For the angle of a nearly round outline, the truth is within the uncertainty about half the time. For
-  its short axis, that's as seldom as 56% of the time.
-- A circle's uncertainties hold only if the asteroid is round. If all of the clocks, or all but one, are
-  uncertain by about half as long as the blinks last, a circle is often all that the chords give.
-- In a noisy blink of two frames that's much shallower than predicted, the ends were within their
-  uncertainties as seldom as 64% of the time, and the length 53%.
-- Haze that takes half of the predicted depth often leaves a blink `not used`, and the reason may name the
-  haze as a second blink or a dip. A cloud of only a few seconds that's nearly lost in the noise can still
-  stretch a shallow blink: about 2 such edges in 100 were off by over three uncertainties.
-- **One dim frame beside a gap is taken for the edge,** unless the next is dim too by more than twice the
-  noise. If the star really came or went in the gap, that time is far off. If it did so in the first of
-  several dim frames, the edge may be put in the gap, one and a half uncertainties away.
-- Frames beside a gap that lose over half of the blink's depth pass for the blink, if there are more than
-  ten of them, or as many as its other dark frames.
-- A quick cloud, black frames or a burst of noise can pass for a chord.
-- Such a burst can hide a very brief blink.
+### False misses
+- Without `exposure_s`, a record that steadily loses frames, or repeats slow exposures over several rows,
+  can be a miss. So can a blink that falls between the frames of a camera that's mostly idle.
 - A camera that freezes for under ten frames, or for the whole record, can be a miss.
+- A burst of noise can hide a very brief blink.
 - Brief blinks can be a miss if each is only five or six standard errors deep. So can blinks that go on all
   through a record, if they blur into noise or the star shows in under a twentieth of the frames.
 - A blink of under a fifth of the predicted depth can be a miss. So can a dip of under half of it, if it
   fills most of a short record and either sets in slowly or leaves under five bright frames.
-- **The advice on clocks can mislead.** A real bump or a wrong position looks the same as a bad clock. Two
-  bad clocks, or one among few chords, may go unnamed. A good chord may still be named if it's far from
-  the others, and their tracks span little more than a tenth of the greatest chord length. A skipped chord
-  is never named, however bad its clock, and it can tilt the line so that a good chord is named instead.
+- A blink that fills nearly all of a record, such as 24 s in 26 s, can be a miss. That can happen if it's
+  three times as long as the predicted event.
+
+### False and lost chords
+- A quick cloud, black frames or a burst of noise can pass for a chord.
+- Heavy noise that frames share gave a false chord in up to 2 records in 1,000, and in 1% to 9% of those
+  that held only five to ten separate exposures.
+- A copy of another observer's record, or a link to it under another name, isn't noticed, and counts again.
+- Haze that takes half of the predicted depth often leaves a blink `not used`, and the reason may name the
+  haze as a second blink or a dip.
+- A very uncertain clock can lose a good chord in a long record that dims.
+
+### A chord's times
+- Without `exposure_s`, a chord's times look far more certain than they are if the camera steadily loses
+  frames, repeats exposures, pauses between them or slows down for the event.
+- The star is taken to vanish at once. One that takes 0.2 to 0.5 s to fade gets uncertainties that are too
+  small. Only a third of such edges were within one, and three in ten were beyond three.
+- In a noisy blink of two frames that's much shallower than predicted, the ends were within their
+  uncertainties as seldom as 64% of the time, and the length 53%.
+- A cloud of only a few seconds that's nearly lost in the noise can stretch a shallow blink. About 2 such
+  edges in 100 were off by over three uncertainties.
+- Black frames just after a shallow blink can lengthen its chord.
+
+### Gaps
+- One dim frame beside a gap is taken for the edge, unless the next is dim too by more than twice the
+  noise. If the star really came or went in the gap, that time is far off. If it did so in the first of
+  several dim frames, the edge may be put in the gap, one and a half uncertainties away.
+- Frames beside a gap that lose over half of the blink's depth pass for the blink, if there are more than
+  ten of them, or as many as its other dark frames.
+- Three good chords can be refused as too rough if one edge is near the end of a gap.
+- A chord that's long only because of a gap can make good chords bunched, silence the advice on clocks, or
+  be the minimum size.
+
+### The outline
+- An ellipse's uncertainties are too small if three or four chords cover only the middle or one side of a
+  rough asteroid, though they aren't bunched. With bumps of 1 km the truth was within one as seldom as 24%
+  of the time, and almost never if three chords all crossed one tip.
+- For the angle of a nearly round outline, the truth is within the uncertainty about half the time. For
+  its short axis, that's as seldom as 56% of the time.
+- A thin asteroid that moves lengthwise gets no outline without misses, since its chords are bunched.
+- A circle's uncertainties hold only if the asteroid is round.
+- A circle between two misses can be smaller than a chord.
+- The observers' order changes the uncertainties, and rarely whether the result is an ellipse, a circle or
+  a minimum size.
+
+### Clocks and the advice
+- If all of the clocks, or all but one, are uncertain by about half as long as the blinks last, a circle is
+  often all that the chords give.
+- To the advice, a real bump or a wrong position looks the same as a bad clock. Two bad clocks, or one
+  among few chords, may go unnamed.
+- A good chord may be named if it's far from the others, and their tracks span little more than a tenth of
+  the greatest chord length.
+- A skipped chord is never named, however bad its clock, and it can tilt the line so that a good chord is
+  named instead.

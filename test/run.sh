@@ -48,6 +48,9 @@ expect_text out 'not used: a gap'
 expect_text out 'From 5 chords and 2 misses: an ellipse.'
 expect_text out 'North is 23 degrees clockwise from up.'
 
+# README.md shows just what the example prints.
+sed -n '/^```text$/,/^```$/p' "$tests/../README.md" | grep -v '^```' | diff - out
+
 if [ -w /dev/full ]; then
   expect_exit 3 sh -c '"$PROGRAM" "$1" > /dev/full' sh "$tests/../example"
   expect_text err 'output was lost'
