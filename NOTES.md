@@ -24,89 +24,80 @@ None.
    exit code and all that follows the table are as if I'd been deleted, so long as another observer remains.
 
 ## Other rules that a user would notice
+### Records
+- A record with no frames counts as a gap. One that's malformed or out of order stops the whole run.
+- A record's usual interval is the median time between its rows, or the median during the predicted
+  event if that's shorter.
+- A time of day is within 12 hours of the prediction, once it's corrected, so a record may pass midnight.
+- Times, exposures, a clock's correction and the widening for its uncertainty are rounded to the microsecond,
+  and an exposure counts as at least one. A null for any of an observer's optional numbers is bad input.
+
+### Chords and misses
 - Chords and dips are sought near the predicted event: as far on each side as the event is long, or
   50 frames if that's more.
 - Farther off, only a blink as clear as a chord's counts, against the light around it. It spoils a
   miss, but not a chord. A single dark frame, a shallower dip or a slow change there is ignored.
 - A chord needs two or more frames that lose at least half of the predicted depth, at six standard
-  errors or more if the record is short, with the star seen before and after.
-  A fade that takes more than a second or so, such as a cloud's, is usually not used.
-- Frames share their noise if the camera repeats each exposure, or the star twinkles slowly. Then a
-  chord's fall and rise also have to average twice the largest step in the light around it, and a miss
-  needs a predicted loss of two and a half times that step.
-- The sky is hazy if, away from the blink, the light just before a frame clearly foretells it better than the
-  overall level does. Slow twinkling counts. The blink is then the light's greatest sudden fall and rise, and
-  each is timed against the frames beside it, with an uncertainty that allows for the drift.
-- Under haze, that fall and rise have to average twice any other step in the light, and each be one and a half
-  times it. Otherwise the record is `not used: the sky changes too much to time the blink`.
-- A single frame that's far above or below both its neighbors is left out when a blink is found and
-  timed, as if it were a gap. It still counts as noise, so a wild one such as -9999 can spoil a chord.
-- A record with a gap still gives a chord. An edge that falls in the gap is put at its middle, give
-  or take a third of its length.
-- One partly dark frame beside a gap may be the edge itself. If the next is dim too, by two fifths as much or
-  more, the edge is in the gap. Likewise on the dark side, for frames that are a little bright.
-- If the frames beside a gap are dim in some other way, or up to ten are nearer dark than bright, the edge
-  is put at the gap's middle, and its uncertainty reaches to the end of them.
-- A blink of two frames is timed by the predicted depth. Its uncertainty allows for any other.
-- Near the predicted event, a second blink spoils a chord. With no chord, a single dark frame, a
-  dip of a fifth of the predicted depth, or a blink outside the event spoils a miss. Two blinks count as
-  one if the return between them is shorter than either, even if the star goes darker than predicted.
+  errors, or more if the record is short. A fade that takes more than a second or so, such as a cloud's, is
+  usually not used.
+- Near the predicted event, a second blink spoils a chord. With no chord, a single dark frame or a dip of a
+  fifth of the predicted depth spoils a miss. Two blinks count as one if the return between them is shorter
+  than either, even if the star goes darker than predicted.
 - Several blinks or dips are each weighed against the light between them. Dips count so only if over twice
   as many frames are dimmed as are brightened alike, since a burst of noise does both. If the light keeps to
   two distinct levels, about half of the predicted depth or more apart, the star vanishes more than once.
 - A dip that fills a third of the search or more is weighed against the rest of it, if that's five frames
   or more and the light falls or rises within ten frames or so. A slow drift isn't such a dip.
-- A record isn't a miss if the star clearly brightens during or near the event, by half of the predicted
-  depth or more. That could hide a blink, or be the only part of the record that's outside one.
-- A miss needs 20 frames outside the predicted event, to measure the star's usual brightness, and ten
-  frames in the predicted duration.
+- A single frame that's far above or below both its neighbors is left out when a blink is found and
+  timed, as if it were a gap. It still counts as noise, so a wild one such as -9999 can spoil a chord.
+- Frames share their noise if the camera repeats each exposure, or the star twinkles slowly. Then a
+  chord's fall and rise also have to average twice the largest step in the light around it, and a miss
+  needs a predicted loss of two and a half times that step.
 - A frozen run's frames are neighbors even across a gap or a blank row. With an uncertain clock, it's the
   earliest in the widened event, and any other reason in the plain event is reported ahead of it.
-- A record with no frames counts as a gap. One that's malformed or out of order stops the whole run.
-- A record's usual interval is the median time between its rows, or the median during the predicted
-  event if that's shorter.
-- With no `exposure_s`, the camera is taken to expose for the whole usual interval, so giving just that
-  changes nothing. The star is taken to vanish at once.
-- An `exposure_s` is rounded to the microsecond, as times are, and counts as at least one. A null is bad
-  input.
+- A record that's a miss in its widened event, but not in the plain one, is reported as in the plain one.
+
+### Timing a blink
+- A blink of two frames is timed by the predicted depth. Its uncertainty allows for any other.
+- The sky is hazy if, away from the blink, the light just before a frame clearly foretells it better than the
+  overall level does. Slow twinkling counts. The blink is then the light's greatest sudden fall and rise, and
+  each is timed against the frames beside it, with an uncertainty that allows for the drift.
+- Under haze, that fall and rise have to average twice any other step in the light, and each be one and a half
+  times it. Otherwise the sky changes too much to time the blink.
+- A record with a gap still gives a chord. An edge that falls in the gap is put at its middle, give
+  or take a third of its length.
+- One partly dark frame beside a gap may be the edge itself. If the next is dim too, by two fifths as much or
+  more, the edge is in the gap. The same goes on the dark side, for frames that are a little bright.
+- If the frames beside a gap are dim in some other way, or up to ten are nearer dark than bright, the edge
+  is put at the gap's middle, and its uncertainty reaches to the end of them.
 - A shorter exposure than the usual interval leaves the camera idle for part of it. An edge may fall
   there as in a gap, and each uncertainty is wider by 0.3 times the idle share: 15% if that's half. It's
   wider still in a blink of two frames, whose depth can't show whether an edge fell in an exposure.
 - A longer exposure than the usual interval means that some rows repeat one, and are off its middle. If
   the record is still used, each edge gains an uncertainty of twelve times the excess, up to 0.4 of an
   exposure. A camera that slows to under two thirds of its pace, just for the event, isn't used.
-- A time of day is within 12 hours of the prediction, once it's corrected, so a record may pass midnight.
-- A clock's correction, and the widening for its uncertainty, are rounded to the microsecond. A null for
-  either number is bad input.
-- A record that's a miss in its widened event, but not in the plain one, is reported as in the plain one.
-- Chords whose tracks are closer than a fiftieth of the longest chord count as one toward the three.
-- The spread is the distance between the two outermost chords' tracks. Chords are bunched if it's both
-  less than a third of the greatest chord length, and less than half the distance between the nearest
-  confirmed misses on either side (endless, if a side has none). They give a circle, or else the minimum
-  size. A miss among the chords, and too few separate tracks, are reported ahead of that.
-- A miss between two chords' tracks, or on one, rules out every outline. A miss beside them holds the
-  outline back: it may touch that track, and the report then says so.
+
+### The outline
+- The minimum size is the length of the chord that's longest after twice its uncertainty is taken off.
+- Chords whose tracks are closer than a fiftieth of the minimum size count as one toward the three.
+- A miss among the chords, and too few separate tracks, are reported ahead of bunched chords.
 - Where plain rounding would take the printed outline across a miss, each axis loses one in its last
   digit, or the center and the angle get more digits, or both. If that's not enough, it's refused.
-- An outline is refused if its long axis is uncertain by more than half. A circle is then tried in
-  place of an ellipse.
+- If several misses that are set aside rule out the outline, the report names, counts and draws the first in
+  the event, with any among the chords ahead of the rest.
 - The uncertainties allow for every roughness up to 15% of the radius that the chords don't rule out.
   So three chords that lie exactly on an ellipse still leave its size uncertain by a few percent.
+
+### Clocks
 - In the uncertainties, each clock counts as a tenth more uncertain than it's said to be.
+- In measuring the roughness, each clock counts as three times as uncertain as it's said to be. So an
+  unlucky slide isn't roughness, but one that's far beyond its clock's uncertainty is.
 - If nearly all of the clocks are very uncertain, they may slant and stretch an ellipse by chance. That's
   where they could shift its edge along the path, against its center, by a quarter of the long axis that
   it would have with no slant. Each uncertainty then takes in every lesser slant, either way. That often
   makes the long axis too uncertain, and a circle is tried.
-- The minimum size is the length of the chord that's longest after twice its uncertainty is taken off.
-- An observer's track is measured from the plane's origin, toward the left of the shadow's motion.
-  The roughness is the scatter of the chords' ends about the outline, beyond their timing and clocks.
-- In measuring the roughness, each clock counts as three times as uncertain as it's said to be. So an
-  unlucky slide isn't roughness, but one that's far beyond its clock's uncertainty is.
 - In the advice on clocks, the greatest chord length is that of any chord that isn't set aside, firm or not.
-- A miss that's set aside doesn't hold an outline back, or keep chords from being bunched. If it rules out
-  the outline, the report gives the minimum size, and names, counts and draws that miss. Of several, that's
-  the first in the event, with any among the chords ahead of the rest. Otherwise it isn't counted or drawn,
-  though the printed digits are still rounded clear of it.
-- Records are told apart by their names. A link to another observer's record is allowed, as a copy is.
+
+### The report
 - No number in the report has a minus sign if all of its digits are zero.
 - The same input always gives the same report.

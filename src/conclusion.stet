@@ -146,7 +146,7 @@ spec fn fills_half_of_room(lowest: F64, highest: F64, observations: [Observation
   }
 }
 
-// This is the rule in NOTES.md. It's written out, so that the code's own numbers can't drift.
+// This is the rule in README.md. It's written out, so that the code's own numbers can't drift.
 spec fn are_bunched(chords: [Chord], observations: [Observation]) -> Bool {
   tracks = chords.map(line => line.track)
   (some(lowest), some(highest)) = (tracks.min(), tracks.max()) else return false
@@ -169,7 +169,7 @@ proof fn narrow_room_has_two_misses(
   prove room.ceiling != F64.infinity()
 }
 
-// These are the limits in NOTES.md. They're written out, so that the code's own can't drift.
+// These are the limits in README.md. They're written out, so that the code's own can't drift.
 spec fn is_within_limits(estimate: Estimate, long: Measure) -> Bool {
   estimate.fit.roughness <= 0.15 * estimate.fit.outline.mean_radius()
     and long.sigma <= 0.5 * long.value
