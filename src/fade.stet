@@ -100,16 +100,17 @@ pub fn steady_around(frames: [Frame], start: Int, end: Int) -> List<Frame> {
   frames[..max(start - 1, 0)] + frames[min(end + 1, frames.size)..]
 }
 
-fn fade_below(frames: [Frame], threshold: F64) -> Fade? {
-  (start, end) = darkest_run(frames, threshold)
+fn fade_at(frames: [Frame], start: Int, end: Int) -> Fade? {
   Fade { start, end, light: try measure(steady_around(frames, start, end)) }
 }
 
 // Looks for a loss of more than `share` of the light, from a first guess at its usual level.
 // Returns none if the star isn't seen steadily for long enough to measure it.
 pub fn find(frames: [Frame], level: F64, share: F64) -> Fade? {
-  rough = try fade_below(frames, level * (1.0 - share))
-  fade_below(frames, rough.light.level * (1.0 - share))
+  (rough_start, rough_end) = darkest_run(frames, level * (1.0 - share))
+  rough = try fade_at(frames, rough_start, rough_end)
+  (start, end) = darkest_run(frames, rough.light.level * (1.0 - share))
+  if start == rough_start and end == rough_end { rough } else { fade_at(frames, start, end) }
 }
 
 // Returns how many standard errors a loss of brightness is, if it lasts for `frame_count` frames.
